@@ -1,0 +1,48 @@
+// What a service depends on: parts, the places where they appear, and groups of those.
+import ./percent { Percent }
+
+// Something that can fail, such as a registry or a data center.
+pub data Part { key id: Int, name: Text, uptime: Percent }
+
+// One appearance of a part. Several places can name the same part.
+pub data Place { id: Int, part: Int }
+
+pub type Rule = all | one | at_least(Int)
+
+pub data Group { id: Int, name: Text, rule: Rule, members: List<Block> }
+
+pub type Block = place(Place) | group(Group)
+
+// How many of the group's members must work.
+pub fn Group.needed(self) -> Int {
+  match @rule {
+    :all => @members.size
+    :one => 1
+    :at_least(count) => count
+  }
+}
+
+// Whether the block works while each of `parts` is up or down, as `is_up` says at its position. A
+// place has no state of its own, so a part that's down is down everywhere at once.
+pub spec fn works(block: Block, parts: [Int], is_up: [Bool]) -> Bool {
+  match block {
+    :place(place) => parts.find(place.part) is some(position) and is_up.get(position) == true
+    :group(group) => group.members.count(member => works(member, parts, is_up)) >= group.needed()
+  }
+}
+
+pub fn Block.is_working(self, parts: [Int], is_up: [Bool]) -> Bool {
+  claim result == works(self, parts, is_up)
+
+  match self {
+    :place(place) => is_up.get(parts.find(place.part) else return false) == true
+    :group(group) => {
+      var working = 0
+      for member in group.members {
+        if member.is_working(parts, is_up) { working += 1 }
+      }
+
+      working >= group.needed()
+    }
+  }
+}

@@ -1,0 +1,122 @@
+// A decision diagram asks about each part once, in order, and ends knowing whether the service
+// works. Paths that leave the same condition are joined, so it's usually far smaller than a list of
+// every combination of parts.
+import ./blocks { Block, works }
+import ./condition { Condition, holds }
+
+// A diagram this large takes about a second to build and weigh.
+const max_forks = 20_000
+
+// Where to go in the next layer, by the state of this layer's part.
+pub data Fork { if_up: Size, if_down: Size }
+
+// There's a layer for each part. The end says, for each way to arrive, whether the service works.
+pub type Decisions = layer(List<Fork>, Decisions) | end(List<Bool>)
+
+// The parts are shared in so many ways that the diagram would have too many forks.
+pub data TooTangled {}
+
+pub spec fn depth(decisions: Decisions) -> Int {
+  claim result >= 0
+
+  if decisions is :layer(_, rest) { 1 + depth(rest) } else { 0 }
+}
+
+pub spec fn next_node(forks: [Fork], node: Int, is_up: Bool) -> Int {
+  fork = forks.get(node) else return 0
+  if is_up { fork.if_up } else { fork.if_down }
+}
+
+// Follows the diagram to its end, from `node` in the layer of the part at `position`.
+pub spec fn follow(decisions: Decisions, node: Int, position: Int, is_up: [Bool]) -> Bool {
+  match decisions {
+    :end(verdicts) => verdicts.get(node) == true
+    :layer(forks, rest) =>
+      follow(rest, next_node(forks, node, is_up.get(position) == true), position + 1, is_up)
+  }
+}
+
+// The diagram for a block, which starts at node 0.
+pub fn of(block: Block, parts: [Int]) -> Decisions {
+  claim if succeeds { depth(result) == parts.size }
+  claim if succeeds {
+    every is_up: List<Bool> {
+      if is_up.size == parts.size { follow(result, 0, 0, is_up) == works(block, parts, is_up) }
+    }
+  }
+
+  build([condition.of(block, parts)], 0, parts.size, max_forks)
+}
+
+// Builds the layers for the parts from `position` on, starting with a node for each condition.
+fn build(conditions: [Condition], position: Size, part_count: Size, forks_left: Int) -> Decisions
+    fails TooTangled {
+  proved require position <= part_count
+  claim if succeeds { depth(result) == part_count - position }
+  claim if succeeds {
+    every is_up: List<Bool> {
+      if is_up.size == part_count {
+        every node, it in conditions { follow(result, node, position, is_up) == holds(it, is_up) }
+      }
+    }
+  }
+
+  if position == part_count { return :end(conditions.map(it => verdict(it))) }
+  if conditions.size > forks_left { fail TooTangled {} }
+
+  (forks, next) = split(conditions, position)
+  :layer(forks, build(next, position + 1, part_count, forks_left - forks.size))
+}
+
+// Whether `after` is what's left of `before`, once the state of the part at `position` is known.
+spec fn is_left(after: Condition?, before: Condition, position: Int, state: Bool) -> Bool {
+  after is some(left) and every is_up: List<Bool> {
+    if is_up.get(position) == state { holds(left, is_up) == holds(before, is_up) }
+  }
+}
+
+// Asks about one part. Returns a fork for each condition, and the conditions that they lead to.
+fn split(conditions: [Condition], position: Size) -> (List<Fork>, List<Condition>) {
+  claim result.0.size == conditions.size
+  claim every node, fork in result.0 {
+    is_left(result.1.get(fork.if_up), conditions[node], position, true)
+      and is_left(result.1.get(fork.if_down), conditions[node], position, false)
+  }
+
+  var forks = List<Fork>(), next = Nodes {}
+  for at, it in conditions {
+    invariant forks.size == at
+    invariant every node, fork in forks {
+      is_left(next.conditions.get(fork.if_up), conditions[node], position, true)
+        and is_left(next.conditions.get(fork.if_down), conditions[node], position, false)
+    }
+
+    if_up = next.add(it.given(position, true))
+    if_down = next.add(it.given(position, false))
+    forks.push(Fork { if_up, if_down })
+  }
+
+  (forks, next.conditions)
+}
+
+fn verdict(settled: Condition) -> Bool {
+  claim every is_up: List<Bool> { result == holds(settled, is_up) }
+
+  if settled == condition.met { return true }
+  if settled == condition.lost { return false }
+  panic("a condition is settled once every part is known")
+}
+
+// The nodes of one layer, with each condition once.
+type Nodes { conditions: List<Condition> = [], index: Map<Condition, Size> = Map() }
+  claim every it, node in @index { @conditions.get(node) == it }
+
+fn Nodes.add(edit self, take it: Condition) -> Size {
+  claim @conditions.get(result) == it
+  claim (old @conditions).is_prefix_of(@conditions)
+
+  if @index.get(it) is some(node) { return node }
+  @index[it] = @conditions.size
+  @conditions.push(it)
+  @conditions.size - 1
+}

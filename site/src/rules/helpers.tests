@@ -1,0 +1,40 @@
+// Short ways to write blocks in tests. The rules that they're for don't look at a block's own id.
+import ./blocks { Block, Group, Place, Rule }
+
+pub fn part(id: Int) -> Block { :place(Place { id: 0, part: id }) }
+
+pub fn group(rule: Rule, take members: List<Block>) -> Block {
+  :group(Group { id: 0, name: "", rule, members })
+}
+
+// With only five parts, a generated service shares some of them more often than not.
+pub const few_parts = [0, 1, 2, 3, 4]
+
+pub type Few = Int where 0 <= it <= 4
+pub type Shape = part(Few) | all(List<Shape>) | one(List<Shape>) | at_least(Few, List<Shape>)
+
+pub fn block_of(shape: Shape) -> Block {
+  match shape {
+    :part(id) => part(id)
+    :all(members) => group(:all, members.map(member => block_of(member)))
+    :one(members) => group(:one, members.map(member => block_of(member)))
+    :at_least(count, members) => group(:at_least(count), members.map(member => block_of(member)))
+  }
+}
+
+// The plain meaning of a shape, where each bit of `up_bits` says whether one part is up.
+pub fn shape_works(shape: Shape, up_bits: Int) -> Bool {
+  match shape {
+    :part(id) => (up_bits >> id) & 1 == 1
+    :all(members) => members.all(member => shape_works(member, up_bits))
+    :one(members) => members.any(member => shape_works(member, up_bits))
+    :at_least(count, members) => members.count(member => shape_works(member, up_bits)) >= count
+  }
+}
+
+// A service that can't be settled until a second look at each of its first `count` parts.
+pub fn tangle(count: Int) -> Block {
+  firsts = group(:one, List.filled_by(count, id => part(id)))
+  pairs = List.filled_by(count, id => group(:all, [part(id), part(count + id)]))
+  group(:all, [firsts, group(:one, pairs)])
+}
