@@ -16,6 +16,14 @@ pub type Decisions = layer(List<Fork>, Decisions) | end(List<Bool>)
 // The parts are shared in so many ways that the diagram would have too many forks.
 pub data TooTangled {}
 
+// How many nodes the top layer has.
+pub fn Decisions.width(self) -> Size {
+  match self {
+    :layer(forks, _) => forks.size
+    :end(verdicts) => verdicts.size
+  }
+}
+
 pub spec fn depth(decisions: Decisions) -> Int {
   claim result >= 0
 

@@ -1,5 +1,6 @@
 // Short ways to write blocks in tests. The rules that they're for don't look at a block's own id.
 import ./blocks { Block, Group, Place, Rule }
+import ./percent { Steps }
 
 pub fn part(id: Int) -> Block { :place(Place { id: 0, part: id }) }
 
@@ -37,4 +38,20 @@ pub fn tangle(count: Int) -> Block {
   firsts = group(:one, List.filled_by(count, id => part(id)))
   pairs = List.filled_by(count, id => group(:all, [part(id), part(count + id)]))
   group(:all, [firsts, group(:one, pairs)])
+}
+
+// The chance of an outage, from a list of all 32 combinations, as a weight out of 10^30.
+pub fn listed_outage(shape: Shape, uptimes: [Steps]) -> i128 {
+  var total = i128(0)
+  for up_bits in 0..32 {
+    if shape_works(shape, up_bits) { continue }
+    var weight = i128(1)
+    for id, uptime in uptimes {
+      weight *= if (up_bits >> id) & 1 == 1 { uptime } else { 1_000_000 - uptime }
+    }
+
+    total += weight
+  }
+
+  total
 }
