@@ -1,6 +1,7 @@
 // What the page's figures mean. These definitions go through every combination of parts that are up
 // and down, which is far too slow to run. They're here for the real code to be proved against.
 import ./blocks { Block, works }
+import ./minutes { Minutes, month }
 import ./percent { Steps, all_steps }
 
 // The chance that the service is down, as a weight out of `whole_weight(uptimes.size)`. Parts fail
@@ -30,4 +31,23 @@ pub spec fn with_uptime(uptimes: [Steps], position: Int, uptime: Steps) -> [Step
   require 0 <= position < uptimes.size
 
   uptimes[..position] + [uptime] + uptimes[position + 1..]
+}
+
+// Whether the service's availability is at least the promise, with nothing rounded.
+pub spec fn keeps(service: Block, parts: [Int], uptimes: [Steps], promise: Steps) -> Bool {
+  outage_weight(service, parts, uptimes, []) * all_steps
+    <= (all_steps - promise) * whole_weight(parts.size)
+}
+
+// The weight of the outages that wouldn't happen if one part never failed.
+pub spec fn saved_weight(service: Block, parts: [Int], uptimes: [Steps], position: Int) -> Int {
+  require 0 <= position < uptimes.size
+
+  outage_weight(service, parts, uptimes, [])
+    - outage_weight(service, parts, with_uptime(uptimes, position, all_steps), [])
+}
+
+// Whether `minutes` is this share of a month, rounded up to its last decimal.
+pub spec fn is_share(minutes: Minutes, weight: Int, whole: Int) -> Bool {
+  (minutes.units - 1) * whole < weight * month.units <= minutes.units * whole
 }

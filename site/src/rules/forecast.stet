@@ -1,0 +1,175 @@
+// What the page says about a service: its downtime, whether it keeps its promise, and what each
+// part could do about that.
+import big { Integer }
+import ./blocks { Block }
+import ./meaning { is_share, keeps, outage_weight, saved_weight, whole_weight, with_uptime }
+import ./minutes { Minutes, month }
+import ./monotony
+import ./percent { Percent, Steps, all_steps }
+import ./weighing { Dependence, Weights, blend }
+
+pub data Influence {
+  rank: Int,
+  saving: Minutes,  // What a month's downtime would fall by if the part never failed.
+  downtime_if_perfect: Minutes,
+  downtime_if_dead: Minutes,
+  needed: Steps?,  // The least uptime that keeps the promise, or none if even 100% doesn't.
+}
+
+// There's an influence for each part, in the order of the parts.
+pub data Forecast {
+  downtime: Minutes,
+  availability: Steps,
+  is_kept: Bool,
+  influences: List<Influence>,
+}
+
+pub fn of(service: Block, parts: [Int], uptimes: [Steps], promise: Steps) -> Forecast {
+  require parts.size == uptimes.size
+  spec whole = whole_weight(parts.size)
+  claim if succeeds {
+    is_share(result.downtime, outage_weight(service, parts, uptimes, []), whole)
+  }
+
+  claim if succeeds { result.is_kept == keeps(service, parts, uptimes, promise) }
+
+  // The availability is the most that could be promised.
+  claim if succeeds {
+    every other: Steps {
+      keeps(service, parts, uptimes, other) == (other <= result.availability)
+    }
+  }
+
+  claim if succeeds { result.influences.size == parts.size }
+  claim if succeeds {
+    every position, it in result.influences {
+      is_influence(it, service, parts, uptimes, promise, position)
+    }
+  }
+
+  // One part is ranked above another just when making it perfect would save more.
+  claim if succeeds {
+    every first, a in result.influences {
+      every second, b in result.influences {
+        (a.rank < b.rank)
+          == (saved_weight(service, parts, uptimes, first)
+            > saved_weight(service, parts, uptimes, second))
+      }
+    }
+  }
+
+  weights = weighing.weigh(service, parts, uptimes)
+  savings = weights.dependences.map(it => weights.outage.sub(it.if_up.mul_int(all_steps)))
+  prove every position, saving in savings {
+    saving.value() == saved_weight(service, parts, uptimes, position)
+  }
+
+  ranks = ranks_of(savings)
+  var influences = List<Influence>()
+  for position, it in weights.dependences {
+    invariant influences.size == position
+    invariant every earlier, done in influences {
+      done.rank == ranks[earlier] and is_influence(done, service, parts, uptimes, promise, earlier)
+    }
+
+    proof monotony.better_part_never_hurts(service, parts, uptimes, position, 0, all_steps)
+    influences.push(Influence {
+      rank: ranks[position],
+      saving: share(savings[position], weights.whole),
+      downtime_if_perfect: share(it.if_up.mul_int(all_steps), weights.whole),
+      downtime_if_dead: share(it.if_down.mul_int(all_steps), weights.whole),
+      needed: solve(it, weights.whole, promise),
+    })
+  }
+
+  availability = availability_of(weights)
+  Forecast {
+    downtime: share(weights.outage, weights.whole),
+    availability,
+    is_kept: promise <= availability,
+    influences,
+  }
+}
+
+spec fn is_influence(
+  it: Influence,
+  service: Block,
+  parts: [Int],
+  uptimes: [Steps],
+  promise: Steps,
+  position: Int,
+) -> Bool {
+  require 0 <= position < uptimes.size
+
+  whole = whole_weight(parts.size)
+  is_share(it.saving, saved_weight(service, parts, uptimes, position), whole)
+    and is_share(
+      it.downtime_if_perfect,
+      outage_weight(service, parts, with_uptime(uptimes, position, all_steps), []),
+      whole,
+    )
+    and is_share(
+      it.downtime_if_dead,
+      outage_weight(service, parts, with_uptime(uptimes, position, 0), []),
+      whole,
+    )
+    and every uptime: Steps {
+      keeps(service, parts, with_uptime(uptimes, position, uptime), promise)
+        == (it.needed is some(needed) and uptime >= needed)
+    }
+}
+
+// The largest saving is ranked 1, and equal savings share a rank.
+fn ranks_of(savings: [Integer]) -> List<Int> {
+  claim result.size == savings.size
+  claim every a in 0..savings.size {
+    every b in 0..savings.size {
+      (result[a] < result[b]) == (savings[a].value() > savings[b].value())
+    }
+  }
+
+  savings.map(saving => 1 + savings.count(other => other.compare(saving) > 0))
+}
+
+// The least uptime at which one part keeps the promise. An outage's weight falls in a straight line
+// as that uptime rises, so this finds where the line crosses what the promise allows.
+fn solve(part: Dependence, whole: Integer, promise: Steps) -> Steps? {
+  proved require part.if_up.value() <= part.if_down.value()
+  claim every uptime: Steps {
+    (blend(uptime, part.if_up.value(), part.if_down.value()) * all_steps
+        <= (all_steps - promise) * whole.value())
+      == (result is some(needed) and uptime >= needed)
+  }
+
+  allowed = whole.mul_int(all_steps - promise)
+  excess = part.if_down.mul_int(all_steps * all_steps).sub(allowed)
+  slope = part.if_down.sub(part.if_up).mul_int(all_steps)
+  if excess.sign() <= 0 { return 0 }
+  if excess.compare(slope.mul_int(all_steps)) > 0 { return none }
+  Steps(divide_up(excess, slope))
+}
+
+fn availability_of(weights: Weights) -> Steps {
+  proved require weights.whole.value() > 0
+  claim every promise: Steps {
+    (weights.outage.value() * all_steps <= (all_steps - promise) * weights.whole.value())
+      == (promise <= result)
+  }
+
+  Steps(all_steps - divide_up(weights.outage.mul_int(all_steps), weights.whole))
+}
+
+fn share(weight: Integer, whole: Integer) -> Minutes {
+  proved require whole.value() > 0
+  claim is_share(result, weight.value(), whole.value())
+
+  Minutes.units(divide_up(weight.mul_int(month.units), whole))
+}
+
+fn divide_up(number: Integer, divisor: Integer) -> Int {
+  proved require divisor.value() > 0
+  claim (result - 1) * divisor.value() < number.value() <= result * divisor.value()
+
+  division = number.neg().div_rem_floor(divisor) else panic("the divisor is positive")
+  division.quotient.neg().to_int() else panic("no share is more than the whole")
+}
