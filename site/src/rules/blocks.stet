@@ -46,3 +46,45 @@ pub fn Block.is_working(self, parts: [Int], is_up: [Bool]) -> Bool {
     }
   }
 }
+
+pub fn Block.id(self) -> Int {
+  match self {
+    :place(place) => place.id
+    :group(group) => group.id
+  }
+}
+
+// This block and all those inside it, in reading order.
+pub fn Block.flattened(self) -> List<Block> {
+  var found: List<Block> = [self]
+  if self is :group(group) {
+    for member in group.members { found.append(member.flattened()) }
+  }
+
+  found
+}
+
+pub fn Block.groups(self) -> List<Group> {
+  @flattened().filter_map(block => if block is :group(group) { some(group) } else { none })
+}
+
+pub fn Block.places(self) -> List<Place> {
+  @flattened().filter_map(block => if block is :place(place) { some(place) } else { none })
+}
+
+// Each part in the block once, by where it first appears. That order keeps a decision diagram
+// small.
+pub fn Block.part_ids(self) -> List<Int> {
+  var ids = List<Int>()
+  for place in @places() {
+    if not ids.has(place.part) { ids.push(place.part) }
+  }
+
+  ids
+}
+
+// How many groups deep the block goes.
+pub fn Block.depth(self) -> Int {
+  :group(group) = self else return 0
+  1 + (group.members.map(member => member.depth()).max() else 0)
+}

@@ -1,0 +1,92 @@
+// Everything that the architect has entered, and what makes it fit to calculate with.
+import json { Json }
+import unicode
+import ./blocks { Block, Group, Part, Place }
+import ./percent { Percent }
+
+// These limits keep the page quick, whatever a file or a link holds.
+pub const max_parts = 60
+pub const max_blocks = 200
+pub const max_depth_of_groups = 8
+pub const max_name_length = 60
+
+pub data Plan { promise: Percent, parts: List<Part>, service: Group }
+pub Plan is Json
+
+pub table Refusal | advice: Str {
+  too_many_parts  | "A plan can have up to 60 parts."
+  too_many_blocks | "A plan can have up to 200 blocks."
+  too_deep        | "Groups can be nested up to 8 deep."
+  no_name         | "Give the part a name."
+  long_name       | "A name can have up to 60 characters."
+  name_taken      | "Another part has that name."
+  inside_itself   | "A group can't go inside itself."
+  gone            | "That block is no longer in the plan."
+  damaged         | "That isn't a plan that this page can read."
+}
+
+pub fn Plan.root(self) -> Block { :group(@service) }
+
+pub fn Plan.part(self, id: Int) -> read Part {
+  @parts.first_where(part => part.id == id)
+    else panic("a checked plan lists every part that it uses")
+}
+
+// A name that differs only in case is the same name, so that one thing isn't counted as two.
+pub fn Plan.part_named(self, name: Str) -> read Part? {
+  key = unicode.name_key(name)
+  @parts.first_where(part => unicode.name_key(part.name) == key)
+}
+
+pub fn Plan.block(self, id: Int) -> Block? {
+  @root().flattened().first_where(block => block.id() == id)
+}
+
+// The group that a block is directly in.
+pub fn Plan.group_around(self, id: Int) -> Group? {
+  @root().groups().first_where(group => group.members.any(member => member.id() == id))
+}
+
+pub fn Plan.places_of(self, part: Int) -> List<Place> {
+  @root().places().filter(place => place.part == part)
+}
+
+// Every edit and every plan that's read ends here. Parts that appear nowhere are dropped.
+pub fn Plan.checked(self) -> Plan {
+  check_blocks(@root())
+  check_parts(@parts)
+  parts = @root()
+    .part_ids()
+    .map(id => @parts.first_where(part => part.id == id) else fail Refusal.damaged)
+  if parts.size > max_parts { fail Refusal.too_many_parts }
+  Plan { ..self, parts }
+}
+
+fn check_blocks(root: Block) {
+  if root.depth() > max_depth_of_groups { fail Refusal.too_deep }
+  ids = root.flattened().map(block => block.id())
+  if ids.size > max_blocks { fail Refusal.too_many_blocks }
+  if Set.of(ids).size < ids.size { fail Refusal.damaged }
+  for group in root.groups() {
+    if group.name.char_count() > max_name_length { fail Refusal.long_name }
+    if group.rule is :at_least(count) and not 1 <= count <= max_blocks { fail Refusal.damaged }
+  }
+}
+
+fn check_parts(parts: [Part]) {
+  var ids = Set<Int>(), names = Set<Text>()
+  for part in parts {
+    if unicode.trim(part.name).is_empty() { fail Refusal.no_name }
+    if part.name.char_count() > max_name_length { fail Refusal.long_name }
+    if not names.add(unicode.name_key(part.name)) { fail Refusal.name_taken }
+    if not ids.add(part.id) { fail Refusal.damaged }
+  }
+}
+
+pub fn Plan.write(self) -> Text {
+  json.encode_deep(self) catch _ { panic("a checked plan is shallow") }
+}
+
+pub fn read(text: Str) -> Plan {
+  (json.try_decode<Plan>(text) else fail Refusal.damaged).checked()
+}
