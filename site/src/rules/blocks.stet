@@ -22,6 +22,9 @@ pub fn Group.needed(self) -> Int {
   }
 }
 
+// A group like this is still being put together, so a figure for it would only mislead.
+pub fn Group.is_unfinished(self) -> Bool { @members.is_empty() or @needed() > @members.size }
+
 // Whether the block works while each of `parts` is up or down, as `is_up` says at its position. A
 // place has no state of its own, so a part that's down is down everywhere at once.
 pub spec fn works(block: Block, parts: [Int], is_up: [Bool]) -> Bool {

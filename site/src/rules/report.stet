@@ -1,0 +1,79 @@
+// Gathers the figures for a plan, in the form that the page shows them.
+import ./blocks { Block, Group, Part, Place }
+import ./forecast { Influence }
+import ./minutes { Minutes }
+import ./percent { Percent }
+import ./plan { Plan }
+
+pub data Finding { part: Part, places: Int, influence: Influence }
+
+pub data Report {
+  promise: Percent,
+  downtime: Minutes,
+  availability: Percent,
+  is_kept: Bool,
+  ranking: List<Finding>,
+  // What the downtime would seem to be if each place failed by itself. It's none if nothing is
+  // shared.
+  downtime_unshared: Minutes?,
+}
+
+pub type Outlook = ready(Report) | unfinished(Group) | too_tangled
+
+pub fn of(plan: Plan) -> Outlook {
+  if plan.root().groups().first_where(group => group.is_unfinished()) is some(group) {
+    return :unfinished(group)
+  }
+
+  promise = percent.steps(plan.promise)
+  found = forecast.of(
+    plan.root(),
+    plan.parts.map(part => part.id),
+    uptimes_of(plan.parts),
+    promise,
+  ) catch _ {
+    return :too_tangled
+  }
+
+  var ranking = List.filled_by(plan.parts.size, position => {
+    part = plan.parts[position]
+    Finding { part, places: plan.places_of(part.id).size, influence: found.influences[position] }
+  })
+
+  ranking.sort_by(finding => finding.influence.rank)
+
+  :ready(Report {
+    promise: plan.promise,
+    downtime: found.downtime,
+    availability: percent.from_steps(found.availability),
+    is_kept: found.is_kept,
+    ranking,
+    downtime_unshared: downtime_unshared(plan),
+  })
+}
+
+pub fn Report.allowed(self) -> Minutes { minutes.down_at(@promise) }
+
+fn uptimes_of(parts: [Part]) -> List<percent.Steps> {
+  parts.map(part => percent.steps(part.uptime))
+}
+
+fn downtime_unshared(plan: Plan) -> Minutes? {
+  places = plan.root().places()
+  if places.size == plan.parts.size { return none }
+  uptimes = uptimes_of(places.map(place => plan.part(place.part)))
+  found = forecast.of(unshared(plan.root()), places.map(place => place.id), uptimes, 0) catch _ {
+    return none
+  }
+
+  found.downtime
+}
+
+// The same block, with a part of its own in each place.
+fn unshared(block: Block) -> Block {
+  match block {
+    :place(place) => :place(Place { id: place.id, part: place.id })
+    :group(group) =>
+      :group(Group { ..group, members: group.members.map(member => unshared(member)) })
+  }
+}

@@ -1,0 +1,67 @@
+// Fields that take effect at Enter or when they're left, so that half a number is never calculated.
+import ../rules/percent { Percent }
+
+// `problem_with` says what's wrong with an entry. One that's refused stays in the field, with the
+// reason under it, until it's mended, or Escape is pressed, or the value changes some other way.
+pub view Field(
+  text: Str,
+  label: Str,
+  problem_with: fn(Text) -> Text?,
+  on.enter: Text,
+  unit: Str = "",
+  ...input,
+) {
+  var draft: Text? = none
+  var problem: Text? = none
+
+  fn start_over() { (@draft, @problem) = (none, none) }
+
+  task follow_value {
+    restart on text
+
+    start_over()
+  }
+
+  fn submit() {
+    typed = copy (@draft else return)
+    @problem = problem_with(typed)
+    if @problem is none {
+      start_over()
+      on.enter(typed)
+    }
+  }
+
+  <div class="field">
+    <div class="input">
+      <input
+        aria-label={label}
+        aria-invalid={@problem is not none}
+        autocomplete="off"
+        value={@draft else text}
+        on.input={@draft = value}
+        on.blur={submit()}
+        on.keydown.enter={submit()}
+        on.keydown.escape={start_over()}
+        ...
+      />
+      if not unit.is_empty() { <span class="muted">{unit}</span> }
+    </div>
+    if @problem is some(message) { <small class="danger" role="alert">{message}</small> }
+  </div>
+}
+
+pub view PercentField(current: Percent, label: Str, on.enter: Percent) {
+  <Field
+    text={percent.digits(current)}
+    label={label}
+    unit="%"
+    inputmode="decimal"
+    problem_with={problem_with_percent}
+    on.enter={on.enter(percent.read(value) catch _ { return })}
+  />
+}
+
+fn problem_with_percent(typed: Text) -> Text? {
+  _ = percent.read(typed) catch misread { return misread.advice }
+  none
+}
