@@ -3,10 +3,10 @@
 /* The blue of the Estonian flag. */
 @palette { color: #0072ce; gray: cool }
 
-:root { --font-size: 15px; }
+:root { --font-size: 15px; --saving: light-dark(#e8830c, #f5a63c); }
 :root { background: light-dark(#f1f4f8, #0e1114); }
 
-.page { max-width: 100rem; margin-inline: auto; padding: 0 1.25rem 2rem; }
+.page { max-width: 1500px; margin-inline: auto; padding: 0 1.25rem 2rem; }
 .masthead { display: flex; flex-wrap: wrap; align-items: center; justify-content: space-between; gap: 0.5rem 1rem; padding-block: 0.9rem; }
 .masthead h1 { font-size: 1.3rem; letter-spacing: -0.01em; }
 .masthead p { margin: 0; color: var(--muted-foreground); font-size: 0.85rem; }
@@ -18,3 +18,17 @@ main { display: grid; grid-template-columns: minmax(0, 1fr) 21rem; gap: 1rem; al
 .eyebrow { color: var(--muted-foreground); font-size: 0.72rem; font-weight: 650; letter-spacing: 0.06em; text-transform: uppercase; }
 .field { display: grid; gap: 0.2rem; min-width: 0; }
 .field input { width: 100%; min-width: 0; }
+
+[data-hue="1"] { --hue-tint: var(--tint-4); --hue-ink: var(--ink-4); }
+[data-hue="2"] { --hue-tint: var(--tint-2); --hue-ink: var(--ink-2); }
+[data-hue="3"] { --hue-tint: var(--tint-5); --hue-ink: var(--ink-5); }
+[data-hue="4"] { --hue-tint: var(--tint-3); --hue-ink: var(--ink-3); }
+[data-hue="5"] { --hue-tint: var(--tint-6); --hue-ink: var(--ink-6); }
+[data-hue="6"] { --hue-tint: var(--tint-1); --hue-ink: var(--ink-1); }
+.shared-mark { display: inline-flex; flex: none; align-items: center; gap: 0.2em; padding: 0 0.35em; border-radius: 1em; background: var(--hue-tint); color: var(--hue-ink); font-size: 0.85em; font-weight: 600; }
+.shared-mark svg { width: 1em; height: 1em; }
+
+@media (max-width: 990px) {
+  .page { padding-inline: 0.75rem; }
+  main { grid-template-columns: minmax(0, 1fr); }
+}

@@ -1,5 +1,6 @@
 // An availability calculator. The rules are in rules/, the state in state.stet, and the rest in
 // views/.
+import ./views/diagram { Diagram }
 import ./views/verdict { Verdict }
 
 view Page() {
@@ -13,6 +14,7 @@ view Page() {
     <main>
       <div class="results">
         <Verdict/>
+        <Diagram/>
       </div>
     </main>
   </div>

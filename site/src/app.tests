@@ -53,3 +53,25 @@ test "a mistyped promise is explained, and changes nothing" {
   tab.click("Promise 99%")
   expect tab.value("Monthly promise") == "99" and tab.count(role(:alert)) == 0
 }
+
+test "the diagram has a tile for each place, and each group's own uptime" {
+  tab = open_tab("/")
+  expect tab.texts(css(".frame small")) == [
+    "One of 2 · 99.995%",
+    "One of 2 · 99.9954%",
+    "One of 2 · 99.916%",
+    "At least 2 of 3 · 99.9889%",
+  ]
+  expect tab.texts(css(".gate")) == ["1", "1", "1", "2"]
+  expect tab.texts(css(".tile small")).join(" ")
+    == "99.98% 99.5% 99% 99.7% 99.92% 99% 99.8% 99.6% 99.92% 99% 99.92% 99.7% 99.5% 99% 99.8%"
+  expect tab.texts(css(".tile .shared-mark")) == ["×3", "×2", "×3", "×3", "×2"]
+  expect tab.attribute(css("#place-1 .saving"), "style") == "width: 25%;"
+}
+
+test "selecting a shared part marks it in every place" {
+  tab = open_tab("/")
+  tab.click(css("#place-8"))
+  expect tab.texts(css(".twin strong")) == List.filled(3, "Tallinn data center")
+  expect tab.count(css(".tile[aria-current=true]")) == 1
+}

@@ -91,3 +91,12 @@ pub fn Block.depth(self) -> Int {
   :group(group) = self else return 0
   1 + (group.members.map(member => member.depth()).max() else 0)
 }
+
+// The group's rule in a few words, as in "2 of 3".
+pub fn Group.rule_text(self) -> Text {
+  match @rule {
+    :all => "All of {@members.size}"
+    :one => "One of {@members.size}"
+    :at_least(count) => "At least {count} of {@members.size}"
+  }
+}

@@ -10,9 +10,10 @@ const padding = 8
 const heading_height = 42
 const rail_inset = 20  // From a frame's side to the rail that joins its alternatives.
 const lead = 14        // From that rail to the widest of them.
-const margin = 16
+const margin = 12
 const terminal_width = 60
-const row_gap = 32
+const row_gap = 28
+const bottom_margin = 44  // The buttons to zoom with go here.
 
 pub data Point { x: Int, y: Int }
 pub data Area { x: Int, y: Int, width: Int, height: Int }
@@ -72,7 +73,7 @@ pub fn draw(service: Group, room: Int) -> Drawing {
 
   drawing.end = Point { ..path[0], x: path[0].x + terminal_width / 2 + 4 }
   drawing.add_wire([path[0], drawing.end], after)
-  drawing.height = top - row_gap + margin
+  drawing.height = top - row_gap + bottom_margin
   drawing
 }
 
@@ -138,15 +139,21 @@ fn measure_line(members: [Block]) -> Extent {
   }
 }
 
+// The wire meets a stack at its middle member, or halfway between the middle two.
 fn measure_stack(members: [Block]) -> Extent {
-  extents = members.map(member => measure(member))
-  [first, ..] = extents else return Extent { width: 0, height: 0, axis: 0 }
-  last = extents[extents.size - 1]
-  height = extents.sum(it => it.height + stack_gap) - stack_gap
+  if members.is_empty() { return Extent { width: 0, height: 0, axis: 0 } }
+  var width = 0, top = 0, axes = List<Int>()
+  for member in members {
+    extent = measure(member)
+    width = max(width, extent.width)
+    axes.push(top + extent.axis)
+    top += extent.height + stack_gap
+  }
+
   Extent {
-    width: extents.map(it => it.width).max() else 0,
-    height,
-    axis: (first.axis + height - last.height + last.axis) / 2,
+    width,
+    height: top - stack_gap,
+    axis: (axes[(axes.size - 1) / 2] + axes[axes.size / 2]) / 2,
   }
 }
 

@@ -51,6 +51,22 @@ pub fn Plan.places_of(self, part: Int) -> List<Place> {
   @root().places().filter(place => place.part == part)
 }
 
+// The parts that appear in more than one place.
+pub fn Plan.shared_parts(self) -> List<Int> {
+  places = @root().places()
+  @parts.map(part => part.id).filter(id => places.count(place => place.part == id) > 1)
+}
+
+// What to call a block. A group with no name goes by its first member.
+pub fn Plan.name_of(self, block: Block) -> Text {
+  match block {
+    :place(place) => @part(place.part).name
+    :group(group) if not group.name.is_empty() => group.name
+    :group(group) if group.id == @service.id => "The service"
+    :group(_) => "Group with {@part((block.places().first() else return "Empty group").part).name}"
+  }
+}
+
 // Every edit and every plan that's read ends here. Parts that appear nowhere are dropped.
 pub fn Plan.checked(self) -> Plan {
   check_blocks(@root())

@@ -77,3 +77,32 @@ fn unshared(block: Block) -> Block {
       :group(Group { ..group, members: group.members.map(member => unshared(member)) })
   }
 }
+
+// The uptime of each group taken by itself, by the group's id. An unfinished one has none.
+pub fn group_uptimes(plan: Plan) -> Map<Int, Percent> {
+  var uptimes = Map<Int, Percent>()
+  for group in plan.root().groups() {
+    block: Block = :group(group)
+    if block.groups().any(inner => inner.is_unfinished()) { continue }
+    ids = block.part_ids()
+    found = forecast.of(block, ids, uptimes_of(ids.map(id => plan.part(id))), 0) catch _ {
+      continue
+    }
+
+    uptimes[group.id] = percent.from_steps(found.availability)
+  }
+
+  uptimes
+}
+
+pub fn Outlook.finding(self, part: Int) -> read Finding? {
+  :ready(report) = self else return none
+  report.ranking.first_where(finding => finding.part.id == part)
+}
+
+// A part's saving as a percentage of the best part's, for drawing a bar.
+pub fn Outlook.bar_length(self, part: Int) -> F64 {
+  :ready(report) = self else return 0.0
+  saving = (@finding(part) else return 0.0).influence.saving
+  (100.0 * F64(saving.units) / F64(max(report.ranking[0].influence.saving.units, 1))).round_to(1)
+}
