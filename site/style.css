@@ -32,3 +32,5 @@ main { display: grid; grid-template-columns: minmax(0, 1fr) 21rem; gap: 1rem; al
   .page { padding-inline: 0.75rem; }
   main { grid-template-columns: minmax(0, 1fr); }
 }
+.toolbar { --gap: 0.25rem; }
+.page > .alert { margin-bottom: 1rem; }

@@ -1,21 +1,50 @@
-// An availability calculator. The rules are in rules/, the state in state.stet, and the rest in
-// views/.
+// An availability calculator. Its rules are in rules/, and what it draws is in views/.
+import widgets/shortcuts { Command }
+import widgets/toasts
+import widgets/tooltips
+import ./state
 import ./views/diagram { Diagram }
+import ./views/toolbar { Toolbar }
 import ./views/verdict { Verdict }
 
+type Shortcut = undo | redo
+
+const commands = [
+  Command { id: Shortcut.undo, label: "Undo", keys: "mod+z" },
+  Command { id: Shortcut.redo, label: "Redo", keys: "mod+shift+z" },
+]
+
 view Page() {
-  <div class="page">
+  var listener = shortcuts.Listener()
+
+  fn press(key: KeyEvent) {
+    shortcut = @listener.press(key, commands) else return
+    match shortcut {
+      :undo => state.undo()
+      :redo => state.redo()
+    }
+  }
+
+  <div class="page" on.keydown={press(event)}>
     <header class="masthead">
       <hgroup>
         <h1>"The Uptime We Can Promise"</h1>
         <p>"Exact downtime for a service that relies on others, with shared parts counted once"</p>
       </hgroup>
+      <Toolbar/>
     </header>
+    if state.is_saved_plan_unreadable {
+      <p class="alert warning" role="alert">
+        "The plan saved in this browser couldn't be read, so this is an example."
+      </p>
+    }
     <main>
       <div class="results">
         <Verdict/>
         <Diagram/>
       </div>
     </main>
+    <toasts.ToastList/>
+    <tooltips.Tooltips/>
   </div>
 }

@@ -75,3 +75,35 @@ test "selecting a shared part marks it in every place" {
   expect tab.texts(css(".twin strong")) == List.filled(3, "Tallinn data center")
   expect tab.count(css(".tile[aria-current=true]")) == 1
 }
+
+test "a change can be undone and redone, by the buttons or the keys" {
+  tab = open_tab("/")
+  tab.click("Promise 99.9%")
+  expect tab.is_disabled("Undo")
+  tab.click("Promise 99%")
+  tab.click("Promise 99.5%")
+  tab.click("Undo")
+  expect tab.value("Monthly promise") == "99"
+  tab.press("ctrl+z")
+  expect tab.value("Monthly promise") == "99.9" and tab.is_disabled("Undo")
+  tab.press("ctrl+shift+z")
+  tab.click("Redo")
+  expect tab.value("Monthly promise") == "99.5" and tab.is_disabled("Redo")
+}
+
+test "the plan is kept after a reload, and Undo can't erase another tab's work" {
+  (first, second) = (open_tab("/"), open_tab("/"))
+  first.click("Promise 99%")
+  expect second.value("Monthly promise") == "99" and first.is_enabled("Undo")
+  second.click("Promise 99.5%")
+  expect first.value("Monthly promise") == "99.5" and first.is_disabled("Undo")
+  first.reload()
+  expect first.value("Monthly promise") == "99.5"
+}
+
+test "a saved plan that can't be read gives way to the example, with a warning" {
+  tab = open_tab("/")
+  tab.store(:local, "uptime-plan", `{"promise": 99}`)
+  tab.reload()
+  expect tab.has_text(role(:alert), "couldn't be read") and verdict(tab)[1] == "53.39 min"
+}

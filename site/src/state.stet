@@ -1,12 +1,29 @@
 // The plan that's open, and all that follows from it. Only the functions here can change it.
+import storage
+import extra/undo { History }
+import widgets/toasts
 import ./rules/blocks { Block }
+import ./rules/edits { Edit }
 import ./rules/examples { Example }
-import ./rules/percent { Percent }
+import ./rules/plan as plans { Plan }
 import ./rules/report
 
-pub var plan = Example.benefit.plan()
+// Undo would erase what another tab has done, so a change from there clears the history.
+live saved = storage.slot(
+  "uptime-plan",
+  Example.benefit.plan(),
+  from_text: read_saved,
+  to_text: Plan.write,
+  on.outside_change: @history.clear(),
+)
+
+var history = History<Plan>.new(max_steps: 200)
 var selected_id: Int? = none
 
+pub live plan = @saved.value
+pub live is_saved_plan_unreadable = @saved.is_unreadable
+pub live can_undo = @history.can_undo()
+pub live can_redo = @history.can_redo()
 pub live outlook = report.of(@plan)
 pub live group_uptimes = report.group_uptimes(@plan)
 pub live shared_parts = @plan.shared_parts()
@@ -17,4 +34,33 @@ pub live selected_part: Int? = if @selected is :place(place) { place.part } else
 
 pub fn select(block: Int) { @selected_id = block }
 
-pub fn set_promise(promise: Percent) { @plan.promise = promise }
+// Makes an edit as one step to undo. If it's refused, this says why and returns false.
+pub fn change(edit_to_make: Edit) -> ignorable Bool {
+  after = edits.apply(@plan, edit_to_make) catch refusal {
+    toasts.show(refusal.advice, kind: :error)
+    return false
+  }
+
+  keep(after)
+  true
+}
+
+fn keep(next: Plan) {
+  if next == @plan { return }
+  @history.record(@plan)
+  @saved.set(next)
+}
+
+pub fn undo() {
+  var earlier = copy @plan
+  if @history.undo(edit earlier) { @saved.set(earlier) }
+}
+
+pub fn redo() {
+  var later = copy @plan
+  if @history.redo(edit later) { @saved.set(later) }
+}
+
+fn read_saved(text: Str) -> Plan? {
+  plans.read(text) catch _ { none }
+}

@@ -32,7 +32,7 @@ view Promise() {
     <PercentField
       current={state.plan.promise}
       label="Monthly promise"
-      on.enter={state.set_promise(value)}
+      on.enter={state.change(:set_promise(value))}
     />
     <p class="allowed">
       "Allows {minutes.show(minutes.down_at(state.plan.promise))} of downtime in 30 days"
@@ -43,7 +43,7 @@ view Promise() {
           class="small"
           aria-label="Promise {percent.show(promise)}"
           aria-pressed={promise == state.plan.promise}
-          on.click={state.set_promise(promise)}
+          on.click={state.change(:set_promise(promise))}
         >
           {percent.digits(promise)}
         </button>
