@@ -20,11 +20,11 @@ main { display: grid; grid-template-columns: minmax(0, 1fr) 21rem; gap: 1rem; al
 .field input { width: 100%; min-width: 0; }
 
 [data-hue="1"] { --hue-tint: var(--tint-4); --hue-ink: var(--ink-4); }
-[data-hue="2"] { --hue-tint: var(--tint-2); --hue-ink: var(--ink-2); }
+[data-hue="2"] { --hue-tint: var(--tint-3); --hue-ink: var(--ink-3); }
 [data-hue="3"] { --hue-tint: var(--tint-5); --hue-ink: var(--ink-5); }
-[data-hue="4"] { --hue-tint: var(--tint-3); --hue-ink: var(--ink-3); }
-[data-hue="5"] { --hue-tint: var(--tint-6); --hue-ink: var(--ink-6); }
-[data-hue="6"] { --hue-tint: var(--tint-1); --hue-ink: var(--ink-1); }
+[data-hue="4"] { --hue-tint: var(--tint-6); --hue-ink: var(--ink-6); }
+[data-hue="5"] { --hue-tint: var(--tint-1); --hue-ink: var(--ink-1); }
+[data-hue="6"] { --hue-tint: var(--tint-2); --hue-ink: var(--ink-2); }
 .shared-mark { display: inline-flex; flex: none; align-items: center; gap: 0.2em; padding: 0 0.35em; border-radius: 1em; background: var(--hue-tint); color: var(--hue-ink); font-size: 0.85em; font-weight: 600; }
 .shared-mark svg { width: 1em; height: 1em; }
 

@@ -4,6 +4,7 @@ import widgets/toasts
 import widgets/tooltips
 import ./state
 import ./views/diagram { Diagram }
+import ./views/ranking { Ranking }
 import ./views/toolbar { Toolbar }
 import ./views/verdict { Verdict }
 
@@ -42,6 +43,7 @@ view Page() {
       <div class="results">
         <Verdict/>
         <Diagram/>
+        if state.outlook is :ready(report) { <Ranking report={report}/> }
       </div>
     </main>
     <toasts.ToastList/>

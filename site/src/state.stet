@@ -34,6 +34,8 @@ pub live selected_part: Int? = if @selected is :place(place) { place.part } else
 
 pub fn select(block: Int) { @selected_id = block }
 
+pub fn select_part(part: Int) { select((@plan.places_of(part).first() else return).id) }
+
 // Makes an edit as one step to undo. If it's refused, this says why and returns false.
 pub fn change(edit_to_make: Edit) -> ignorable Bool {
   after = edits.apply(@plan, edit_to_make) catch refusal {

@@ -92,7 +92,7 @@ fn part_for(edit draft: Plan, entry: Entry) -> Int {
 fn put_group(edit draft: Plan, changed: Group) { draft.service = replaced(draft.service, changed) }
 
 fn replaced(group: Group, changed: Group) -> Group {
-  if group.id == changed.id { return changed }
+  if group.id == changed.id { return copy changed }
   members = group.members.map(member => if member is :group(inner) {
     Block.group(replaced(inner, changed))
   } else {
@@ -142,7 +142,7 @@ fn attach(edit draft: Plan, id: Int, relation: Relation, entry: Entry) {
   } else {
     pair_id = first_free(draft.root().flattened().map(block => block.id()) + [added.id()])
     group.members[position] =
-      :group(Group { id: pair_id, name: "", rule, members: [group.members[position], added] })
+      :group(Group { id: pair_id, name: "", rule, members: [copy group.members[position], added] })
   }
 
   put_group(edit draft, group)

@@ -51,6 +51,12 @@ pub fn Plan.places_of(self, part: Int) -> List<Place> {
   @root().places().filter(place => place.part == part)
 }
 
+// Whether a block works while these parts are down and the rest are up.
+pub fn Plan.works_without(self, block: Block, down: [Int]) -> Bool {
+  ids = @parts.map(part => part.id)
+  block.is_working(ids, ids.map(id => not down.has(id)))
+}
+
 // The parts that appear in more than one place.
 pub fn Plan.shared_parts(self) -> List<Int> {
   places = @root().places()

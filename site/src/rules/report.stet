@@ -5,7 +5,8 @@ import ./minutes { Minutes }
 import ./percent { Percent }
 import ./plan { Plan }
 
-pub data Finding { part: Part, places: Int, influence: Influence }
+// A part is a single point of failure if it takes the service down while all the others are up.
+pub data Finding { part: Part, places: Int, is_single_point: Bool, influence: Influence }
 
 pub data Report {
   promise: Percent,
@@ -37,7 +38,12 @@ pub fn of(plan: Plan) -> Outlook {
 
   var ranking = List.filled_by(plan.parts.size, position => {
     part = plan.parts[position]
-    Finding { part, places: plan.places_of(part.id).size, influence: found.influences[position] }
+    Finding {
+      part,
+      places: plan.places_of(part.id).size,
+      is_single_point: not plan.works_without(plan.root(), [part.id]),
+      influence: found.influences[position],
+    }
   })
 
   ranking.sort_by(finding => finding.influence.rank)
@@ -53,6 +59,13 @@ pub fn of(plan: Plan) -> Outlook {
 }
 
 pub fn Report.allowed(self) -> Minutes { minutes.down_at(@promise) }
+
+// The percentage of a part's own downtime that takes the service down with it, when the service
+// would otherwise have worked. Engineers call this the part's Birnbaum importance.
+pub fn Finding.reach(self) -> F64 {
+  100.0 * F64((@influence.downtime_if_dead - @influence.downtime_if_perfect).units)
+    / F64(minutes.month.units)
+}
 
 fn uptimes_of(parts: [Part]) -> List<percent.Steps> {
   parts.map(part => percent.steps(part.uptime))

@@ -5,7 +5,7 @@ import ../rules/minutes { Minutes }
 import ../rules/percent { Percent }
 import ../rules/report { Report }
 import ../state
-import ./fields { PercentField }
+import ./entry { PercentField }
 
 const usual_promises: List<Percent> = [99, 99.5, 99.9, 99.95, 99.99]
 

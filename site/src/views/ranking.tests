@@ -1,0 +1,55 @@
+import test_tabs { css, open_tab, role }
+import ../helpers { enter, verdict }
+
+with test_tabs
+
+test "the parts are ranked by what they'd save, and equal savings share a rank" {
+  tab = open_tab("/")
+  expect tab.texts(css(".part button")) == [
+    "Tallinn data center", "X-Road gateway", "Unemployment Fund", "Health Insurance Fund",
+    "Tax and Customs Board", "Smart-ID", "Mobile-ID", "Business main", "Business backup",
+    "Population main", "Population backup", "Tartu data center",
+  ]
+  expect tab.texts(css(".rank")).join(" ") == "1 2 3 4 5 6 6 8 8 10 11 12"
+  expect tab.texts(css(".amount")).join(" ").replace(" min", "")
+    == "34.54 8.63 3.43 3.22 2.18 2.16 2.16 1.73 1.73 1.55 1.29 0.94"
+  expect tab.texts(css(".reach")).join(" ")
+    == "99.96% 99.90% 0.79% 1.49% 1.68% 1.00% 0.50% 1.00% 0.40% 1.20% 0.30% 1.08%"
+  expect tab.texts(css(".part:has(.danger) button")) == ["Tallinn data center", "X-Road gateway"]
+}
+
+test "each part says what it would need, or that no uptime would do" {
+  tab = open_tab("/")
+  expect tab.texts(css(".needed"))
+    == ["Try 99.9437%"] + List<Text>.filled(11, "Even 100% isn't enough")
+  tab.click("Promise 99.5%")
+  expect tab.texts(css(".needed")) == [
+    "99.5435%", "99.6033%", "51.6247%", "74.2134%", "77.3422%", "61.8149%", "23.6298%", "61.9146%",
+    "4.7863%", "68.2019%", "Any will do", "65.0268%",
+  ]
+}
+
+test "the needed uptime keeps the promise, and a step less doesn't" {
+  tab = open_tab("/")
+  tab.click("Raise Tallinn data center to 99.9437%")
+  expect verdict(tab)[0] == "We can promise 99.9%"
+  expect tab.count(css(".tile small", text: "99.9437%")) == 3
+  enter(tab, "Uptime of Tallinn data center", "99.9436")
+  expect verdict(tab)[0] == "We can't promise 99.9%"
+}
+
+test "an uptime takes effect when its field is left, and the field follows its part" {
+  tab = open_tab("/")
+  tab.type("Uptime of Tallinn data center", "100")
+  expect verdict(tab)[1] == "53.39 min"
+  tab.focus("Monthly promise")
+  expect verdict(tab)[1] == "18.85 min"
+  expect tab.texts(css(".part button"))[11] == "Tallinn data center"
+  expect tab.value("Uptime of X-Road gateway") == "99.98"
+}
+
+test "the table can be sorted by reach" {
+  tab = open_tab("/")
+  tab.click(role(:button, "Reach"))
+  expect tab.texts(css(".part button"))[..2] == ["Population backup", "Business backup"]
+}
