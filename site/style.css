@@ -28,7 +28,7 @@ main { display: grid; grid-template-columns: minmax(0, 1fr) 21rem; gap: 1rem; al
 .shared-mark { display: inline-flex; flex: none; align-items: center; gap: 0.2em; padding: 0 0.35em; border-radius: 1em; background: var(--hue-tint); color: var(--hue-ink); font-size: 0.85em; font-weight: 600; }
 .shared-mark svg { width: 1em; height: 1em; }
 
-@media (max-width: 990px) {
+@media (max-width: 1100px) {
   .page { padding-inline: 0.75rem; }
   main { grid-template-columns: minmax(0, 1fr); }
 }

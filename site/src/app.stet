@@ -4,6 +4,7 @@ import widgets/toasts
 import widgets/tooltips
 import ./state
 import ./views/diagram { Diagram }
+import ./views/inspector { Inspector }
 import ./views/ranking { Ranking }
 import ./views/toolbar { Toolbar }
 import ./views/verdict { Verdict }
@@ -45,6 +46,7 @@ view Page() {
         <Diagram/>
         if state.outlook is :ready(report) { <Ranking report={report}/> }
       </div>
+      <aside><Inspector/></aside>
     </main>
     <toasts.ToastList/>
     <tooltips.Tooltips/>

@@ -8,7 +8,7 @@ with test_tabs
 test "the first example misses its promise, and the page says what would help" {
   tab = open_tab("/")
   expect verdict(tab) == ["We can't promise 99.9%", "53.39 min", "10.19 min", "99.8764%"]
-  expect tab.is_visible("Allows 43.20 min of downtime in 30 days")
+  expect tab.is_visible("Allows 43.20 min in 30 days")
   expect tab.texts(css(".insights li")) == [
     "Improving Tallinn data center would save the most, up to 34.54 min. At 99.9437% it would meet the promise.",
     "2 shared parts are each counted once. Counting every place separately would give 19.77 min, which is too hopeful.",

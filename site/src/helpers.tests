@@ -6,3 +6,9 @@ pub fn enter(tab: BrowserTab, field: Str, text: Str) {
 }
 
 pub fn verdict(tab: BrowserTab) -> List<Text> { tab.texts(css(".answer h2, .figures dd")) }
+
+pub fn add_part(tab: BrowserTab, button: Str, name: Str, uptime: Str? = none) {
+  tab.type("Part to add", name)
+  if uptime is some(typed) { tab.type("Its uptime", typed) }
+  tab.click(button)
+}

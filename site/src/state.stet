@@ -47,6 +47,12 @@ pub fn change(edit_to_make: Edit) -> ignorable Bool {
   true
 }
 
+// Why an edit would be refused, if it would be.
+pub fn problem_with(within: Plan, edit_to_make: Edit) -> Text? {
+  _ = edits.apply(within, edit_to_make) catch refusal { return refusal.advice }
+  none
+}
+
 fn keep(next: Plan) {
   if next == @plan { return }
   @history.record(@plan)

@@ -9,10 +9,10 @@ import ./plan { Plan, Refusal }
 pub data Entry { name: Text, uptime: Percent }
 
 // How a part that's added stands to the one that's there.
-pub table Relation | label: Str   | hint: Str {
-  backup           | "Backup"     | "Either one will do in this place."
-  dependency       | "Also needs" | "Both must work in this place."
-  replacement      | "Replace"    | "It takes over in this place only."
+pub table Relation | label: Str   | button: Str          | hint: Str {
+  backup           | "Backup"     | "Add the backup"     | "In this place, either part will do."
+  dependency       | "Also needs" | "Add the dependency" | "In this place, both parts must work."
+  replacement      | "Swap"       | "Swap it in"         | "Another part takes over in this place only."
 }
 
 pub type Edit =

@@ -69,7 +69,7 @@ pub fn Plan.name_of(self, block: Block) -> Text {
     :place(place) => @part(place.part).name
     :group(group) if not group.name.is_empty() => group.name
     :group(group) if group.id == @service.id => "The service"
-    :group(_) => "Group with {@part((block.places().first() else return "Empty group").part).name}"
+    :group(_) => "{@part((block.places().first() else return "Empty group").part).name} group"
   }
 }
 

@@ -10,7 +10,7 @@ var window_width = Window.size().0
 
 // This follows the page's columns in style.css. It needn't be exact, since the drawing is scaled to
 // fit.
-live room = if @window_width > 990 {
+live room = if @window_width > 1100 {
   (@window_width - 375).clamp(940, 1125)
 } else {
   @window_width - 25

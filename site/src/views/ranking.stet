@@ -59,7 +59,7 @@ pub view Ranking(report: Report) {
       <b>"Uptime needed"</b>
       " is the least that keeps {percent.show(report.promise)} if no other part changes."
     </p>
-    <data_table.Table table={@table} label="Parts by influence" class="in-pane">
+    <data_table.Table table={@table} label="Parts by influence">
       view cell(row, field) { <Cell row={row} field={field}/> }
     </data_table.Table>
   </section>

@@ -2,21 +2,21 @@
 
 .promise {
   display: grid;
-  gap: 0.6rem;
+  gap: 0.5rem;
   align-content: start;
-  padding: 1.25rem;
+  padding: 1rem 1.25rem;
   border-inline-end: 1px solid var(--border);
 }
 
 .promise :global(input) { font-size: 1.9rem; font-weight: 650; height: 3.25rem; }
 .promise :global(.input) { height: auto; font-size: 1.25rem; }
-.allowed { color: var(--muted-foreground); font-size: 0.875rem; }
+.allowed { color: var(--muted-foreground); font-size: 0.82rem; }
 .usual { display: flex; flex-wrap: wrap; gap: 0.25rem; }
 .usual button { flex: 1; min-width: 0; padding-inline: 0.25rem; font-size: 0.75rem; }
 
-.answer { --tone: var(--success); display: grid; gap: 0.8rem; align-content: start; padding: 1.1rem 1.5rem; }
+.answer { --tone: var(--success); display: grid; gap: 0.8rem; align-content: start; padding: 1rem 1.5rem 0.8rem; }
 .answer.broken { --tone: var(--destructive); }
-.answer.waiting { --tone: var(--muted-foreground); align-content: center; min-height: 15rem; }
+.answer.waiting { --tone: var(--muted-foreground); align-content: center; }
 .answer h2 { display: flex; align-items: center; gap: 0.5rem; color: var(--tone); font-size: 1.4rem; }
 
 .figures { display: flex; flex-wrap: wrap; gap: 0.5rem 2.5rem; margin: 0; }
@@ -32,8 +32,10 @@
 .limit span { position: absolute; right: 0.45rem; bottom: -0.15rem; font-size: 0.75rem; white-space: nowrap; }
 .limit.early span { right: auto; left: 0.35rem; }
 
-.insights { display: grid; gap: 0.3rem; margin: 0; padding: 0; font-size: 0.875rem; }
-.insights li { display: flex; gap: 0.5rem; margin: 0; }
+.insights { display: grid; grid-column: 1 / -1; gap: 0.2rem; margin: 0; padding: 0.6rem 1.25rem; border-top: 1px solid var(--border); font-size: 0.85rem; }
+.insights li { display: flex; gap: 0.5rem; max-width: none; margin: 0; overflow-wrap: anywhere; }
+h2, p { margin: 0; }
+.usual [aria-pressed="true"] { background: var(--primary); color: var(--primary-foreground); }
 .insights :global(svg) { flex: none; margin-top: 0.2em; color: var(--muted-foreground); }
 
 @media (max-width: 44rem) {

@@ -34,9 +34,7 @@ view Promise() {
       label="Monthly promise"
       on.enter={state.change(:set_promise(value))}
     />
-    <p class="allowed">
-      "Allows {minutes.show(minutes.down_at(state.plan.promise))} of downtime in 30 days"
-    </p>
+    <p class="allowed">"Allows {minutes.show(minutes.down_at(state.plan.promise))} in 30 days"</p>
     <div class="usual" role="group" aria-label="Usual promises">
       for promise in usual_promises {
         <button
@@ -78,13 +76,13 @@ view Answer(report: Report) {
       <div><dt>"The most we can promise"</dt><dd>{percent.show(report.availability)}</dd></div>
     </dl>
     <Budget downtime={report.downtime} allowed={report.allowed()}/>
-    <ul class="insights">
-      <li><Icon name={icons.wrench}/><span>{best_improvement(report)}</span></li>
-      if cost_of_sharing(report) is some(sentence) {
-        <li><Icon name={icons.link}/><span>{sentence}</span></li>
-      }
-    </ul>
   </div>
+  <ul class="insights">
+    <li><Icon name={icons.wrench}/><span>{best_improvement(report)}</span></li>
+    if cost_of_sharing(report) is some(sentence) {
+      <li><Icon name={icons.link}/><span>{sentence}</span></li>
+    }
+  </ul>
 }
 
 // A bar as long as the expected downtime, with a mark where the promise runs out.

@@ -1,0 +1,108 @@
+import test_tabs { BrowserTab, css, open_tab, role }
+import ../helpers { add_part, enter, verdict }
+import ../rules/examples { Example }
+
+with test_tabs
+
+fn open_example(example: Example) -> BrowserTab {
+  tab = open_tab("/")
+  tab.store(:local, "uptime-plan", example.plan().write())
+  tab
+}
+
+test "a service is built up from nothing" {
+  set_time_limit(120s)
+  tab = open_example(:blank)
+  expect verdict(tab) == ["The plan isn't finished"]
+  add_part(tab, "Add a part", "Gateway", uptime: "99")
+  expect verdict(tab)[1] == "432.00 min"
+
+  tab.click("Add a group")
+  expect tab.is_focused("Group's name")
+  enter(tab, "Group's name", "Mirrors")
+  expect tab.has_text(css(".answer"), "“Mirrors” is empty.") and tab.count(css(".ranking")) == 0
+  for name in ["A", "B", "C"] { add_part(tab, "Add a part", name, uptime: "90") }
+
+  // The gateway's 0.99 is multiplied by 0.999, then by 0.972, and then by 0.729.
+  expect verdict(tab)[3] == "98.901%"
+  tab.click("At least")
+  expect verdict(tab)[3] == "96.228%"
+  tab.type("Number that must work", "3")
+  expect verdict(tab)[3] == "72.171%"
+  tab.click("One")
+  tab.click("All")
+  expect verdict(tab)[3] == "72.171%"
+}
+
+test "moving a backup out of the shared building keeps the promise" {
+  tab = open_example(:false_backup)
+  expect verdict(tab) == ["We can't promise 99.95%", "47.52 min", "25.92 min", "99.89%"]
+  tab.click(css("#place-7"))
+  expect tab.is_visible("It's down 43.20 min a month, in all 2 of its places at once.")
+  tab.click("Swap")
+  add_part(tab, "Swap it in", "Second building")
+
+  // Each site is down 0.01099 of the time, and 0.01099² of a month is 5.22 minutes.
+  expect verdict(tab) == ["We can promise 99.95%", "5.22 min", "16.38 min", "99.9879%"]
+  expect tab.count(css(".shared-mark")) == 0
+}
+
+test "a backup that names a part in use is that same part" {
+  tab = open_example(:false_backup)
+  tab.click(css("#place-4"))
+  tab.type("Its uptime", "not a number")
+  tab.type("Part to add", "data CENTER")
+  expect tab.value("Its uptime") == "99.9" and tab.is_disabled("Its uptime")
+  tab.click("Add the backup")
+  expect verdict(tab)[1] == "47.52 min" and tab.texts(css(".part .shared-mark")) == ["×3"]
+}
+
+test "a second need in one place makes only that site weaker" {
+  tab = open_example(:false_backup)
+  tab.click(css("#place-3"))
+  tab.click("Also needs")
+  add_part(tab, "Add the dependency", "Power", uptime: "50")
+
+  // That's 0.999 × (1 − 0.505 × 0.01).
+  expect verdict(tab)[3] == "99.3955%"
+}
+
+test "a half-filled form is explained, and keeps what was typed" {
+  tab = open_tab("/")
+  add_part(tab, "Add a part", "  ")
+  expect tab.texts(role(:alert)) == ["Give the part a name."]
+  add_part(tab, "Add a part", "DNS", uptime: "")
+  expect tab.texts(role(:alert)) == ["Enter a percentage, such as 99.95."]
+  expect tab.value("Part to add") == "DNS" and tab.is_disabled("Undo")
+}
+
+test "a part is renamed everywhere, but not to another's name" {
+  tab = open_tab("/")
+  tab.click(css("#place-8"))
+  enter(tab, "Part's name", "tartu data center")
+  expect tab.texts(role(:alert)) == ["Another part has that name."]
+  enter(tab, "Part's name", "Riigipilv")
+  expect tab.count(css(".tile strong", text: "Riigipilv")) == 3
+}
+
+test "an entry that's left by selecting another block goes to the part that it was for" {
+  tab = open_tab("/")
+  tab.click(css("#place-1"))
+  tab.type("Part's uptime", "97")
+  tab.click(css("#place-3"))
+  expect tab.value("Uptime of X-Road gateway") == "97" and tab.value("Part's uptime") == "99.5"
+}
+
+test "a group that needs more members than it has gives no figure" {
+  tab = open_tab("/")
+  for name in ["Tax and Customs Board", "Health Insurance Fund"] {
+    tab.click(css(".part button", text: name))
+    tab.click("Remove from here")
+  }
+
+  expect verdict(tab) == ["The plan isn't finished"]
+  expect tab.has_text(css(".answer"), "“Income checks” needs 2 members to work, but has only 1.")
+  tab.click("Undo")
+  tab.click("Undo")
+  expect verdict(tab)[1] == "53.39 min"
+}
