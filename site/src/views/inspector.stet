@@ -7,6 +7,7 @@ import ../rules/plan { Plan }
 import ../state
 import ./add_part { AddPart }
 import ./entry { Field, PercentField }
+import ./what_if { WhatIf }
 
 pub view Inspector() {
   <section class="inspector panel" aria-label="Selected block" tabindex="-1">
@@ -61,6 +62,7 @@ view PartEditor(place: Place) {
     "It's down {minutes.show(minutes.down_at(part.uptime))} a month"
     if places > 1 { ", in all {places} of its places at once." } else { "." }
   </p>
+  if state.outlook.finding(part.id) is some(finding) { <WhatIf finding={finding}/> }
   <div class="adding">
     <div class="segmented" role="group" aria-label="Add another part as">
       for choice in Relation.all {
