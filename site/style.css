@@ -14,6 +14,8 @@
 main { display: grid; grid-template-columns: minmax(0, 1fr) 21rem; gap: 1rem; align-items: start; }
 .results { display: grid; grid-template-columns: minmax(0, 1fr); gap: 1rem; }
 
+aside { position: sticky; top: 0.5rem; display: grid; grid-template-columns: minmax(0, 1fr); gap: 1rem; max-height: calc(100dvh - 1rem); overflow-y: auto; }
+
 .panel { padding: 1rem 1.25rem; border: 1px solid var(--border); border-radius: 0.75rem; background: var(--card); }
 .eyebrow { color: var(--muted-foreground); font-size: 0.72rem; font-weight: 650; letter-spacing: 0.06em; text-transform: uppercase; }
 .field { display: grid; gap: 0.2rem; min-width: 0; }
@@ -31,6 +33,11 @@ main { display: grid; grid-template-columns: minmax(0, 1fr) 21rem; gap: 1rem; al
 @media (max-width: 1100px) {
   .page { padding-inline: 0.75rem; }
   main { grid-template-columns: minmax(0, 1fr); }
+
+  /* In one column, the selected block comes straight after the diagram. */
+  .results, aside { display: contents; }
+  .ranking { order: 1; }
+  .outline { order: 2; }
 }
 .toolbar { --gap: 0.25rem; }
 .page > .alert { margin-bottom: 1rem; }

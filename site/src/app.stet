@@ -5,6 +5,7 @@ import widgets/tooltips
 import ./state
 import ./views/diagram { Diagram }
 import ./views/inspector { Inspector }
+import ./views/outline { Outline }
 import ./views/ranking { Ranking }
 import ./views/toolbar { Toolbar }
 import ./views/verdict { Verdict }
@@ -46,7 +47,10 @@ view Page() {
         <Diagram/>
         if state.outlook is :ready(report) { <Ranking report={report}/> }
       </div>
-      <aside><Inspector/></aside>
+      <aside>
+        <Outline/>
+        <Inspector/>
+      </aside>
     </main>
     <toasts.ToastList/>
     <tooltips.Tooltips/>

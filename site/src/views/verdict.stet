@@ -65,7 +65,7 @@ view Answer(report: Report) {
       if report.is_kept {
         <div>
           <dt>"To spare"</dt>
-          <dd class="margin">{minutes.show(report.allowed() - report.downtime)}</dd>
+          <dd class="margin">{minutes.show_spare(report.allowed() - report.downtime)}</dd>
         </div>
       } else {
         <div>

@@ -1,0 +1,42 @@
+import test_tabs { css, open_tab, role }
+import ../helpers { verdict }
+
+with test_tabs
+
+test "the outline lists the blocks, and selects one" {
+  tab = open_tab("/")
+  expect tab.texts(role(:treeitem)) == [
+    "X-Road gateway 99.98%",
+    "Sign-in One of 2",
+    "Population Register One of 2",
+    "Business Register One of 2",
+    "Income checks At least 2 of 3",
+  ]
+  tab.click(css("[role=treeitem]", text: "Sign-in One of 2"))
+  expect tab.value("Group's name") == "Sign-in"
+  tab.click("Add to the service")
+  expect tab.value("Group's name") == "Parental benefit application"
+}
+
+test "a part that's dragged into a group of alternatives is no longer needed by itself" {
+  tab = open_tab("/")
+  tab.drag(
+    css("[role=treeitem]", text: "X-Road gateway 99.98%"),
+    css("[role=treeitem]", text: "Sign-in One of 2"),
+  )
+
+  // Of the 44.76 minutes that were left with a perfect gateway, sign-in had caused 2.16.
+  expect tab.texts(css(".frame small"))[0] == "One of 3 · 99.9999%"
+  expect verdict(tab)[..3] == ["We can promise 99.9%", "42.60 min", "0.60 min"]
+  tab.click("Undo")
+  expect verdict(tab)[1] == "53.39 min" and tab.is_disabled("Undo")
+}
+
+test "the keys put a block in another order, which changes no figure" {
+  tab = open_tab("/")
+  tab.click(css("[role=treeitem]", text: "X-Road gateway 99.98%"))
+  tab.press("alt+shift+down")
+  expect tab.texts(css(".tile strong"))[..4]
+    == ["Smart-ID", "Mobile-ID", "X-Road gateway", "Population main"]
+  expect verdict(tab)[1] == "53.39 min"
+}
