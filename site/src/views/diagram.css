@@ -49,3 +49,15 @@ small { color: var(--muted-foreground); font-size: 0.92em; font-variant-numeric:
 
 .terminal { left: calc(var(--x) * var(--px)); top: calc(var(--y) * var(--px)); padding: 0.35em 0.6em; border-radius: 2em; background: var(--foreground); color: var(--background); font-size: calc(11 * var(--px)); font-weight: 600; line-height: 1.2; translate: -60% -50%; }
 .terminal:last-child { translate: -40% -50%; }
+
+.hint { max-width: none; min-height: 1.5rem; margin: -0.35rem 0 0; padding-inline: 1.25rem; color: var(--muted-foreground); font-size: 0.85rem; }
+.hint button { min-height: 0; font-size: inherit; }
+.drilling .saving { display: none; }
+.drilling polyline { stroke: var(--border); }
+.drilling .reached { stroke: var(--success-mark); stroke-width: 3; }
+.drilling .tile:not(:focus-visible) { outline: none; }
+.drilling .terminal { background: var(--success); }
+.drilling .terminal.failing { background: var(--destructive); text-decoration: line-through; }
+.frame.failing { border-color: color-mix(in srgb, var(--destructive) 45%, transparent); background: var(--destructive-soft); }
+.tile.failing { border-color: var(--destructive-fill); background: var(--destructive-fill); color: var(--destructive-foreground); }
+.tile.failing small { color: inherit; }

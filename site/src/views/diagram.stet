@@ -1,7 +1,8 @@
 // The block diagram. The wires are SVG, and the blocks are buttons that lie over them.
 import icons { Icon }
 import extra/zoomable { Zoomable }
-import ../rules/layout { Area, Drawing, Frame, Point, Tile }
+import ../drill
+import ../rules/layout { Area, Frame, Point, Tile, Wire }
 import ../rules/percent
 import ../state
 import ./marks { SharedMark, hue_among }
@@ -17,6 +18,7 @@ live room = if @window_width > 1100 {
 }
 
 live drawing = layout.draw(state.plan.service, @room)
+live is_service_down = drill.failing.has(state.plan.service.id)
 
 task follow_window {
   loop {
@@ -33,14 +35,28 @@ pub view Diagram() {
           {state.plan.name_of(state.plan.root())}
         </button>
       </h2>
+      <div class="segmented" role="group" aria-label="What pressing a part does">
+        <button aria-pressed={not drill.is_on} on.click={drill.switch(false)}>
+          <Icon name={icons.pencil}/>"Edit"
+        </button>
+        <button aria-pressed={drill.is_on} on.click={drill.switch(true)}>
+          <Icon name={icons.zap_off}/>"Try an outage"
+        </button>
+      </div>
     </header>
+    <Hint/>
     <Zoomable label="Block diagram">
-      <div class="drawing" style.--width={@drawing.width} style.--height={@drawing.height}>
+      <div
+        class="drawing"
+        class.drilling={drill.is_on}
+        style.--width={@drawing.width}
+        style.--height={@drawing.height}
+      >
         for frame in @drawing.frames key frame.group.id { <GroupFrame frame={frame}/> }
         <Wires/>
         for tile in @drawing.tiles key tile.place.id { <PartTile tile={tile}/> }
         <Terminal at={@drawing.start}>"Request"</Terminal>
-        <Terminal at={@drawing.end}>"Answer"</Terminal>
+        <Terminal at={@drawing.end} class.failing={@is_service_down}>"Answer"</Terminal>
       </div>
     </Zoomable>
     <footer>
@@ -50,10 +66,34 @@ pub view Diagram() {
   </section>
 }
 
+view Hint() {
+  <p class="hint" role="status">
+    if not drill.is_on {
+      "Select a block to change it. A request needs a way through from start to finish."
+    } else if drill.down.is_empty() {
+      "Press a part to switch it off, in every place at once."
+    } else {
+      if @is_service_down {
+        <b class="danger">"The service is down"</b>
+      } else {
+        <b class="success">"The service still works"</b>
+      }
+      " with {drill.down.size.with_noun("part", "parts")} off. "
+      <button class="link" on.click={drill.restore_all()}>"Restore all"</button>
+    }
+  </p>
+}
+
+fn points_of(wire: Wire) -> Text { wire.points.map(point => "{point.x},{point.y}").join(" ") }
+
+// Wires overlap at a rail, so those that a request reaches are drawn again, on top.
 view Wires() {
   <svg class="wires" viewBox="0 0 {@drawing.width} {@drawing.height}" aria-hidden="true">
+    for index, wire in @drawing.wires key index { <polyline points={points_of(wire)}/> }
     for index, wire in @drawing.wires key index {
-      <polyline points={wire.points.map(point => "{point.x},{point.y}").join(" ")}/>
+      if drill.is_on and not wire.after.any(block => drill.failing.has(block)) {
+        <polyline class="reached" points={points_of(wire)}/>
+      }
     }
     for frame in @drawing.frames key frame.group.id {
       gate = frame.gate else continue
@@ -77,6 +117,7 @@ view GroupFrame(frame: Frame) {
   <Placed
     class="plain frame"
     class.unfinished={@group.is_unfinished()}
+    class.failing={drill.failing.has(@group.id)}
     area={frame.area}
     aria-label="{state.plan.name_of(:group(@group))}: {@group.rule_text()}"
     aria-current={state.selected.id() == @group.id}
@@ -92,6 +133,7 @@ view GroupFrame(frame: Frame) {
   </Placed>
 }
 
+// Two quick presses switch a part off and on again, so they mustn't zoom the picture.
 view PartTile(tile: Tile) {
   part = state.plan.parts.first_where(it => it.id == tile.place.part) else return
 
@@ -99,19 +141,25 @@ view PartTile(tile: Tile) {
     id="place-{tile.place.id}"
     class="plain tile"
     class.twin={state.selected_part == part.id}
+    class.failing={drill.failing.has(tile.place.id)}
     area={tile.area}
     data-hue={hue_among(state.shared_parts, part.id)}
     aria-current={state.selected.id() == tile.place.id}
-    on.click={state.select(tile.place.id)}
+    aria-pressed={if drill.is_on { some(drill.down.has(part.id)) } else { none }}
+    on.click={if drill.is_on { drill.toggle(part.id) } else { state.select(tile.place.id) }}
+    on.pointerdown={if drill.is_on { event.stop_propagation() }}
   >
     <strong>{part.name}</strong>
     <span class="details">
-      <small>{percent.show(part.uptime)}</small><SharedMark part={part.id}/>
+      <small>
+        if drill.down.has(part.id) { "Off" } else { {percent.show(part.uptime)} }
+      </small>
+      <SharedMark part={part.id}/>
     </span>
     <span class="saving" style.width="{state.outlook.bar_length(part.id)}%"></span>
   </Placed>
 }
 
-view Terminal(at: Point, children: view()) {
-  <span class="terminal" style.--x={at.x} style.--y={at.y}>children()</span>
+view Terminal(at: Point, children: view(), ...span) {
+  <span class="terminal" style.--x={at.x} style.--y={at.y} ...>children()</span>
 }

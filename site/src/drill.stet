@@ -1,0 +1,34 @@
+// An outage drill, in which parts are switched off to see what stops working. It never changes the
+// plan.
+import ./state
+
+pub var is_on = false
+pub var down = List<Int>()
+
+live part_ids = state.plan.parts.map(part => part.id)
+
+// The ids of the blocks that don't work.
+pub live failing = Set.of(
+  state.plan.root()
+    .flattened()
+    .filter(block => @is_on and not state.plan.works_without(block, @down))
+    .map(block => block.id())
+)
+
+// A new part can get the id of one that has gone, so a change of parts starts the drill again.
+task follow_parts {
+  restart on @part_ids
+
+  restore_all()
+}
+
+pub fn switch(on: Bool) {
+  @is_on = on
+  restore_all()
+}
+
+pub fn restore_all() { @down = [] }
+
+pub fn toggle(part: Int) {
+  if @down.has(part) { @down.retain(other => other != part) } else { @down.push(part) }
+}
