@@ -41,3 +41,5 @@ aside { position: sticky; top: 0.5rem; display: grid; grid-template-columns: min
 }
 .toolbar { --gap: 0.25rem; }
 .page > .alert { margin-bottom: 1rem; }
+.small-print { padding: 1rem 0.25rem 0; color: var(--muted-foreground); font-size: 0.8rem; }
+.small-print p { max-width: 58rem; margin: 0.25rem 0; }

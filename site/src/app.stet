@@ -1,8 +1,12 @@
 // An availability calculator. Its rules are in rules/, and what it draws is in views/.
+import router
+import site
+import widgets/dialog
 import widgets/shortcuts { Command }
 import widgets/toasts
 import widgets/tooltips
 import ./state
+import ./transfer
 import ./views/diagram { Diagram }
 import ./views/inspector { Inspector }
 import ./views/outline { Outline }
@@ -10,12 +14,20 @@ import ./views/ranking { Ranking }
 import ./views/toolbar { Toolbar }
 import ./views/verdict { Verdict }
 
+const config = site.Config { base: "./" }
+
 type Shortcut = undo | redo
 
 const commands = [
   Command { id: Shortcut.undo, label: "Undo", keys: "mod+z" },
   Command { id: Shortcut.redo, label: "Redo", keys: "mod+shift+z" },
 ]
+
+task follow_links {
+  restart on router.fragment()
+
+  transfer.open_link()
+}
 
 view Page() {
   var listener = shortcuts.Listener()
@@ -52,6 +64,13 @@ view Page() {
         <Inspector/>
       </aside>
     </main>
+    <footer class="small-print">
+      <p>
+        "The figures are exact if different parts fail independently, so anything that takes several down together belongs in the plan as a shared part. They're averages over 30-day months, and any one month can be worse."
+      </p>
+      <p>"The examples' uptimes and hosting are made up. Your plan stays in this browser."</p>
+    </footer>
+    <dialog.ConfirmDialog/>
     <toasts.ToastList/>
     <tooltips.Tooltips/>
   </div>

@@ -53,6 +53,12 @@ pub fn problem_with(within: Plan, edit_to_make: Edit) -> Text? {
   none
 }
 
+// Takes up another plan, which must have been checked, as one step to undo.
+pub fn open(other: Plan) {
+  keep(other)
+  @selected_id = none
+}
+
 fn keep(next: Plan) {
   if next == @plan { return }
   @history.record(@plan)

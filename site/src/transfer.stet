@@ -1,0 +1,74 @@
+// Plans that come and go: examples, files and links.
+import browser
+import codec
+import json
+import router
+import widgets/dialog
+import widgets/toasts
+import ./rules/examples { Example }
+import ./rules/plan { Plan }
+import ./state
+
+// A plan of the largest size takes a fraction of this.
+const max_bytes = 500_000
+
+// A link has the plan after its "#", which a browser never sends to a server.
+const link_prefix = "plan="
+
+// Undo doesn't outlast a reload, so this asks before it replaces any work.
+action offer(incoming: Plan) {
+  queue if running
+
+  has_work = state.plan != incoming and not Example.all.any(example => example.plan() == state.plan)
+  if has_work {
+    question = "Replace “{state.plan.name_of(state.plan.root())}”?"
+    detail = "This browser keeps one plan. To keep the current one too, download it first."
+    if not await dialog.confirm(question, detail: detail, accept: "Replace", is_destructive: true) {
+      return
+    }
+  }
+
+  state.open(incoming)
+}
+
+fn offer_text(text: Str?, source: Str) {
+  incoming = plan.read(text else "") catch refusal {
+    return toasts.show("The {source} couldn't be opened. {refusal.advice}", kind: :error)
+  }
+
+  offer(incoming)
+}
+
+pub fn open_example(example: Example) { offer(example.plan()) }
+
+pub action open_file(file: File) {
+  queue if running
+
+  text: Text? = if Files.size(file) > max_bytes { none } else { await Files.read_text(file) }
+  offer_text(text, "file")
+}
+
+pub fn download() {
+  Files.download(File([json.pretty(state.plan.write())], "uptime-plan.json"))
+}
+
+pub action copy_link() {
+  skip if running
+
+  link =
+    "{window.origin}{router.url.cut('#').0}#{link_prefix}{codec.base64_url(state.plan.write())}"
+  if await Clipboard.write(link) {
+    toasts.show("The link is copied. It holds the whole plan as it is now.", kind: :success)
+  } else {
+    toasts.show("This browser wouldn't copy the link. Download the plan instead.", kind: :error)
+  }
+}
+
+// The plan is then taken out of the address, or a reload would offer it again over newer work.
+pub fn open_link() {
+  fragment = router.fragment()
+  encoded = fragment.strip_prefix(link_prefix) else return
+  bytes = codec.from_base64_exact(encoded, codec.base64_url_safe) else []
+  offer_text(if bytes.size > max_bytes { none } else { bytes.utf8() }, "link")
+  router.replace("/")
+}
