@@ -4,8 +4,8 @@
 import ./blocks { Block, works }
 import ./condition { Condition, holds }
 
-// A diagram this large takes about a second to build and weigh.
-const max_forks = 20_000
+// A diagram this large takes most of a second to build and weigh.
+pub const max_forks = 20_000
 
 // Where to go in the next layer, by the state of this layer's part.
 pub data Fork { if_up: Size, if_down: Size }
@@ -45,7 +45,7 @@ pub spec fn follow(decisions: Decisions, node: Int, position: Int, is_up: [Bool]
 }
 
 // The diagram for a block, which starts at node 0.
-pub fn of(block: Block, parts: [Int]) -> Decisions {
+pub fn of(block: Block, parts: [Int], fork_limit: Int = max_forks) -> Decisions {
   claim if succeeds { depth(result) == parts.size }
   claim if succeeds {
     every is_up: List<Bool> {
@@ -53,7 +53,7 @@ pub fn of(block: Block, parts: [Int]) -> Decisions {
     }
   }
 
-  build([condition.of(block, parts)], 0, parts.size, max_forks)
+  build([condition.of(block, parts)], 0, parts.size, fork_limit)
 }
 
 // Builds the layers for the parts from `position` on, starting with a node for each condition.

@@ -91,6 +91,16 @@ pub fn of(service: Block, parts: [Int], uptimes: [Steps], promise: Steps) -> For
   }
 }
 
+// The most that a block could promise by itself, for much less work than a whole forecast.
+pub fn availability_alone(block: Block, parts: [Int], uptimes: [Steps], fork_limit: Int) -> Steps {
+  require parts.size == uptimes.size
+  claim if succeeds {
+    every promise: Steps { keeps(block, parts, uptimes, promise) == (promise <= result) }
+  }
+
+  availability_of(weighing.weigh(block, parts, uptimes, fork_limit: fork_limit))
+}
+
 spec fn is_influence(
   it: Influence,
   service: Block,

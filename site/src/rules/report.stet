@@ -8,6 +8,9 @@ import ./plan { Plan }
 // A part is a single point of failure if it takes the service down while all the others are up.
 pub data Finding { part: Part, places: Int, is_single_point: Bool, influence: Influence }
 
+// A plan can have many groups, so a label in the diagram gets less work than the verdict does.
+const forks_for_a_label = 1000
+
 pub data Report {
   promise: Percent,
   downtime: Minutes,
@@ -91,18 +94,18 @@ fn unshared(block: Block) -> Block {
   }
 }
 
-// The uptime of each group taken by itself, by the group's id. An unfinished one has none.
+// The uptime of each group taken by itself, by the group's id. An unfinished or tangled one has
+// none.
 pub fn group_uptimes(plan: Plan) -> Map<Int, Percent> {
   var uptimes = Map<Int, Percent>()
   for group in plan.root().groups() {
     block: Block = :group(group)
     if block.groups().any(inner => inner.is_unfinished()) { continue }
     ids = block.part_ids()
-    found = forecast.of(block, ids, uptimes_of(ids.map(id => plan.part(id))), 0) catch _ {
-      continue
-    }
-
-    uptimes[group.id] = percent.from_steps(found.availability)
+    own = uptimes_of(ids.map(id => plan.part(id)))
+    uptimes[group.id] = percent.from_steps(
+      forecast.availability_alone(block, ids, own, forks_for_a_label) catch _ { continue }
+    )
   }
 
   uptimes

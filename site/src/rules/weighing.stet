@@ -26,7 +26,12 @@ fn blended(uptime: Steps, if_up: Integer, if_down: Integer) -> Integer {
 pub data Weights { outage: Integer, whole: Integer, dependences: List<Dependence> }
 
 // Weighs an outage of the service, and how it depends on each part.
-pub fn weigh(service: Block, parts: [Int], uptimes: [Steps]) -> Weights {
+pub fn weigh(
+  service: Block,
+  parts: [Int],
+  uptimes: [Steps],
+  fork_limit: Int = decisions.max_forks,
+) -> Weights {
   require parts.size == uptimes.size
   claim if succeeds {
     result.outage.value() == outage_weight(service, parts, uptimes, [])
@@ -43,7 +48,7 @@ pub fn weigh(service: Block, parts: [Int], uptimes: [Steps]) -> Weights {
     }
   }
 
-  diagram = decisions.of(service, parts)
+  diagram = decisions.of(service, parts, fork_limit: fork_limit)
   start = [Integer.from_int(1)]
   Sweep { outages, dependences } = sweep(diagram, start, uptimes)
   proof weighs_every_combination(service, parts, uptimes, diagram, 0, [])
