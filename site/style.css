@@ -19,6 +19,7 @@ aside { position: sticky; top: 0.5rem; display: grid; grid-template-columns: min
 .panel { padding: 1rem 1.25rem; border: 1px solid var(--border); border-radius: 0.75rem; background: var(--card); }
 .eyebrow { color: var(--muted-foreground); font-size: 0.72rem; font-weight: 650; letter-spacing: 0.06em; text-transform: uppercase; }
 .field { display: grid; gap: 0.2rem; min-width: 0; }
+.field-problem { min-width: 0; padding: 0.25rem 0.6rem; border-color: var(--destructive); pointer-events: none; }
 .field input { width: 100%; min-width: 0; }
 
 [data-hue="1"] { --hue-tint: var(--tint-4); --hue-ink: var(--ink-4); }
@@ -36,8 +37,8 @@ aside { position: sticky; top: 0.5rem; display: grid; grid-template-columns: min
 
   /* In one column, the selected block comes straight after the diagram. */
   .results, aside { display: contents; }
-  .ranking { order: 1; }
-  .outline { order: 2; }
+  .outline { order: 1; }
+  .ranking { order: 2; }
 }
 .toolbar { --gap: 0.25rem; }
 .page > .alert { margin-bottom: 1rem; }

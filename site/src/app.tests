@@ -1,6 +1,6 @@
 // The figures for the first example were worked out apart from this code, as exact fractions over
 // all 4,096 combinations of its twelve parts.
-import test_tabs { css, open_tab, role }
+import test_tabs { becomes_true, css, open_tab, role }
 import ./helpers { enter, verdict }
 
 with test_tabs
@@ -29,7 +29,7 @@ test "the page says so when even a perfect part can't meet the promise" {
   tab = open_tab("/")
   tab.click("Promise 99.99%")
   expect tab.texts(css(".insights li"))[0]
-    == "Improving Tallinn data center would save the most, up to 34.54 min. But even a perfect part can't meet the promise, so more than one has to change."
+    == "Improving Tallinn data center would save the most, up to 34.54 min. But even a perfect part can't meet the promise alone."
   tab.click("Promise 99.5%")
   expect verdict(tab) == ["We can promise 99.5%", "53.39 min", "162.61 min", "99.8764%"]
 }
@@ -100,4 +100,26 @@ test "a saved plan that can't be read gives way to the example, with a warning" 
   tab.store(:local, "uptime-plan", `{"promise": 99}`)
   tab.reload()
   expect tab.has_text(role(:alert), "couldn't be read") and verdict(tab)[1] == "53.39 min"
+}
+
+test "the page fits a phone, and brings a selected block's panel into sight" {
+  tab = open_tab("/")
+  tab.resize(390, 800)
+  expect not tab.overflows_horizontally(css("html"))
+  tab.click(css("#place-1"))
+  expect becomes_true(2s, () => 0.0 <= tab.bounding_box("Part's name").y < 760.0)
+}
+
+test "no run of clicks and typing breaks the page" {
+  set_time_limit(120s)
+  open_tab("/").run_random_steps(60)
+}
+
+test "a mistake's message doesn't move the page under the next click" {
+  tab = open_tab("/")
+  tab.click(css(".part button", text: "Smart-ID"))
+  tab.type("Uptime of Unemployment Fund", "ann@example.com")
+  tab.click("Remove from here")
+  expect tab.count(css(".tile")) == 14
+  expect tab.texts(role(:alert)) == ["Enter a percentage, such as 99.95."]
 }

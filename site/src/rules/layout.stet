@@ -13,7 +13,7 @@ const lead = 14        // From that rail to the widest of them.
 const margin = 12
 const terminal_width = 60
 const row_gap = 28
-const bottom_margin = 44  // The buttons to zoom with go here.
+const bottom_margin = 50  // The buttons to zoom with go here.
 
 pub data Point { x: Int, y: Int }
 pub data Area { x: Int, y: Int, width: Int, height: Int }
@@ -37,6 +37,8 @@ pub data Drawing {
 
 // The room that a block takes. Its wire goes in and out `axis` below its top.
 data Extent { width: Int, height: Int, axis: Int }
+
+const tile_extent = Extent { width: tile_width, height: tile_height, axis: tile_height / 2 }
 
 // The service's line of blocks wraps as text does. The drawing is only wider than `room` if a
 // single block is.
@@ -112,8 +114,8 @@ fn top_of_members(group: Group) -> Int {
 }
 
 fn measure(block: Block) -> Extent {
-  :group(group) = block
-    else return Extent { width: tile_width, height: tile_height, axis: tile_height / 2 }
+  :group(group) = block else return tile_extent
+  if group.members.is_empty() { return tile_extent }
   (inside, side) = if group.rule == :all {
     (measure_line(group.members), padding)
   } else {
@@ -122,7 +124,7 @@ fn measure(block: Block) -> Extent {
 
   top = top_of_members(group)
   Extent {
-    width: max(inside.width, tile_width) + 2 * side,
+    width: inside.width + 2 * side,
     height: top + inside.height + padding,
     axis: top + inside.axis,
   }
@@ -141,7 +143,6 @@ fn measure_line(members: [Block]) -> Extent {
 
 // The wire meets a stack at its middle member, or halfway between the middle two.
 fn measure_stack(members: [Block]) -> Extent {
-  if members.is_empty() { return Extent { width: 0, height: 0, axis: 0 } }
   var width = 0, top = 0, axes = List<Int>()
   for member in members {
     extent = measure(member)

@@ -35,6 +35,7 @@ pub view AddPart(button: Str, edit_for: fn(Entry) -> Edit) {
   <form class="add-part" on.submit={submit()}>
     <div>
       <Combobox
+        id="part-to-add"
         aria-label="Part to add"
         placeholder="New or existing part"
         no_options=""

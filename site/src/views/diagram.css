@@ -3,6 +3,7 @@ header { display: flex; flex-wrap: wrap; align-items: center; justify-content: s
 h2 { min-width: 0; margin: 0; font-size: 1.05rem; overflow-wrap: anywhere; }
 footer { display: flex; flex-wrap: wrap; gap: 0.25rem 1.25rem; padding: 0.5rem 1.25rem; border-top: 1px solid var(--border); color: var(--muted-foreground); font-size: 0.78rem; }
 footer span { display: inline-flex; align-items: center; gap: 0.4rem; }
+.key-gate { width: 1.15rem; border: 1.5px solid var(--input); border-radius: 50%; font-size: 0.65rem; font-style: normal; font-weight: 700; line-height: calc(1.15rem - 3px); text-align: center; }
 .key-bar { width: 1.25rem; height: 4px; background: var(--saving); }
 
 /* Everything inside is sized in --px, which is one pixel of the layout at the drawing's scale. */
@@ -50,7 +51,7 @@ small { color: var(--muted-foreground); font-size: 0.92em; font-variant-numeric:
 .terminal { left: calc(var(--x) * var(--px)); top: calc(var(--y) * var(--px)); padding: 0.35em 0.6em; border-radius: 2em; background: var(--foreground); color: var(--background); font-size: calc(11 * var(--px)); font-weight: 600; line-height: 1.2; translate: -60% -50%; }
 .terminal:last-child { translate: -40% -50%; }
 
-.hint { max-width: none; min-height: 1.5rem; margin: -0.35rem 0 0; padding-inline: 1.25rem; color: var(--muted-foreground); font-size: 0.85rem; }
+.hint { max-width: none; min-height: 1.5rem; margin: 0; padding-inline: 1.25rem; color: var(--muted-foreground); font-size: 0.85rem; }
 .hint button { min-height: 0; font-size: inherit; }
 .drilling .saving { display: none; }
 .drilling polyline { stroke: var(--border); }

@@ -5,33 +5,22 @@ import ../drill
 import ../rules/layout { Area, Frame, Point, Tile, Wire }
 import ../rules/percent
 import ../state
+import ../viewport
 import ./marks { SharedMark, hue_among }
 
-var window_width = Window.size().0
-
-// This follows the page's columns in style.css. It needn't be exact, since the drawing is scaled to
-// fit.
-live room = if @window_width > 1100 {
-  (@window_width - 375).clamp(940, 1125)
-} else {
-  @window_width - 25
-}
-
-live drawing = layout.draw(state.plan.service, @room)
+live drawing = layout.draw(state.plan.service, viewport.diagram_width)
 live is_service_down = drill.failing.has(state.plan.service.id)
 
-task follow_window {
-  loop {
-    await Window.wait_for(["resize"])
-    @window_width = Window.size().0
-  }
+fn inspect(block: Int) {
+  state.select(block)
+  viewport.reveal_inspector()
 }
 
 pub view Diagram() {
   <section class="diagram panel" aria-label="Dependency blocks">
     <header>
       <h2>
-        <button class="plain" on.click={state.select(state.plan.service.id)}>
+        <button class="plain" on.click={inspect(state.plan.service.id)}>
           {state.plan.name_of(state.plan.root())}
         </button>
       </h2>
@@ -60,6 +49,7 @@ pub view Diagram() {
       </div>
     </Zoomable>
     <footer>
+      <span><i class="key-gate">"2"</i>"How many branches must work"</span>
       <span><Icon name={icons.link}/>"One part in several places"</span>
       <span><i class="key-bar"></i>"Downtime that improving it could save"</span>
     </footer>
@@ -69,7 +59,7 @@ pub view Diagram() {
 view Hint() {
   <p class="hint" role="status">
     if not drill.is_on {
-      "Select a block to change it. A request needs a way through from start to finish."
+      "Blocks in a line must all work, and stacked ones are alternatives. Select one to change it."
     } else if drill.down.is_empty() {
       "Press a part to switch it off, in every place at once."
     } else {
@@ -121,7 +111,7 @@ view GroupFrame(frame: Frame) {
     area={frame.area}
     aria-label="{state.plan.name_of(:group(@group))}: {@group.rule_text()}"
     aria-current={state.selected.id() == @group.id}
-    on.click={state.select(@group.id)}
+    on.click={inspect(@group.id)}
   >
     if frame.has_heading {
       if not @group.name.is_empty() { <strong>{@group.name}</strong> }
@@ -140,13 +130,14 @@ view PartTile(tile: Tile) {
   <Placed
     id="place-{tile.place.id}"
     class="plain tile"
+    title={part.name}
     class.twin={state.selected_part == part.id}
     class.failing={drill.failing.has(tile.place.id)}
     area={tile.area}
     data-hue={hue_among(state.shared_parts, part.id)}
     aria-current={state.selected.id() == tile.place.id}
     aria-pressed={if drill.is_on { some(drill.down.has(part.id)) } else { none }}
-    on.click={if drill.is_on { drill.toggle(part.id) } else { state.select(tile.place.id) }}
+    on.click={if drill.is_on { drill.toggle(part.id) } else { inspect(tile.place.id) }}
     on.pointerdown={if drill.is_on { event.stop_propagation() }}
   >
     <strong>{part.name}</strong>

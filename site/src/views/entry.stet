@@ -1,8 +1,12 @@
 // Fields that take effect at Enter or when they're left, so that half a number is never calculated.
+import page
+import widgets/floating
 import ../rules/percent { Percent }
 
 // `problem_with` says what's wrong with an entry. One that's refused stays in the field, with the
-// reason under it, until it's mended, or Escape is pressed, or the value changes some other way.
+// reason beside it, until it's mended, or Escape is pressed, or the value changes some other way.
+// The reason floats, since moving the page as a field is left would make the click that left it
+// miss.
 pub view Field(
   text: Str,
   label: Str,
@@ -13,6 +17,7 @@ pub view Field(
 ) {
   var draft: Text? = none
   var problem: Text? = none
+  var problem_id: HtmlName = "problem-{page.uuid()}"
 
   fn start_over() { (@draft, @problem) = (none, none) }
 
@@ -38,7 +43,7 @@ pub view Field(
         aria-invalid={@problem is not none}
         autocomplete="off"
         value={@draft else text}
-        on.input={@draft = value}
+        on.input={(@draft, @problem) = (value, none)}
         on.blur={submit()}
         on.keydown.enter={submit()}
         on.keydown.escape={start_over()}
@@ -46,7 +51,16 @@ pub view Field(
       />
       if not unit.is_empty() { <span class="muted">{unit}</span> }
     </div>
-    if @problem is some(message) { <small class="danger" role="alert">{message}</small> }
+    if @problem is some(message) {
+      <floating.Panel
+        id={@problem_id}
+        anchor={floating.element_before(@problem_id)}
+        placement={floating.Placement { side: :top }}
+        popup_class="field-problem"
+      >
+        <small class="danger" role="alert">{message}</small>
+      </floating.Panel>
+    }
   </div>
 }
 

@@ -10,12 +10,18 @@ import ./entry { Field, PercentField }
 import ./what_if { WhatIf }
 
 pub view Inspector() {
-  <section class="inspector panel" aria-label="Selected block" tabindex="-1">
+  <section id="inspector" class="inspector panel" aria-label="Selected block" tabindex="-1">
     match state.selected {
       :place(place) => <PartEditor key={(place.id, place.part)} place={place}/>
       :group(group) => <GroupEditor key={group.id} group={group}/>
     }
   </section>
+}
+
+// The group is selected next, and its own button appears under the pointer. So the second half of a
+// double click is ignored.
+fn remove(block: Int, around: Group, press: PointerEvent) {
+  if press.click_count <= 1 and state.change(:remove(block)) { state.select(around.id) }
 }
 
 // Says where the block is. The service itself isn't anywhere, and can't be removed.
@@ -30,7 +36,7 @@ view Heading(kind: Str, block: Int) {
         class="ghost icon small"
         aria-label="Remove from here"
         data-tip="Remove from here"
-        on.click={if state.change(:remove(block)) { state.select(around.id) }}
+        on.click={remove(block, around, event)}
       >
         <Icon name={icons.trash_2}/>
       </button>
@@ -60,7 +66,11 @@ view PartEditor(place: Place) {
   </div>
   <p class="note">
     "It's down {minutes.show(minutes.down_at(part.uptime))} a month"
-    if places > 1 { ", in all {places} of its places at once." } else { "." }
+    match places {
+      1 => "."
+      2 => ", in both of its places at once."
+      else => ", in all {places} of its places at once."
+    }
   </p>
   if state.outlook.finding(part.id) is some(finding) { <WhatIf finding={finding}/> }
   <div class="adding">
@@ -98,6 +108,7 @@ view GroupEditor(group: Group) {
   />
   <RulePicker group={group} on.pick={state.change(:set_rule(group.id, value))}/>
   <div class="adding">
+    <p class="note">"To share a part, pick one that's in the plan already."</p>
     <AddPart button="Add a part" edit_for={addition(group.id, _)}/>
     <button on.click={add_group()}>"Add a group"</button>
   </div>

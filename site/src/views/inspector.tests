@@ -38,7 +38,7 @@ test "moving a backup out of the shared building keeps the promise" {
   tab = open_example(:false_backup)
   expect verdict(tab) == ["We can't promise 99.95%", "47.52 min", "25.92 min", "99.89%"]
   tab.click(css("#place-7"))
-  expect tab.is_visible("It's down 43.20 min a month, in all 2 of its places at once.")
+  expect tab.is_visible("It's down 43.20 min a month, in both of its places at once.")
   tab.click("Swap")
   add_part(tab, "Swap it in", "Second building")
 
@@ -105,4 +105,11 @@ test "a group that needs more members than it has gives no figure" {
   tab.click("Undo")
   tab.click("Undo")
   expect verdict(tab)[1] == "53.39 min"
+}
+
+test "a double click on Remove doesn't take the group as well" {
+  tab = open_tab("/")
+  tab.click(css(".part button", text: "Smart-ID"))
+  tab.double_click("Remove from here")
+  expect tab.value("Group's name") == "Sign-in" and tab.count(css(".tile")) == 14
 }

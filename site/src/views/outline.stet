@@ -6,6 +6,7 @@ import ../rules/blocks { Block }
 import ../rules/percent
 import ../rules/plan { Plan }
 import ../state
+import ../viewport
 
 fn item_of(within: Plan, block: Block) -> trees.Item {
   item = trees.Item { id: "{block.id()}", label: within.name_of(block) }
@@ -27,25 +28,38 @@ fn move_block(move: Move) {
   state.change(:move(block_id(move.id), into, move.before.map(it => block_id(it))))
 }
 
+fn add_to_service() {
+  state.select(state.plan.service.id)
+  Window.focus("part-to-add")
+}
+
 pub view Outline() {
+  var picked: Int? = none
+
+  fn pick(block: Int) {
+    @picked = block
+    state.select(block)
+  }
+
+  // A tree scrolls to its selected row. In one column, that would pull the page away from the
+  // diagram.
+  live follows_selection = not viewport.is_one_column or @picked == state.selected.id()
   live items =
     trees.from_items(state.plan.service.members.map(member => item_of(state.plan, member)))
   live tree = tree_view.tree(
     @items,
-    selected: "{state.selected.id()}",
+    selected: if @follows_selection { "{state.selected.id()}" } else { "" },
     selects_branches: true,
-    on.select: state.select(block_id(value)),
+    on.select: pick(block_id(value)),
   )
 
   <section class="outline panel">
     <header>
       <h2 class="eyebrow">"Outline"</h2>
-      <button class="link" on.click={state.select(state.plan.service.id)}>
-        "Add to the service"
-      </button>
+      <button class="link" on.click={add_to_service()}>"Add to the service"</button>
     </header>
     if state.plan.service.members.is_empty() {
-      <p class="nothing">"Nothing yet. Add the first part below."</p>
+      <p class="nothing">"The parts that you add will be listed here."</p>
     } else {
       <Movable class="rows" tree={@tree} label="Outline" on.move={move_block(value)}/>
     }

@@ -6,6 +6,7 @@ import ../rules/percent { Percent }
 import ../rules/plan
 import ../rules/report { Finding, Report }
 import ../state
+import ../viewport
 import ./entry { PercentField }
 import ./marks { SharedMark }
 
@@ -33,6 +34,11 @@ fn row_of(finding: Finding) -> Row {
     needed: finding.influence.needed.map(percent.from_steps),
     is_single_point: finding.is_single_point,
   }
+}
+
+fn inspect(part: Int) {
+  state.select_part(part)
+  viewport.reveal_inspector()
 }
 
 pub view Ranking(report: Report) {
@@ -69,15 +75,17 @@ view Cell(row: Row, field: Str) {
   match field {
     "name" => <span class="part">
       <span class="rank">"{row.rank}"</span>
-      <button
-        class="link"
-        aria-current={state.selected_part == row.id}
-        on.click={state.select_part(row.id)}
-      >
-        {row.name}
-      </button>
-      <SharedMark part={row.id}/>
-      if row.is_single_point { <small class="danger">"Single point of failure"</small> }
+      <span class="about">
+        <button
+          class="link"
+          aria-current={state.selected_part == row.id}
+          on.click={inspect(row.id)}
+        >
+          {row.name}
+        </button>
+        <SharedMark part={row.id}/>
+        if row.is_single_point { <small class="danger">"Single point of failure"</small> }
+      </span>
     </span>
     "uptime" => <span class="uptime">
       <PercentField

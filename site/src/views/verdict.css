@@ -1,4 +1,4 @@
-.verdict { display: grid; grid-template-columns: 15.5rem minmax(0, 1fr); padding: 0; }
+.verdict { display: grid; grid-template-columns: 15.5rem minmax(0, 1fr); min-height: 14.85rem; padding: 0; }
 
 .promise {
   display: grid;

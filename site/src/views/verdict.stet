@@ -109,7 +109,7 @@ view NoAnswer(title: Str, reason: Str) {
 
 fn what_is_missing(group: Group) -> Text {
   name = if group.name.is_empty() { "A group" } else { "“{group.name}”" }
-  if group.members.is_empty() { return "{name} is empty. Add a part that it depends on." }
+  if group.members.is_empty() { return "{name} is empty. Add a part to it." }
   "{name} needs {group.needed()} members to work, but has only {group.members.size}. Add another, or ask for fewer."
 }
 
@@ -128,7 +128,7 @@ fn best_improvement(report: Report) -> Text {
     "Improving {best.part.name} would save the most, up to {minutes.show(best.influence.saving)}."
   if report.is_kept { return start }
   needed = best.influence.needed
-    else return "{start} But even a perfect part can't meet the promise, so more than one has to change."
+    else return "{start} But even a perfect part can't meet the promise alone."
   "{start} At {percent.show(percent.from_steps(needed))} it would meet the promise."
 }
 
@@ -141,7 +141,7 @@ fn cost_of_sharing(report: Report) -> Text? {
     "{shared} shared parts are each counted once."
   }
 
-  if unshared == report.downtime { return start }
+  if minutes.show(unshared) == minutes.show(report.downtime) { return start }
   direction = if unshared < report.downtime { "too hopeful" } else { "too gloomy" }
   "{start} Counting every place separately would give {minutes.show(unshared)}, which is {direction}."
 }

@@ -86,7 +86,7 @@ pub view WhatIf(finding: Finding) {
 fn conclusion(finding: Finding) -> Text {
   left_over = minutes.show(finding.influence.downtime_if_perfect)
   needed = finding.influence.needed
-    else return "Even a perfect part can't meet the promise. At 100%, the service would still be down {left_over}."
+    else return "Even a perfect part can't meet the promise. {left_over} would be left."
   shown = percent.show(percent.from_steps(needed))
   if needed == 0 { return "The promise holds even if this part never works." }
   if needed > percent.steps(finding.part.uptime) { return "It needs {shown} to meet the promise." }

@@ -22,9 +22,8 @@ test "the line passes through today's downtime, and crosses the promise at the n
 test "the caption says what the part can and can't do for the promise" {
   tab = open_tab("/")
   tab.click(css(".part button", text: "X-Road gateway"))
-  expect tab.texts(css("figcaption")) == [
-    "Even a perfect part can't meet the promise. At 100%, the service would still be down 44.76 min.",
-  ]
+  expect tab.texts(css("figcaption"))
+    == ["Even a perfect part can't meet the promise. 44.76 min would be left."]
   expect tab.count(css(".crossing")) == 0
   tab.click("Promise 99.5%")
   expect tab.texts(css("figcaption"))
