@@ -7,19 +7,59 @@
 :root { background: light-dark(#f1f4f8, #0e1114); }
 
 .page { max-width: 1500px; margin-inline: auto; padding: 0 1.25rem 2rem; }
-.masthead { display: flex; flex-wrap: wrap; align-items: center; justify-content: space-between; gap: 0.5rem 1rem; padding-block: 0.9rem; }
+
+.masthead {
+  display: flex;
+  flex-wrap: wrap;
+  align-items: center;
+  justify-content: space-between;
+  gap: 0.5rem 1rem;
+  padding-block: 0.9rem;
+}
+
 .masthead h1 { font-size: 1.3rem; letter-spacing: -0.01em; }
 .masthead p { margin: 0; color: var(--muted-foreground); font-size: 0.85rem; }
 
 main { display: grid; grid-template-columns: minmax(0, 1fr) 21rem; gap: 1rem; align-items: start; }
 .results { display: grid; grid-template-columns: minmax(0, 1fr); gap: 1rem; }
 
-aside { position: sticky; top: 0.5rem; display: grid; grid-template-columns: minmax(0, 1fr); gap: 1rem; max-height: calc(100dvh - 1rem); overflow-y: auto; }
+aside {
+  position: sticky;
+  top: 0.5rem;
+  display: grid;
+  grid-template-columns: minmax(0, 1fr);
+  gap: 1rem;
+  max-height: calc(100dvh - 1rem);
+  overflow-y: auto;
+}
 
-.panel { padding: 1rem 1.25rem; border: 1px solid var(--border); border-radius: 0.75rem; background: var(--card); }
-.eyebrow { color: var(--muted-foreground); font-size: 0.72rem; font-weight: 650; letter-spacing: 0.06em; text-transform: uppercase; }
+.panel {
+  padding: 1rem 1.25rem;
+  border: 1px solid var(--border);
+  border-radius: 0.75rem;
+  background: var(--card);
+}
+
+.eyebrow {
+  color: var(--muted-foreground);
+  font-size: 0.72rem;
+  font-weight: 650;
+  letter-spacing: 0.06em;
+  text-transform: uppercase;
+}
+
 .field { display: grid; gap: 0.2rem; min-width: 0; }
-.field-problem { min-width: 0; padding: 0.25rem 0.6rem; border-color: var(--destructive); pointer-events: none; }
+
+.field-problem {
+  min-width: 0;
+  padding: 0.25rem 0.6rem;
+  border: 1px solid var(--destructive);
+  border-radius: var(--radius);
+  background: var(--popover);
+  pointer-events: none;
+}
+
+.field .input:has([aria-invalid="true"]) { border-color: var(--destructive); }
 .field input { width: 100%; min-width: 0; }
 
 [data-hue="1"] { --hue-tint: var(--tint-4); --hue-ink: var(--ink-4); }
@@ -28,7 +68,20 @@ aside { position: sticky; top: 0.5rem; display: grid; grid-template-columns: min
 [data-hue="4"] { --hue-tint: var(--tint-6); --hue-ink: var(--ink-6); }
 [data-hue="5"] { --hue-tint: var(--tint-1); --hue-ink: var(--ink-1); }
 [data-hue="6"] { --hue-tint: var(--tint-2); --hue-ink: var(--ink-2); }
-.shared-mark { display: inline-flex; flex: none; align-items: center; gap: 0.2em; padding: 0 0.35em; border-radius: 1em; background: var(--hue-tint); color: var(--hue-ink); font-size: 0.85em; font-weight: 600; }
+
+.shared-mark {
+  display: inline-flex;
+  flex: none;
+  align-items: center;
+  gap: 0.2em;
+  padding: 0 0.35em;
+  border-radius: 1em;
+  background: var(--hue-tint);
+  color: var(--hue-ink);
+  font-size: 0.85em;
+  font-weight: 600;
+}
+
 .shared-mark svg { width: 1em; height: 1em; }
 
 @media (max-width: 1100px) {

@@ -1,8 +1,32 @@
-.inspector { display: grid; grid-template-columns: minmax(0, 1fr); gap: 0.6rem; padding: 0.75rem 1rem 1rem; outline: none; }
+.inspector {
+  display: grid;
+  grid-template-columns: minmax(0, 1fr);
+  gap: 0.6rem;
+  padding: 0.75rem 1rem 1rem;
+  outline: none;
+}
+
 header { display: flex; align-items: center; gap: 0.5rem; min-height: 1.9rem; }
 h2, p { margin: 0; }
-.around { display: block; flex: 1; min-width: 0; overflow: hidden; font-size: 0.8rem; text-align: start; text-overflow: ellipsis; white-space: nowrap; }
-.name-and-uptime { display: grid; grid-template-columns: minmax(0, 1fr) 6.5rem; gap: 0.4rem; align-items: start; }
+
+.around {
+  display: block;
+  flex: 1;
+  min-width: 0;
+  overflow: hidden;
+  font-size: 0.8rem;
+  text-align: start;
+  text-overflow: ellipsis;
+  white-space: nowrap;
+}
+
+.name-and-uptime {
+  display: grid;
+  grid-template-columns: minmax(0, 1fr) 6.5rem;
+  gap: 0.4rem;
+  align-items: start;
+}
+
 .note { color: var(--muted-foreground); font-size: 0.82rem; }
 .rule { display: flex; align-items: center; gap: 0.5rem; white-space: nowrap; }
 .rule select { width: auto; min-width: 0; }

@@ -18,12 +18,6 @@ pub view Inspector() {
   </section>
 }
 
-// The group is selected next, and its own button appears under the pointer. So the second half of a
-// double click is ignored.
-fn remove(block: Int, around: Group, press: PointerEvent) {
-  if press.click_count <= 1 and state.change(:remove(block)) { state.select(around.id) }
-}
-
 // Says where the block is. The service itself isn't anywhere, and can't be removed.
 view Heading(kind: Str, block: Int) {
   <header>
@@ -36,7 +30,7 @@ view Heading(kind: Str, block: Int) {
         class="ghost icon small"
         aria-label="Remove from here"
         data-tip="Remove from here"
-        on.click={remove(block, around, event)}
+        on.click={if state.change(:remove(block)) { state.select(around.id) }}
       >
         <Icon name={icons.trash_2}/>
       </button>

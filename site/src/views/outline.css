@@ -1,5 +1,18 @@
-.outline { display: flex; flex-direction: column; gap: 0.25rem; height: 14.85rem; padding: 0.75rem 0.5rem 0.5rem; }
-header { display: flex; align-items: center; justify-content: space-between; padding-inline: 0.5rem; }
+.outline {
+  display: flex;
+  flex-direction: column;
+  gap: 0.25rem;
+  height: 14.85rem;
+  padding: 0.75rem 0.5rem 0.5rem;
+}
+
+header {
+  display: flex;
+  align-items: center;
+  justify-content: space-between;
+  padding-inline: 0.5rem;
+}
+
 header button { font-size: 0.8rem; }
 h2 { margin: 0; }
 p { margin: 0; padding-inline: 0.5rem; color: var(--muted-foreground); font-size: 0.75rem; }

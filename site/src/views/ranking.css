@@ -9,8 +9,21 @@ p { max-width: none; margin: 0 0 0.4rem; font-size: 0.85rem; }
 .rank { min-width: 1.25rem; color: var(--muted-foreground); }
 .part { display: flex; align-items: baseline; gap: 0.5rem; }
 .about { display: flex; flex-wrap: wrap; align-items: center; gap: 0.1rem 0.4rem; }
-.part button { color: inherit; font-weight: 550; text-align: start; text-decoration: none; white-space: normal; overflow-wrap: anywhere; }
-.part button:hover, .part button[aria-current="true"] { color: var(--primary-text); text-decoration: underline; }
+
+.part button {
+  color: inherit;
+  font-weight: 550;
+  text-align: start;
+  text-decoration: none;
+  white-space: normal;
+  overflow-wrap: anywhere;
+}
+
+.part button:hover, .part button[aria-current="true"] {
+  color: var(--primary-text);
+  text-decoration: underline;
+}
+
 .uptime { display: inline-block; width: 6.75rem; white-space: normal; }
 .saving { display: inline-flex; align-items: center; gap: 0.5rem; }
 .track { display: flex; width: 3.5rem; height: 0.5rem; background: var(--secondary); }
