@@ -1,7 +1,10 @@
 // The figures for the first example were worked out apart from this code, as exact fractions over
 // all 4,096 combinations of its twelve parts.
 import test_tabs { becomes_true, css, open_tab, role }
-import ./helpers { enter, verdict }
+import ./helpers { enter, open_plan, verdict }
+import ./rules/edits { Entry }
+import ./rules/examples { Example }
+import ./rules/plan { Plan }
 
 with test_tabs
 
@@ -122,4 +125,44 @@ test "a mistake's message doesn't move the page under the next click" {
   tab.click("Remove from here")
   expect tab.count(css(".tile")) == 14
   expect tab.texts(role(:alert)) == ["Enter a percentage, such as 99.95."]
+}
+
+fn with_parts(take plan: Plan, group: Int, names: [Int]) -> Plan {
+  var grown = plan
+  for name in names {
+    grown = edits.apply(grown, :add_part(group, Entry { name: "P{name}", uptime: 99.99 }))
+  }
+
+  grown
+}
+
+test "a plan of the largest size lists every part, and takes no more" {
+  set_time_limit(120s)
+  tab = open_plan(with_parts(Example.blank.plan(), 0, List.filled_by(199, place => place % 60)))
+
+  // However often they're repeated, 60 parts in a line are up 0.9999^60 of the time.
+  expect verdict(tab)[1..] == ["258.44 min", "215.24 min", "99.4017%"]
+  expect tab.count(css(".tile")) == 199 and tab.count(css(".rank", text: "1")) == 60
+  tab.click("Add a group")
+  expect tab.has_text(css(".toasts"), "A plan can have up to 200 blocks.")
+}
+
+test "a plan that's too tangled says so, and can still be edited" {
+  set_time_limit(120s)
+
+  // One group names 16 parts, and the next pairs each of them with a part of its own.
+  var plan = edits.apply(edits.apply(Example.blank.plan(), :add_group(0)), :add_group(0))
+  plan = with_parts(plan, 1, List.filled_by(16, name => name))
+  for name in 0..16 {
+    pair = edits.free_block_id(plan)
+    plan = edits.apply(edits.apply(plan, :add_group(2)), :set_rule(pair, :all))
+    plan = with_parts(plan, pair, [name, 16 + name])
+  }
+
+  tab = open_plan(plan)
+  expect verdict(tab) == ["This plan is too tangled to work out exactly"]
+  tab.click(css("#place-3"))
+  tab.click("in P0 group")
+  tab.click("Remove from here")
+  expect verdict(tab)[..2] == ["We can promise 99.9%", "<0.01 min"]
 }

@@ -1,4 +1,5 @@
-import test_tabs { BrowserTab, css }
+import test_tabs { BrowserTab, css, open_tab }
+import ./rules/plan { Plan }
 
 pub fn enter(tab: BrowserTab, field: Str, text: Str) {
   tab.type(field, text)
@@ -11,4 +12,10 @@ pub fn add_part(tab: BrowserTab, button: Str, name: Str, uptime: Str? = none) {
   tab.type("Part to add", name)
   if uptime is some(typed) { tab.type("Its uptime", typed) }
   tab.click(button)
+}
+
+pub fn open_plan(plan: Plan) -> BrowserTab {
+  tab = open_tab("/")
+  tab.store(:local, "uptime-plan", plan.write())
+  tab
 }

@@ -1,18 +1,12 @@
-import test_tabs { BrowserTab, css, open_tab, role }
-import ../helpers { add_part, enter, verdict }
+import test_tabs { css, open_tab, role }
+import ../helpers { add_part, enter, open_plan, verdict }
 import ../rules/examples { Example }
 
 with test_tabs
 
-fn open_example(example: Example) -> BrowserTab {
-  tab = open_tab("/")
-  tab.store(:local, "uptime-plan", example.plan().write())
-  tab
-}
-
 test "a service is built up from nothing" {
   set_time_limit(120s)
-  tab = open_example(:blank)
+  tab = open_plan(Example.blank.plan())
   expect verdict(tab) == ["The plan isn't finished"]
   add_part(tab, "Add a part", "Gateway", uptime: "99")
   expect verdict(tab)[1] == "432.00 min"
@@ -35,7 +29,7 @@ test "a service is built up from nothing" {
 }
 
 test "moving a backup out of the shared building keeps the promise" {
-  tab = open_example(:false_backup)
+  tab = open_plan(Example.false_backup.plan())
   expect verdict(tab) == ["We can't promise 99.95%", "47.52 min", "25.92 min", "99.89%"]
   tab.click(css("#place-7"))
   expect tab.is_visible("It's down 43.20 min a month, in both of its places at once.")
@@ -48,7 +42,7 @@ test "moving a backup out of the shared building keeps the promise" {
 }
 
 test "a backup that names a part in use is that same part" {
-  tab = open_example(:false_backup)
+  tab = open_plan(Example.false_backup.plan())
   tab.click(css("#place-4"))
   tab.type("Its uptime", "not a number")
   tab.type("Part to add", "data CENTER")
@@ -58,7 +52,7 @@ test "a backup that names a part in use is that same part" {
 }
 
 test "a second need in one place makes only that site weaker" {
-  tab = open_example(:false_backup)
+  tab = open_plan(Example.false_backup.plan())
   tab.click(css("#place-3"))
   tab.click("Also needs")
   add_part(tab, "Add the dependency", "Power", uptime: "50")
