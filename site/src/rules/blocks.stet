@@ -34,6 +34,15 @@ pub spec fn works(block: Block, parts: [Int], is_up: [Bool]) -> Bool {
   }
 }
 
+// `works` and the code both rely on `needed`, so this says what the rules mean without it.
+pub proof fn rules_mean_what_they_say(group: Group, parts: [Int], is_up: [Bool]) {
+  claim works(:group(group), parts, is_up) == match group.rule {
+    :all => every member in group.members { works(member, parts, is_up) }
+    :one => any member in group.members { works(member, parts, is_up) }
+    :at_least(count) => group.members.count(member => works(member, parts, is_up)) >= count
+  }
+}
+
 pub fn Block.is_working(self, parts: [Int], is_up: [Bool]) -> Bool {
   claim result == works(self, parts, is_up)
 

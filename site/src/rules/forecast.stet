@@ -33,6 +33,11 @@ pub fn of(service: Block, parts: [Int], uptimes: [Steps], promise: Steps) -> For
 
   claim if succeeds { result.is_kept == keeps(service, parts, uptimes, promise) }
 
+  // The minutes never contradict the verdict, however they were rounded.
+  claim if succeeds {
+    result.is_kept == (result.downtime.units * all_steps <= (all_steps - promise) * month.units)
+  }
+
   // The availability is the most that could be promised.
   claim if succeeds {
     every other: Steps {

@@ -26,6 +26,19 @@ pub spec fn whole_weight(count: Int) -> Int {
   if count <= 0 { 1 } else { all_steps * whole_weight(count - 1) }
 }
 
+// No service is down for less than none of the month, or more than all of it.
+pub proof fn is_a_chance(service: Block, parts: [Int], uptimes: [Steps], known: [Bool]) {
+  decreases uptimes.size - known.size
+  claim 0
+    <= outage_weight(service, parts, uptimes, known)
+    <= whole_weight(uptimes.size - known.size)
+
+  if known.size < uptimes.size {
+    is_a_chance(service, parts, uptimes, known + [true])
+    is_a_chance(service, parts, uptimes, known + [false])
+  }
+}
+
 // The same uptimes, but for one part's.
 pub spec fn with_uptime(uptimes: [Steps], position: Int, uptime: Steps) -> [Steps] {
   require 0 <= position < uptimes.size
