@@ -27,14 +27,7 @@ pub fn of(block: Block, parts: [Int]) -> Condition {
     :place(place) => :part(parts.find(place.part) else return lost)
     :group(group) => {
       var members = List<Condition>()
-      for at, member in group.members {
-        invariant members.size == at
-        invariant every is_up: List<Bool> {
-          holding(members, is_up) == group.members[..at].count(it => works(it, parts, is_up))
-        }
-
-        members.push(of(member, parts))
-      }
+      for member in group.members { members.push(of(member, parts)) }
 
       at_least(group.needed(), members)
     }
@@ -52,13 +45,7 @@ pub fn Condition.given(self, position: Int, state: Bool) -> Condition {
     :part(_) => if state { met } else { lost }
     :at_least(needed, members) => {
       var left = List<Condition>()
-      for at, member in members {
-        invariant every is_up: List<Bool> {
-          if is_up.get(position) == state { holding(left, is_up) == holding(members[..at], is_up) }
-        }
-
-        left.push(member.given(position, state))
-      }
+      for member in members { left.push(member.given(position, state)) }
 
       at_least(needed, left)
     }

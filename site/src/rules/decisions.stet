@@ -94,10 +94,6 @@ fn split(conditions: [Condition], position: Size) -> (List<Fork>, List<Condition
   var forks = List<Fork>(), next = Nodes {}
   for at, it in conditions {
     invariant forks.size == at
-    invariant every node, fork in forks {
-      is_left(next.conditions.get(fork.if_up), conditions[node], position, true)
-        and is_left(next.conditions.get(fork.if_down), conditions[node], position, false)
-    }
 
     if_up = next.add(it.given(position, true))
     if_down = next.add(it.given(position, false))

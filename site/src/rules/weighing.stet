@@ -124,12 +124,6 @@ fn sweep(diagram: Decisions, arrivals: [Integer], uptimes: [Steps]) -> Sweep {
         }
       } by {
         splits_at_top(forks, rest, arrivals, with_uptime(uptimes, position, uptime))
-        prove with_uptime(uptimes, position, uptime)[1..]
-          == if position == 0 {
-            uptimes[1..]
-          } else {
-            with_uptime(uptimes[1..], position - 1, uptime)
-          }
       }
 
       outages = forks.map(
@@ -206,8 +200,6 @@ fn join(
 
   var total = Integer.from_int(0)
   for node, weight in arrivals {
-    invariant total.value() == outage_through(forks, rest, state, arrivals[..node], uptimes)
-
     total =
       total.add(weight.mul(outages[if state { forks[node].if_up } else { forks[node].if_down }]))
   }

@@ -55,8 +55,6 @@ proof fn one_arrival_changed(
   last = before.size - 1
   if node < last {
     one_arrival_changed(diagram, before[..last], after[..last], node, uptimes)
-  } else {
-    prove before[..last] == after[..last]
   }
 }
 
