@@ -18,6 +18,7 @@ test "the first example misses its promise, and the page says what would help" {
   ]
   expect tab.attribute(css(".within"), "style") == "width: 80.9%;"
   expect tab.attribute(css(".over"), "style") == "width: 19.1%;"
+  expect tab.attribute(css(".budget .limit"), "style") == "left: 80.9%;"
 }
 
 test "the most that the page says can be promised is kept, and a step more isn't" {
@@ -134,6 +135,24 @@ fn with_parts(take plan: Plan, group: Int, names: [Int]) -> Plan {
   }
 
   grown
+}
+
+test "the advice fits a plan with a repeated part, or with nothing for one part to save" {
+  var plan = with_parts(Example.blank.plan(), 0, [0, 0])
+  expect open_plan(plan).texts(css(".insights li")) == [
+    "Improving P0 would save the most, up to 4.32 min.",
+    "1 shared part is counted once. Counting every place separately would give 8.64 min, which is too gloomy.",
+  ]
+
+  plan = edits.apply(plan, :set_uptime(0, 100))
+  expect open_plan(plan).texts(css(".insights li"))
+    == ["There's no downtime left to save.", "1 shared part is counted once."]
+
+  plan = edits.apply(edits.apply(with_parts(plan, 0, [1]), :set_uptime(0, 0)), :set_uptime(1, 0))
+  tab = open_plan(plan)
+  expect verdict(tab) == ["We can't promise 99.9%", "43,200.00 min", "43,156.80 min", "0%"]
+  expect tab.texts(css(".insights li"))[0]
+    == "No one part would save any downtime, even if it were perfect."
 }
 
 test "a plan of the largest size lists every part, and takes no more" {

@@ -32,6 +32,9 @@ test "two of three survives one failure, but not two" {
   expect tab.count(css(".reached")) == tab.count(css("polyline:not(.reached)")) - 1
   press_part(tab, "Unemployment Fund")
   expect hint(tab) == "The service is down with 2 parts off. Restore all"
+
+  // So do the three after the fund, the one that leaves their group, and the one to the answer.
+  expect tab.count(css(".reached")) == tab.count(css("polyline:not(.reached)")) - 6
   press_part(tab, "Tax and Customs Board")
   expect hint(tab) == "The service still works with 1 part off. Restore all"
   tab.click("Edit")

@@ -34,6 +34,10 @@ test "the needed uptime keeps the promise, and a step less doesn't" {
   tab.click("Raise Tallinn data center to 99.9437%")
   expect verdict(tab)[0] == "We can promise 99.9%"
   expect tab.count(css(".tile small", text: "99.9437%")) == 3
+  expect tab.texts(css(".needed"))[0] == "99.9437%"
+  tab.click(css(".part button", text: "Tallinn data center"))
+  expect tab.texts(css("figcaption"))
+    == ["The promise holds as long as it stays at 99.9437% or more."]
   enter(tab, "Uptime of Tallinn data center", "99.9436")
   expect verdict(tab)[0] == "We can't promise 99.9%"
 }
