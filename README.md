@@ -20,7 +20,7 @@ It's written in Stet, whose pages are experimental. It has only been tried in Ch
 ## Its rules
 
 1. A part that appears in several places is one part, and fails in all of them at once.
-2. Probabilities are exact, assuming that distinct parts fail independently. They're whole numbers of any size until they're shown.
+2. Probabilities are exact, assuming that distinct parts fail independently. They're kept as fractions of whole numbers, and only the results are rounded.
 3. If even a perfect part can't meet the promise, the page says so.
 
 The brief left these open, so they were decided here:
