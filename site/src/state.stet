@@ -5,22 +5,22 @@ import widgets/toasts
 import ./rules/blocks { Block }
 import ./rules/edits { Edit }
 import ./rules/examples { Example }
-import ./rules/plan as plans { Plan }
+import ./rules/plan as plans { Draft, Plan }
 import ./rules/report
 
 // Undo would erase what another tab has done, so a change from there clears the history.
 live saved = storage.slot(
   "uptime-plan",
-  Example.benefit.plan(),
+  Example.benefit.plan().draft(),
   from_text: read_saved,
-  to_text: Plan.write,
+  to_text: Draft.write,
   on.outside_change: @history.clear(),
 )
 
 var history = History<Plan>.new(max_steps: 200)
 var selected_id: Int? = none
 
-pub live plan = @saved.value
+pub live plan = @saved.value.checked() catch _ { panic("only checked plans are saved or read") }
 pub live is_saved_plan_unreadable = @saved.is_unreadable
 pub live can_undo = @history.can_undo()
 pub live can_redo = @history.can_redo()
@@ -53,7 +53,7 @@ pub fn problem_with(within: Plan, edit_to_make: Edit) -> Text? {
   none
 }
 
-// Takes up another plan, which must have been checked, as one step to undo.
+// Takes up another plan, as one step to undo.
 pub fn open(other: Plan) {
   keep(other)
   @selected_id = none
@@ -62,19 +62,19 @@ pub fn open(other: Plan) {
 fn keep(next: Plan) {
   if next == @plan { return }
   @history.record(@plan)
-  @saved.set(next)
+  @saved.set(next.draft())
 }
 
 pub fn undo() {
   var earlier = copy @plan
-  if @history.undo(edit earlier) { @saved.set(earlier) }
+  if @history.undo(edit earlier) { @saved.set(earlier.draft()) }
 }
 
 pub fn redo() {
   var later = copy @plan
-  if @history.redo(edit later) { @saved.set(later) }
+  if @history.redo(edit later) { @saved.set(later.draft()) }
 }
 
-fn read_saved(text: Str) -> Plan? {
-  plans.read(text) catch _ { none }
+fn read_saved(text: Str) -> Draft? {
+  plans.read(text).draft() catch _ { none }
 }

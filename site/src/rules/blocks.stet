@@ -66,11 +66,29 @@ pub fn Block.id(self) -> Int {
   }
 }
 
-// This block and all those inside it, in reading order.
+// A block and all those inside it, in reading order.
+pub spec fn blocks_in(block: Block) -> [Block] {
+  :group(group) = block else return [block]
+  [block] + group.members.flat_map(member => blocks_in(member))
+}
+
+pub spec fn places_in(block: Block) -> [Place] {
+  match block {
+    :place(place) => [place]
+    :group(group) => group.members.flat_map(member => places_in(member))
+  }
+}
+
 pub fn Block.flattened(self) -> List<Block> {
+  claim result == blocks_in(self)
+
   var found: List<Block> = [self]
   if self is :group(group) {
-    for member in group.members { found.append(member.flattened()) }
+    for at, member in group.members {
+      invariant found == [self] + group.members[..at].flat_map(done => blocks_in(done))
+
+      found.append(member.flattened())
+    }
   }
 
   found
@@ -81,12 +99,34 @@ pub fn Block.groups(self) -> List<Group> {
 }
 
 pub fn Block.places(self) -> List<Place> {
-  @flattened().filter_map(block => if block is :place(place) { some(place) } else { none })
+  claim result == places_in(self)
+
+  var found = List<Place>()
+  match self {
+    :place(place) => found.push(place)
+    :group(group) => for member in group.members { found.append(member.places()) }
+  }
+
+  found
+}
+
+// The group inside this block, or the block itself, that has the member with this id.
+pub fn Block.group_around(self, id: Int) -> Group? {
+  @groups().first_where(group => group.members.any(member => member.id() == id))
 }
 
 // Each part in the block once, by where it first appears. That order keeps a decision diagram
 // small.
 pub fn Block.part_ids(self) -> List<Int> {
+  claim every place in places_in(self) { result.has(place.part) }
+  claim every id in result {
+    any place in places_in(self) { place.part == id }
+  }
+
+  claim every later in 0..result.size {
+    every earlier in 0..later { result[earlier] != result[later] }
+  }
+
   var ids = List<Int>()
   for place in @places() {
     if not ids.has(place.part) { ids.push(place.part) }

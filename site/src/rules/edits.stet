@@ -2,7 +2,7 @@
 import unicode
 import ./blocks { Block, Group, Part, Place, Rule }
 import ./percent { Percent }
-import ./plan { Plan, Refusal }
+import ./plan { Draft, Plan, Refusal }
 
 // A part to put somewhere. If the plan has one of this name already, that part is shared, and keeps
 // its own uptime.
@@ -29,14 +29,14 @@ pub type Edit =
 
 // The plan with one change made. It fails with a Refusal if that wouldn't pass the plan's checks.
 pub fn apply(before: Plan, change: Edit) -> Plan {
-  var draft = before
+  var draft = before.draft()
   match change {
     :set_promise(promise) => draft.promise = promise
-    :set_uptime(part, uptime) => draft.parts[position_of(before, part)].uptime = uptime
-    :rename_part(part, name) => draft.parts[position_of(before, part)].name = unicode.trim(name)
+    :set_uptime(part, uptime) => draft.parts[position_of(draft, part)].uptime = uptime
+    :rename_part(part, name) => draft.parts[position_of(draft, part)].name = unicode.trim(name)
     :rename_group(id, name) =>
-      put_group(edit draft, Group { ..group_at(before, id), name: unicode.trim(name) })
-    :set_rule(id, rule) => put_group(edit draft, Group { ..group_at(before, id), rule })
+      put_group(edit draft, Group { ..group_at(draft, id), name: unicode.trim(name) })
+    :set_rule(id, rule) => put_group(edit draft, Group { ..group_at(draft, id), rule })
     :add_part(id, entry) => {
       place = Place { id: free_block_id(before), part: part_for(edit draft, entry) }
       insert(edit draft, :place(place), id, none)
@@ -60,9 +60,9 @@ pub fn apply(before: Plan, change: Edit) -> Plan {
 }
 
 // The id that the next new block will get.
-pub fn free_block_id(within: Plan) -> Int {
-  first_free(within.root().flattened().map(block => block.id()))
-}
+pub fn free_block_id(within: Plan) -> Int { first_free(block_ids(within.root())) }
+
+fn block_ids(root: Block) -> List<Int> { root.flattened().map(block => block.id()) }
 
 fn first_free(used: [Int]) -> Int {
   claim not used.has(result)
@@ -72,24 +72,24 @@ fn first_free(used: [Int]) -> Int {
   id
 }
 
-fn position_of(within: Plan, part: Int) -> Size {
+fn position_of(within: Draft, part: Int) -> Size {
   within.parts.find_where(it => it.id == part) else fail Refusal.gone
 }
 
-fn group_at(within: Plan, id: Int) -> Group {
+fn group_at(within: Draft, id: Int) -> Group {
   within.root().groups().first_where(group => group.id == id) else fail Refusal.gone
 }
 
 // Finds the part with the entry's name, or else adds it.
-fn part_for(edit draft: Plan, entry: Entry) -> Int {
-  if draft.part_named(entry.name) is some(part) { return part.id }
+fn part_for(edit draft: Draft, entry: Entry) -> Int {
+  if plan.part_named(draft.parts, entry.name) is some(part) { return part.id }
   id = first_free(draft.parts.map(part => part.id))
   draft.parts.push(Part { id, name: unicode.trim(entry.name), uptime: entry.uptime })
   id
 }
 
 // Replaces the group that has the same id.
-fn put_group(edit draft: Plan, changed: Group) { draft.service = replaced(draft.service, changed) }
+fn put_group(edit draft: Draft, changed: Group) { draft.service = replaced(draft.service, changed) }
 
 fn replaced(group: Group, changed: Group) -> Group {
   if group.id == changed.id { return copy changed }
@@ -103,7 +103,7 @@ fn replaced(group: Group, changed: Group) -> Group {
 }
 
 // Puts the block just before the member `next`, or else last.
-fn insert(edit draft: Plan, block: Block, into: Int, next: Int?) {
+fn insert(edit draft: Draft, block: Block, into: Int, next: Int?) {
   var group = group_at(draft, into)
   group.members.insert(
     group.members.find_where(member => member.id() == next) else group.members.size,
@@ -112,15 +112,15 @@ fn insert(edit draft: Plan, block: Block, into: Int, next: Int?) {
   put_group(edit draft, group)
 }
 
-fn locate(within: Plan, id: Int) -> (Group, Size) {
-  group = within.group_around(id) else fail Refusal.gone
+fn locate(within: Draft, id: Int) -> (Group, Size) {
+  group = within.root().group_around(id) else fail Refusal.gone
   (
     group,
     group.members.find_where(member => member.id() == id) else panic("it's in the group around it"),
   )
 }
 
-fn take_out(edit draft: Plan, id: Int) -> Block {
+fn take_out(edit draft: Draft, id: Int) -> Block {
   var (group, position) = locate(draft, id)
   block = group.members.remove(position)
   put_group(edit draft, group)
@@ -129,18 +129,18 @@ fn take_out(edit draft: Plan, id: Int) -> Block {
 
 // A backup or a dependency joins the group that's there if that has the right rule. Otherwise the
 // pair gets a group of its own.
-fn attach(edit draft: Plan, id: Int, relation: Relation, entry: Entry) {
+fn attach(edit draft: Draft, id: Int, relation: Relation, entry: Entry) {
   var (group, position) = locate(draft, id)
   if group.members[position] is not :place(_) { fail Refusal.gone }
   part = part_for(edit draft, entry)
-  added = Block.place(Place { id: free_block_id(draft), part })
+  added = Block.place(Place { id: first_free(block_ids(draft.root())), part })
   rule: Rule = if relation == :backup { :one } else { :all }
   if relation == :replacement {
     group.members[position] = :place(Place { id, part })
   } else if group.rule == rule {
     group.members.insert(position + 1, added)
   } else {
-    pair_id = first_free(draft.root().flattened().map(block => block.id()) + [added.id()])
+    pair_id = first_free(block_ids(draft.root()) + [added.id()])
     group.members[position] =
       :group(Group { id: pair_id, name: "", rule, members: [copy group.members[position], added] })
   }

@@ -1,7 +1,7 @@
 // Plans to start from. The agencies are real, but the uptimes and the hosting are made up.
 import ./blocks { Block, Group, Part, Place, Rule }
 import ./percent { Percent }
-import ./plan { Plan }
+import ./plan { Draft, Plan }
 
 pub table Example | title: Str {
   benefit         | "Parental benefit application"
@@ -59,7 +59,8 @@ fn site(name: Str, uptime: Percent, host: Sketch) -> Sketch {
 fn finish(name: Str, promise: Percent, members: [Sketch]) -> Plan {
   var parts = List<Part>(), last_id = 0
   blocks = members.map(member => number(member, edit parts, edit last_id))
-  Plan { promise, parts, service: Group { id: 0, name, rule: :all, members: blocks } }
+  draft = Draft { promise, parts, service: Group { id: 0, name, rule: :all, members: blocks } }
+  draft.checked() catch _ { panic("the examples are within the limits") }
 }
 
 fn number(sketch: Sketch, edit parts: List<Part>, edit last_id: Int) -> Block {

@@ -1,11 +1,35 @@
 // Short ways to write blocks in tests. The rules that they're for don't look at a block's own id.
-import ./blocks { Block, Group, Place, Rule }
-import ./percent { Steps }
+import ./blocks { Block, Group, Part, Place, Rule }
+import ./percent { Percent, Steps }
+import ./plan { Draft, Plan }
 
 pub fn part(id: Int) -> Block { :place(Place { id: 0, part: id }) }
 
 pub fn group(rule: Rule, take members: List<Block>) -> Block {
   :group(Group { id: 0, name: "", rule, members })
+}
+
+// A plan that needs all of `members`, with its blocks numbered in reading order. Part 0 is named
+// "P0", and has the first uptime.
+pub fn plan_of(members: [Block], uptimes: [Percent], promise: Percent = 99.9) -> Plan {
+  var last_id = 0
+  blocks = members.map(member => numbered(member, edit last_id))
+  parts = List.filled_by(uptimes.size, id => Part { id, name: "P{id}", uptime: uptimes[id] })
+  Draft {
+    promise,
+    parts,
+    service: Group { id: 0, name: "", rule: :all, members: blocks },
+  }.checked()
+}
+
+fn numbered(block: Block, edit last_id: Int) -> Block {
+  last_id += 1
+  id = last_id
+  match block {
+    :place(place) => :place(Place { ..place, id })
+    :group(it) =>
+      :group(Group { ..it, id, members: it.members.map(member => numbered(member, edit last_id)) })
+  }
 }
 
 // With only five parts, a generated service shares some of them more often than not.

@@ -1,7 +1,7 @@
 // Everything that the architect has entered, and what makes it fit to calculate with.
 import json { Json }
 import unicode
-import ./blocks { Block, Group, Part, Place }
+import ./blocks { Block, Group, Part, Place, places_in }
 import ./percent { Percent }
 
 // These limits keep the page quick, whatever a file or a link holds.
@@ -10,8 +10,34 @@ pub const max_blocks = 200
 pub const max_depth_of_groups = 8
 pub const max_name_length = 60
 
-pub data Plan { promise: Percent, parts: List<Part>, service: Group }
-pub Plan is Json
+// A plan as it's saved, or partway through an edit. Nothing is known about it.
+pub data Draft { promise: Percent, parts: List<Part>, service: Group }
+pub Draft is Json
+
+// A draft that has passed the checks. Other files can only get one from `checked`, and it has no
+// format of its own to be decoded from.
+pub type Plan {
+  pub readonly promise: Percent,
+  pub readonly parts: List<Part>,
+  pub readonly service: Group,
+}
+  // Every place names a part that's listed, and every listed part has a place.
+  claim every place in places_in(:group(@service)) {
+    any part in @parts { part.id == place.part }
+  }
+  claim every part in @parts {
+    any place in places_in(:group(@service)) { place.part == part.id }
+  }
+  // No part is listed twice, by its id or by its name.
+  claim are_distinct(@parts)
+
+pub spec fn are_distinct(parts: [Part]) -> Bool {
+  every first, a in parts {
+    every second, b in parts {
+      first == second or (a.id != b.id and unicode.name_key(a.name) != unicode.name_key(b.name))
+    }
+  }
+}
 
 pub table Refusal | advice: Str {
   too_many_parts  | "A plan can have up to 60 parts."
@@ -27,25 +53,31 @@ pub table Refusal | advice: Str {
 
 pub fn Plan.root(self) -> Block { :group(@service) }
 
+pub fn Draft.root(self) -> Block { :group(@service) }
+
+pub fn Plan.draft(self) -> Draft {
+  Draft { promise: @promise, parts: @parts, service: @service }
+}
+
 pub fn Plan.part(self, id: Int) -> read Part {
   @parts.first_where(part => part.id == id)
     else panic("a checked plan lists every part that it uses")
 }
 
 // A name that differs only in case is the same name, so that one thing isn't counted as two.
-pub fn Plan.part_named(self, name: Str) -> read Part? {
+pub fn part_named(parts: [Part], name: Str) -> read Part? {
   key = unicode.name_key(name)
-  @parts.first_where(part => unicode.name_key(part.name) == key)
+  parts.first_where(part => unicode.name_key(part.name) == key)
 }
+
+pub fn Plan.part_named(self, name: Str) -> read Part? { part_named(@parts, name) }
 
 pub fn Plan.block(self, id: Int) -> Block? {
   @root().flattened().first_where(block => block.id() == id)
 }
 
 // The group that a block is directly in.
-pub fn Plan.group_around(self, id: Int) -> Group? {
-  @root().groups().first_where(group => group.members.any(member => member.id() == id))
-}
+pub fn Plan.group_around(self, id: Int) -> Group? { @root().group_around(id) }
 
 pub fn Plan.places_of(self, part: Int) -> List<Place> {
   @root().places().filter(place => place.part == part)
@@ -74,14 +106,19 @@ pub fn Plan.name_of(self, block: Block) -> Text {
 }
 
 // Every edit and every plan that's read ends here. Parts that appear nowhere are dropped.
-pub fn Plan.checked(self) -> Plan {
+pub fn Draft.checked(self) -> Plan {
+  claim if succeeds { result.promise == @promise and result.service == @service }
+  claim if succeeds {
+    every part in result.parts { @parts.has(part) }
+  }
+
   check_blocks(@root())
   check_parts(@parts)
   parts = @root()
     .part_ids()
     .map(id => @parts.first_where(part => part.id == id) else fail Refusal.damaged)
   if parts.size > max_parts { fail Refusal.too_many_parts }
-  Plan { ..self, parts }
+  Plan { promise: @promise, parts, service: @service }
 }
 
 fn check_blocks(root: Block) {
@@ -96,6 +133,8 @@ fn check_blocks(root: Block) {
 }
 
 fn check_parts(parts: [Part]) {
+  claim if succeeds { are_distinct(parts) }
+
   var ids = Set<Int>(), names = Set<Text>()
   for part in parts {
     if unicode.trim(part.name).is_empty() { fail Refusal.no_name }
@@ -105,10 +144,12 @@ fn check_parts(parts: [Part]) {
   }
 }
 
-pub fn Plan.write(self) -> Text {
-  json.encode_deep(self) catch _ { panic("a checked plan is shallow") }
+pub fn Draft.write(self) -> Text {
+  json.encode_deep(self) catch _ { panic("only checked plans are written, and they're shallow") }
 }
 
+pub fn Plan.write(self) -> Text { @draft().write() }
+
 pub fn read(text: Str) -> Plan {
-  (json.try_decode<Plan>(text) else fail Refusal.damaged).checked()
+  (json.try_decode<Draft>(text) else fail Refusal.damaged).checked()
 }

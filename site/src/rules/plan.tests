@@ -31,3 +31,13 @@ test "a damaged plan is refused" {
   expect read_with("Backup server", " ") fails Refusal.no_name
   expect read_with("Backup server", "õ".repeat(61)) fails Refusal.long_name
 }
+
+// People have files and links in this form, so it has to stay readable.
+test "a plan from the first release reads as it did, without the part that it doesn't use" {
+  parts = `{"id":7,"name":"Spare","uptime":50},{"id":3,"name":"DNS","uptime":99.5}`
+  service = `{"id":0,"name":"S","rule":{"at_least":1},"members":[{"place":{"id":1,"part":3}}]}`
+  plan = read(`{"promise":99.9,"parts":[` + parts + `],"service":` + service + "}")
+  expect plan.promise == 99.9 and plan.parts == [Part { id: 3, name: "DNS", uptime: 99.5 }]
+  expect plan.service
+    == Group { id: 0, name: "S", rule: :at_least(1), members: [:place(Place { id: 1, part: 3 })] }
+}

@@ -1,11 +1,6 @@
 import ./edits { Entry }
 import ./examples { Example }
-import ./helpers { group, part, tangle }
-
-fn plan_of(take members: List<Block>, part_count: Int, uptime: Percent) -> Plan {
-  parts = List.filled_by(part_count, id => Part { id, name: "P{id}", uptime })
-  Plan { promise: 99.9, parts, service: Group { id: -1, name: "", rule: :all, members } }
-}
+import ./helpers { group, part, plan_of, tangle }
 
 fn report_of(plan: Plan) -> Report {
   :ready(report) = of(plan) else panic("the plan should have a report")
@@ -15,7 +10,7 @@ fn report_of(plan: Plan) -> Report {
 test "the largest number of parts is worked out exactly" {
   // By symmetry, 30 of 59 fair coins come up heads just half the time. One more coin halves that.
   vote = group(:at_least(30), List.filled_by(59, id => part(id)))
-  report = report_of(plan_of([vote, part(59)], 60, 50))
+  report = report_of(plan_of([vote, part(59)], List<Percent>.filled(60, 50)))
   expect report.availability == 25 and report.downtime == 32_400
   expect report.ranking[0].part.id == 59 and report.ranking[0].influence.saving == 10_800
   expect report.ranking[1..].all(
@@ -24,7 +19,7 @@ test "the largest number of parts is worked out exactly" {
 }
 
 test "a plan that's too tangled gets no figure at all" {
-  expect of(plan_of([tangle(16)], 32, 99)) == :too_tangled
+  expect of(plan_of([tangle(16)], List<Percent>.filled(32, 99))) == :too_tangled
 }
 
 test "counting a part twice in a line would look worse than the truth" {
