@@ -69,6 +69,7 @@ pub fn of(service: Block, parts: [Int], uptimes: [Steps], promise: Steps) -> For
     saving.value() == saved_weight(service, parts, uptimes, position)
   }
 
+  prove savings.map(it => it.value()) == savings_of(service, parts, uptimes)
   ranks = ranks_of(savings)
   var influences = List<Influence>()
   for position, it in weights.dependences {
@@ -106,7 +107,7 @@ pub fn availability_alone(block: Block, parts: [Int], uptimes: [Steps], fork_lim
   availability_of(weighing.weigh(block, parts, uptimes, fork_limit: fork_limit))
 }
 
-spec fn is_influence(
+pub spec fn is_influence(
   it: Influence,
   service: Block,
   parts: [Int],
@@ -117,7 +118,9 @@ spec fn is_influence(
   require 0 <= position < uptimes.size
 
   whole = whole_weight(parts.size)
-  is_share(it.saving, saved_weight(service, parts, uptimes, position), whole)
+  saved = saved_weight(service, parts, uptimes, position)
+  it.rank == 1 + savings_of(service, parts, uptimes).count(other => other > saved)
+    and is_share(it.saving, saved, whole)
     and is_share(
       it.downtime_if_perfect,
       outage_weight(service, parts, with_uptime(uptimes, position, all_steps), []),
@@ -134,9 +137,17 @@ spec fn is_influence(
     }
 }
 
+pub spec fn savings_of(service: Block, parts: [Int], uptimes: [Steps]) -> [Int] {
+  range_list(0, uptimes.size).map(position => saved_weight(service, parts, uptimes, position))
+}
+
 // The largest saving is ranked 1, and equal savings share a rank.
 fn ranks_of(savings: [Integer]) -> List<Int> {
   claim result.size == savings.size
+  claim every position, saving in savings {
+    result[position] == 1 + savings.map(it => it.value()).count(other => other > saving.value())
+  }
+
   claim every a in 0..savings.size {
     every b in 0..savings.size {
       (result[a] < result[b]) == (savings[a].value() > savings[b].value())

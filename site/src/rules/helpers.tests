@@ -47,6 +47,24 @@ pub fn block_of(shape: Shape) -> Block {
   }
 }
 
+// The shape cut down to one that a plan can hold, with no group left unfinished.
+pub fn finished(shape: Shape, levels: Int = 3) -> Shape {
+  match shape {
+    :part(id) => :part(id)
+    :all(members) => :all(finished_members(members, levels))
+    :one(members) => :one(finished_members(members, levels))
+    :at_least(count, members) => {
+      kept = finished_members(members, levels)
+      :at_least(Few(count % kept.size + 1), kept)
+    }
+  }
+}
+
+fn finished_members(members: [Shape], levels: Int) -> List<Shape> {
+  if members.is_empty() or levels == 1 { return [:part(levels), :part(members.size % 5)] }
+  members[..min(members.size, 4)].map(member => finished(member, levels: levels - 1))
+}
+
 // The plain meaning of a shape, where each bit of `up_bits` says whether one part is up.
 pub fn shape_works(shape: Shape, up_bits: Int) -> Bool {
   match shape {

@@ -1,7 +1,7 @@
 // Everything that the architect has entered, and what makes it fit to calculate with.
 import json { Json }
 import unicode
-import ./blocks { Block, Group, Part, Place, places_in }
+import ./blocks { Block, Group, Part, Place, places_in, works }
 import ./percent { Percent }
 
 // These limits keep the page quick, whatever a file or a link holds.
@@ -80,11 +80,16 @@ pub fn Plan.block(self, id: Int) -> Block? {
 pub fn Plan.group_around(self, id: Int) -> Group? { @root().group_around(id) }
 
 pub fn Plan.places_of(self, part: Int) -> List<Place> {
+  claim result == places_in(@root()).filter(place => place.part == part)
+
   @root().places().filter(place => place.part == part)
 }
 
 // Whether a block works while these parts are down and the rest are up.
 pub fn Plan.works_without(self, block: Block, down: [Int]) -> Bool {
+  claim result
+    == works(block, @parts.map(part => part.id), @parts.map(part => not down.has(part.id)))
+
   ids = @parts.map(part => part.id)
   block.is_working(ids, ids.map(id => not down.has(id)))
 }

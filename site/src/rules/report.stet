@@ -1,8 +1,9 @@
 // Gathers the figures for a plan, in the form that the page shows them.
-import ./blocks { Block, Group, Part, Place }
-import ./forecast { Influence }
+import ./blocks { Block, Group, Part, Place, blocks_in, places_in, works }
+import ./forecast { Influence, is_influence }
+import ./meaning { is_share, keeps, outage_weight, saved_weight, whole_weight }
 import ./minutes { Minutes }
-import ./percent { Percent }
+import ./percent { Percent, Steps }
 import ./plan { Plan }
 
 // A part is a single point of failure if it takes the service down while all the others are up.
@@ -25,40 +26,117 @@ pub data Report {
 pub type Outlook = ready(Report) | unfinished(Group) | too_tangled
 
 pub fn of(plan: Plan) -> Outlook {
+  // A plan goes without a verdict as unfinished just when it is, and the group named is to blame.
+  claim (result is :unfinished(_))
+    == any block in blocks_in(plan.root()) { block is :group(group) and cannot_be_judged(group) }
+  claim if result is :unfinished(group) {
+    cannot_be_judged(group) and blocks_in(plan.root()).has(:group(group))
+  }
+
+  claim if result is :ready(report) { is_verdict_on(plan, report) }
+  claim if result is :ready(report) { is_ranking_of(plan, report.ranking) }
+
   if plan.root().groups().first_where(group => group.is_unfinished()) is some(group) {
     return :unfinished(group)
   }
 
-  promise = percent.steps(plan.promise)
   found = forecast.of(
     plan.root(),
     plan.parts.map(part => part.id),
     uptimes_of(plan.parts),
-    promise,
+    percent.steps(plan.promise),
   ) catch _ {
     return :too_tangled
   }
-
-  var ranking = List.filled_by(plan.parts.size, position => {
-    part = plan.parts[position]
-    Finding {
-      part,
-      places: plan.places_of(part.id).size,
-      is_single_point: not plan.works_without(plan.root(), [part.id]),
-      influence: found.influences[position],
-    }
-  })
-
-  ranking.sort_by(finding => finding.influence.rank)
 
   :ready(Report {
     promise: plan.promise,
     downtime: found.downtime,
     availability: percent.from_steps(found.availability),
     is_kept: found.is_kept,
-    ranking,
+    ranking: ranked(plan, found.influences),
     downtime_unshared: downtime_unshared(plan),
   })
+}
+
+// The claims read a plan's ids and uptimes for themselves, so that they don't depend on what the
+// code hands to the forecast.
+spec fn ids(plan: Plan) -> [Int] { plan.parts.map(part => part.id) }
+
+spec fn uptimes(plan: Plan) -> [Steps] { plan.parts.map(part => Steps(part.uptime.units)) }
+
+spec fn cannot_be_judged(group: Group) -> Bool {
+  group.members.size == 0 or (group.rule is :at_least(count) and count > group.members.size)
+}
+
+// The headline figures are for the plan's own blocks, uptimes and promise.
+spec fn is_verdict_on(plan: Plan, report: Report) -> Bool {
+  outage = outage_weight(plan.root(), ids(plan), uptimes(plan), [])
+  report.promise == plan.promise
+    and is_share(report.downtime, outage, whole_weight(plan.parts.size))
+    and report.is_kept == keeps(plan.root(), ids(plan), uptimes(plan), plan.promise.units)
+    and report.is_kept == (report.downtime <= report.allowed())
+    and every other: Steps {
+      keeps(plan.root(), ids(plan), uptimes(plan), other) == (other <= report.availability.units)
+    }
+}
+
+// Each part has one row, with its own figures, and the rows are in the order of their ranks.
+spec fn is_ranking_of(plan: Plan, ranking: [Finding]) -> Bool {
+  is_permutation(ranking.map(finding => finding.part), plan.parts)
+    and (every finding in ranking { is_finding_on(plan, finding) })
+    and every later in 0..ranking.size {
+      every earlier in 0..later {
+        ranking[earlier].influence.rank <= ranking[later].influence.rank
+      }
+    }
+}
+
+spec fn is_finding_on(plan: Plan, finding: Finding) -> Bool {
+  part = finding.part
+  position = ids(plan).find(part.id) else return false
+  part == plan.parts[position]
+    and finding.places == places_in(plan.root()).count(place => place.part == part.id)
+    and finding.is_single_point
+      == not works(plan.root(), ids(plan), plan.parts.map(other => other.id != part.id))
+    and is_influence(
+      finding.influence,
+      plan.root(),
+      ids(plan),
+      uptimes(plan),
+      plan.promise.units,
+      position,
+    )
+}
+
+fn ranked(plan: Plan, influences: [Influence]) -> List<Finding> {
+  proved require influences.size == plan.parts.size
+  proved require every position, it in influences {
+    is_influence(it, plan.root(), ids(plan), uptimes(plan), plan.promise.units, position)
+  }
+
+  claim is_ranking_of(plan, result)
+
+  var ranking = List<Finding>()
+  for position, part in plan.parts {
+    invariant ranking.map(finding => finding.part) == plan.parts[..position]
+    invariant every finding in ranking { is_finding_on(plan, finding) }
+
+    prove ids(plan).find(part.id) == position
+    prove plan.parts.map(other => not [part.id].has(other.id))
+      == plan.parts.map(other => other.id != part.id)
+    prove places_in(plan.root()).filter(place => place.part == part.id).size
+      == places_in(plan.root()).count(place => place.part == part.id)
+    ranking.push(Finding {
+      part,
+      places: plan.places_of(part.id).size,
+      is_single_point: not plan.works_without(plan.root(), [part.id]),
+      influence: influences[position],
+    })
+  }
+
+  ranking.sort_by(finding => finding.influence.rank)
+  ranking
 }
 
 pub fn Report.allowed(self) -> Minutes { minutes.down_at(@promise) }
@@ -70,15 +148,13 @@ pub fn Finding.reach(self) -> F64 {
     / F64(minutes.month.units)
 }
 
-fn uptimes_of(parts: [Part]) -> List<percent.Steps> {
-  parts.map(part => percent.steps(part.uptime))
-}
+fn uptimes_of(parts: [Part]) -> List<Steps> { parts.map(part => percent.steps(part.uptime)) }
 
 fn downtime_unshared(plan: Plan) -> Minutes? {
   places = plan.root().places()
   if places.size == plan.parts.size { return none }
-  uptimes = uptimes_of(places.map(place => plan.part(place.part)))
-  found = forecast.of(unshared(plan.root()), places.map(place => place.id), uptimes, 0) catch _ {
+  apart = uptimes_of(places.map(place => plan.part(place.part)))
+  found = forecast.of(unshared(plan.root()), places.map(place => place.id), apart, 0) catch _ {
     return none
   }
 
@@ -97,18 +173,18 @@ fn unshared(block: Block) -> Block {
 // The uptime of each group taken by itself, by the group's id. An unfinished or tangled one has
 // none.
 pub fn group_uptimes(plan: Plan) -> Map<Int, Percent> {
-  var uptimes = Map<Int, Percent>()
+  var by_group = Map<Int, Percent>()
   for group in plan.root().groups() {
     block: Block = :group(group)
     if block.groups().any(inner => inner.is_unfinished()) { continue }
-    ids = block.part_ids()
-    own = uptimes_of(ids.map(id => plan.part(id)))
-    uptimes[group.id] = percent.from_steps(
-      forecast.availability_alone(block, ids, own, forks_for_a_label) catch _ { continue }
+    used = block.part_ids()
+    own = uptimes_of(used.map(id => plan.part(id)))
+    by_group[group.id] = percent.from_steps(
+      forecast.availability_alone(block, used, own, forks_for_a_label) catch _ { continue }
     )
   }
 
-  uptimes
+  by_group
 }
 
 pub fn Outlook.finding(self, part: Int) -> read Finding? {

@@ -1,6 +1,8 @@
 import ./edits { Entry }
 import ./examples { Example }
-import ./helpers { group, part, plan_of, tangle }
+import ./helpers {
+  Shape, block_of, finished, group, listed_outage, part, plan_of, shape_works, tangle,
+}
 
 fn report_of(plan: Plan) -> Report {
   :ready(report) = of(plan) else panic("the plan should have a report")
@@ -34,4 +36,66 @@ test "an empty group among alternatives doesn't pass for a perfect backup" {
   unfinished = edits.apply(with_group, :set_rule(8, :all))
   expect of(unfinished) is :unfinished(Group { id: 8, .. })
   expect group_uptimes(unfinished).keys() == [2, 5]
+}
+
+// The shapes of the groups in a shape, in reading order.
+fn groups_of(shape: Shape) -> List<Shape> {
+  match shape {
+    :part(_) => []
+    :all(members) | :one(members) | :at_least(_, members) =>
+      [shape] + members.flat_map(member => groups_of(member))
+  }
+}
+
+// The chance that a shape works if each place fails by itself, as a textbook would work it out.
+fn chance_apart(shape: Shape, uptimes: [Steps]) -> F64 {
+  (needed, members): (Int, List<Shape>) = match shape {
+    :part(id) => return F64(uptimes[id]) / 1_000_000.0
+    :all(members) => (members.size, members)
+    :one(members) => (1, members)
+    :at_least(count, members) => (count, members)
+  }
+
+  var exactly: List<F64> = [1.0]
+  for member in members {
+    up = chance_apart(member, uptimes)
+    exactly = List.filled_by(
+      exactly.size + 1,
+      count => (exactly.get(count) else 0.0) * (1.0 - up) + (exactly.get(count - 1) else 0.0) * up,
+    )
+  }
+
+  exactly[needed..].sum()
+}
+
+const listed_step: i128 = 1_000_000_000_000_000_000_000_000
+
+test "the figures that aren't proved agree with plain ways to work them out" (
+  shapes: [Shape; 2],
+  chances: [Steps; 5],
+) {
+  members = shapes.map(shape => finished(shape))
+  service = Shape.all(members)
+  plan = plan_of(members.map(block_of), chances.map(percent.from_steps))
+  report = report_of(plan)
+
+  // A group's label is its own uptime, rounded down.
+  labels = group_uptimes(plan)
+  expect plan.root().groups().map(it => labels.get(it.id)?.units) == groups_of(service)
+    .map(shape => Int.of((1_000_000 * listed_step - listed_outage(shape, chances)) / listed_step))
+
+  // Reach comes from two figures that were each rounded to a 432-millionth of the month.
+  for finding in report.ranking {
+    var dead = copy chances, perfect = copy chances
+    (dead[finding.part.id], perfect[finding.part.id]) = (0, 1_000_000)
+    difference = listed_outage(service, dead) - listed_outage(service, perfect)
+    expect (finding.reach() - F64(difference) / 1e28).abs() < 100.0 / 431_000_000.0
+    expect finding.is_single_point == not shape_works(service, 31 - (1 << finding.part.id))
+  }
+
+  expect (report.downtime_unshared is none) == plan.shared_parts().is_empty()
+  if report.downtime_unshared is some(rounded_up) {
+    excess = F64(rounded_up.units) - 432_000_000.0 * (1.0 - chance_apart(service, chances))
+    expect -0.001 < excess < 1.001
+  }
 }
