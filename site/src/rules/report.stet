@@ -1,7 +1,8 @@
 // Gathers the figures for a plan, in the form that the page shows them.
+import ./advice { Advice, advise, is_out_of_reach, is_sound }
 import ./blocks { Block, Group, Part, Place, blocks_in, places_in, works }
 import ./forecast { Influence, is_influence }
-import ./meaning { is_share, keeps, outage_weight, saved_weight, whole_weight }
+import ./meaning { is_share, keeps, outage_weight, whole_weight }
 import ./minutes { Minutes }
 import ./percent { Percent, Steps }
 import ./plan { Plan }
@@ -18,6 +19,7 @@ pub data Report {
   availability: Percent,
   is_kept: Bool,
   ranking: List<Finding>,
+  advice: Advice,
   // What the downtime would seem to be if each place failed by itself. It's none if nothing is
   // shared.
   downtime_unshared: Minutes?,
@@ -35,6 +37,12 @@ pub fn of(plan: Plan) -> Outlook {
 
   claim if result is :ready(report) { is_verdict_on(plan, report) }
   claim if result is :ready(report) { is_ranking_of(plan, report.ranking) }
+  claim if result is :ready(report) { is_sound(plan, report.advice) }
+
+  // Rule 3: if the promise is broken, and no perfect part would keep it, the advice says so.
+  claim if result is :ready(report) and not report.is_kept and is_out_of_reach(plan) {
+    report.advice is :no_part_is_enough(_) | :no_part_helps
+  }
 
   if plan.root().groups().first_where(group => group.is_unfinished()) is some(group) {
     return :unfinished(group)
@@ -49,21 +57,23 @@ pub fn of(plan: Plan) -> Outlook {
     return :too_tangled
   }
 
+  ranking = ranked(plan, found.influences)
   :ready(Report {
     promise: plan.promise,
     downtime: found.downtime,
     availability: percent.from_steps(found.availability),
     is_kept: found.is_kept,
-    ranking: ranked(plan, found.influences),
+    advice: advise(proof_only(plan), ranking, found.downtime, found.is_kept),
+    ranking,
     downtime_unshared: downtime_unshared(plan),
   })
 }
 
 // The claims read a plan's ids and uptimes for themselves, so that they don't depend on what the
 // code hands to the forecast.
-spec fn ids(plan: Plan) -> [Int] { plan.parts.map(part => part.id) }
+pub spec fn ids(plan: Plan) -> [Int] { plan.parts.map(part => part.id) }
 
-spec fn uptimes(plan: Plan) -> [Steps] { plan.parts.map(part => Steps(part.uptime.units)) }
+pub spec fn uptimes(plan: Plan) -> [Steps] { plan.parts.map(part => Steps(part.uptime.units)) }
 
 spec fn cannot_be_judged(group: Group) -> Bool {
   group.members.size == 0 or (group.rule is :at_least(count) and count > group.members.size)
@@ -82,7 +92,7 @@ spec fn is_verdict_on(plan: Plan, report: Report) -> Bool {
 }
 
 // Each part has one row, with its own figures, and the rows are in the order of their ranks.
-spec fn is_ranking_of(plan: Plan, ranking: [Finding]) -> Bool {
+pub spec fn is_ranking_of(plan: Plan, ranking: [Finding]) -> Bool {
   is_permutation(ranking.map(finding => finding.part), plan.parts)
     and (every finding in ranking { is_finding_on(plan, finding) })
     and every later in 0..ranking.size {
@@ -92,7 +102,7 @@ spec fn is_ranking_of(plan: Plan, ranking: [Finding]) -> Bool {
     }
 }
 
-spec fn is_finding_on(plan: Plan, finding: Finding) -> Bool {
+pub spec fn is_finding_on(plan: Plan, finding: Finding) -> Bool {
   part = finding.part
   position = ids(plan).find(part.id) else return false
   part == plan.parts[position]

@@ -1,9 +1,10 @@
 // The answer to the page's question: can this promise be made?
 import icons { Icon }
+import ../rules/advice { Advice }
 import ../rules/blocks { Group }
 import ../rules/minutes { Minutes }
 import ../rules/percent { Percent }
-import ../rules/report { Report }
+import ../rules/report { Finding, Report }
 import ../state
 import ./entry { PercentField }
 
@@ -78,7 +79,7 @@ view Answer(report: Report) {
     <Budget downtime={report.downtime} allowed={report.allowed()}/>
   </div>
   <ul class="insights">
-    <li><Icon name={icons.wrench}/><span>{best_improvement(report)}</span></li>
+    <li><Icon name={icons.wrench}/><span>{wording(report.advice)}</span></li>
     if cost_of_sharing(report) is some(sentence) {
       <li><Icon name={icons.link}/><span>{sentence}</span></li>
     }
@@ -113,23 +114,20 @@ fn what_is_missing(group: Group) -> Text {
   "{name} needs {group.needed()} members to work, but has only {group.members.size}. Add another, or ask for fewer."
 }
 
-// The first part saves the most, so if it can't keep the promise alone, then no part can.
-fn best_improvement(report: Report) -> Text {
-  best = report.ranking[0]
-  if best.influence.saving == 0 {
-    return if report.downtime == 0 {
-      "There's no downtime left to save."
-    } else {
-      "No one part would save any downtime, even if it were perfect."
-    }
+fn wording(advice: Advice) -> Text {
+  match advice {
+    :no_downtime => "There's no downtime left to save."
+    :no_part_helps => "No one part would save any downtime, even if it were perfect."
+    :could_improve(best) => saves_most(best)
+    :raise(best, needed) =>
+      "{saves_most(best)} At {percent.show(needed)} it would meet the promise."
+    :no_part_is_enough(best) =>
+      "{saves_most(best)} But even a perfect part can't meet the promise alone."
   }
+}
 
-  start =
-    "Improving {best.part.name} would save the most, up to {minutes.show(best.influence.saving)}."
-  if report.is_kept { return start }
-  needed = best.influence.needed
-    else return "{start} But even a perfect part can't meet the promise alone."
-  "{start} At {percent.show(percent.from_steps(needed))} it would meet the promise."
+fn saves_most(best: Finding) -> Text {
+  "Improving {best.part.name} would save the most, up to {minutes.show(best.influence.saving)}."
 }
 
 fn cost_of_sharing(report: Report) -> Text? {
