@@ -1,4 +1,5 @@
 // Downtime in a month of 30 days.
+import ./meaning { is_share }
 import ./percent { Percent, all_steps }
 
 // With four decimals, what any promise allows is exact.
@@ -17,17 +18,81 @@ pub fn down_at(uptime: Percent) -> Minutes {
 // that ends in 50 was at most halfway.
 pub fn show(downtime: Minutes) -> Text { written(downtime, (downtime.units + 49) / 100) }
 
-// The same for what's left after a downtime is taken away, which has been rounded down.
-pub fn show_spare(spare: Minutes) -> Text { written(spare, (spare.units + 50) / 100) }
+// How far a downtime is from what a promise allows, on either side. What's to spare has been
+// rounded down, so one that ends in 50 was at least halfway.
+pub fn show_margin(downtime: Minutes, allowed: Minutes) -> Text {
+  if downtime > allowed { return show(downtime - allowed) }
+  spare = allowed - downtime
+  written(spare, (spare.units + 50) / 100)
+}
 
-// Only nothing at all is shown as 0.
 fn written(minutes: Minutes, hundredths: Int) -> Text {
   if minutes == 0 { return "0 min" }
   if hundredths == 0 { return "<0.01 min" }
   "{(hundredths / 100).with_commas()}.{(hundredths % 100).zero_pad(2)} min"
 }
 
+spec fn spelled(hundredths: Int) -> [u8] {
+  if hundredths == 0 { return "<0.01 min" }
+  decimal_with_commas(hundredths / 100) + "." + zero_padded(hundredths % 100, 2) + " min"
+}
+
+// Whether the text is the nearest hundredth to `exact` out of `whole` ten-thousandths of a minute.
+// A figure that's just halfway may go either way.
+spec fn is_nearest(text: [u8], exact: Int, whole: Int) -> Bool {
+  any hundredths: Size {
+    text == spelled(hundredths) and -50 * whole <= 100 * hundredths * whole - exact <= 50 * whole
+  }
+}
+
+// Rounding twice does no harm, and only no downtime at all is shown as 0.
+pub proof fn shows_the_nearest_hundredth(downtime: Minutes, weight: Int, whole: Int) {
+  require 0 <= weight <= whole and whole > 0 and is_share(downtime, weight, whole)
+  claim if weight == 0 {
+    show(downtime) == "0 min"
+  } else {
+    is_nearest(show(downtime), weight * month.units, whole)
+  }
+}
+
+// The same goes for the margin, but less than a ten-thousandth of a minute to spare is shown as 0.
+pub proof fn shows_the_nearest_margin(
+  downtime: Minutes,
+  allowed: Minutes,
+  weight: Int,
+  whole: Int,
+) {
+  require 0 <= weight <= whole and whole > 0 and is_share(downtime, weight, whole)
+  require 0 <= allowed <= month
+
+  spec spare = allowed.units * whole - weight * month.units
+  claim if 0 <= spare < whole {
+    show_margin(downtime, allowed) == "0 min"
+  } else {
+    is_nearest(show_margin(downtime, allowed), spare.abs(), whole)
+  }
+
+  if downtime > allowed {
+    over = downtime - allowed
+    prove (over.units - 1) * whole < 0 - spare <= over.units * whole
+    prove show_margin(downtime, allowed) == spelled((over.units + 49) / 100)
+    is_near(show_margin(downtime, allowed), (over.units + 49) / 100, 0 - spare, whole)
+  } else if downtime < allowed {
+    left = allowed - downtime
+    prove left.units * whole <= spare < (left.units + 1) * whole
+    prove show_margin(downtime, allowed) == spelled((left.units + 50) / 100)
+    is_near(show_margin(downtime, allowed), (left.units + 50) / 100, spare, whole)
+  }
+}
+
+proof fn is_near(text: [u8], hundredths: Size, exact: Int, whole: Int) {
+  require text == spelled(hundredths)
+  require -50 * whole <= 100 * hundredths * whole - exact <= 50 * whole
+  claim is_nearest(text, exact, whole)
+}
+
 expect show(down_at(99.9)) == "43.20 min" and show(down_at(97)) == "1,296.00 min"
 expect show(down_at(99.999)) == "0.43 min" and show(down_at(100)) == "0 min"
 expect show(0.005) == "<0.01 min" and show(0.0051) == "0.01 min" and show(9.9951) == "10.00 min"
-expect show(42.605) == "42.60 min" and show_spare(0.595) == "0.60 min"
+expect show(42.605) == "42.60 min" and show_margin(42.605, 43.2) == "0.60 min"
+expect show_margin(43.795, 43.2) == "0.59 min" and show_margin(43.2, 43.2) == "0 min"

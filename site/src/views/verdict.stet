@@ -63,17 +63,12 @@ view Answer(report: Report) {
     </h2>
     <dl class="figures">
       <div><dt>"Expected downtime"</dt><dd>{minutes.show(report.downtime)}</dd></div>
-      if report.is_kept {
-        <div>
-          <dt>"To spare"</dt>
-          <dd class="margin">{minutes.show_spare(report.allowed() - report.downtime)}</dd>
-        </div>
-      } else {
-        <div>
-          <dt>"Over the promise by"</dt>
-          <dd class="margin">{minutes.show(report.downtime - report.allowed())}</dd>
-        </div>
-      }
+      <div>
+        <dt>
+          if report.is_kept { "To spare" } else { "Over the promise by" }
+        </dt>
+        <dd class="margin">{minutes.show_margin(report.downtime, report.allowed())}</dd>
+      </div>
       <div><dt>"The most we can promise"</dt><dd>{percent.show(report.availability)}</dd></div>
     </dl>
     <Budget downtime={report.downtime} allowed={report.allowed()}/>
