@@ -4,6 +4,8 @@ import test_tabs { becomes_true, css, open_tab, role }
 import ./helpers { enter, open_plan, verdict }
 import ./rules/edits { Entry }
 import ./rules/examples { Example }
+import ./rules/helpers as shapes
+import ./rules/percent { Percent }
 import ./rules/plan { Plan }
 
 with test_tabs
@@ -164,6 +166,23 @@ test "a plan of the largest size lists every part, and takes no more" {
   expect tab.count(css(".tile")) == 199 and tab.count(css(".rank", text: "1")) == 60
   tab.click("Add a group")
   expect tab.has_text(css(".toasts"), "A plan can have up to 200 blocks.")
+}
+
+test "20 registries with backups, in 8 shared data centers, get a verdict" {
+  set_time_limit(120s)
+  registries = List.filled_by(20, at => shapes.group(:one, [
+    shapes.group(:all, [shapes.part(8 + at), shapes.part(at % 4)]),
+    shapes.group(:all, [shapes.part(28 + at), shapes.part(4 + at % 4)]),
+  ]))
+  uptimes =
+    List<Percent>.filled(8, 99.9) + List<Percent>.filled(20, 99.5) + List<Percent>.filled(20, 99)
+  tab = open_plan(shapes.plan_of(registries, uptimes))
+
+  // Each pair of data centers serves five registries, and the four pairs are independent.
+  expect verdict(tab) == ["We can't promise 99.9%", "55.99 min", "12.79 min", "99.8703%"]
+  expect tab.texts(css(".part button"))[40..] == ["P0", "P1", "P2", "P3", "P4", "P5", "P6", "P7"]
+  expect tab.texts(css(".amount"))[43..45] == ["2.14 min", "1.10 min"]
+  expect tab.count(css(".tile")) == 80 and tab.count(css(".rank")) == 48
 }
 
 test "a plan that's too tangled says so, and can still be edited" {

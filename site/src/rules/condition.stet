@@ -19,9 +19,25 @@ spec fn holding(members: [Condition], is_up: [Bool]) -> Int {
   members.count(member => holds(member, is_up))
 }
 
+// Whether the condition is settled, or else is only waiting for the parts at positions `from..to`.
+pub spec fn waits_for(condition: Condition, from: Int, to: Int) -> Bool {
+  condition == met or condition == lost or is_open(condition, from, to)
+}
+
+pub spec fn is_open(condition: Condition, from: Int, to: Int) -> Bool {
+  claim if result { from < to }
+
+  match condition {
+    :part(position) => from <= position < to
+    :at_least(_, members) => members.size > 0
+      and every member in members { is_open(member, from, to) }
+  }
+}
+
 // The condition for `block` to work, before anything is known.
 pub fn of(block: Block, parts: [Int]) -> Condition {
   claim every is_up: List<Bool> { holds(result, is_up) == works(block, parts, is_up) }
+  claim waits_for(result, 0, parts.size)
 
   match block {
     :place(place) => :part(parts.find(place.part) else return lost)
@@ -35,9 +51,13 @@ pub fn of(block: Block, parts: [Int]) -> Condition {
 }
 
 // What's left of the condition once the part at `position` is known to be up, or down.
-pub fn Condition.given(self, position: Int, state: Bool) -> Condition {
+pub fn Condition.given(self, position: Size, state: Bool) -> Condition {
   claim every is_up: List<Bool> {
     if is_up.get(position) == state { holds(result, is_up) == holds(self, is_up) }
+  }
+
+  claim every to: Size {
+    if waits_for(self, position, to) { waits_for(result, position + 1, to) }
   }
 
   match self {
@@ -55,6 +75,11 @@ pub fn Condition.given(self, position: Int, state: Bool) -> Condition {
 // Leaves out the members that are settled, and settles the whole if that's enough to.
 fn at_least(needed: Int, members: [Condition]) -> Condition {
   claim every is_up: List<Bool> { holds(result, is_up) == (holding(members, is_up) >= needed) }
+  claim every from: Int {
+    every to: Size {
+      if every member in members { waits_for(member, from, to) } { waits_for(result, from, to) }
+    }
+  }
 
   var open = List<Condition>(), met_count = 0
   for at, member in members {

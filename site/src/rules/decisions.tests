@@ -33,3 +33,9 @@ test "paths that leave the same condition are joined" {
 test "a service that's too tangled is refused" {
   expect of(tangle(16), List.filled_by(32, id => id)) fails TooTangled {}
 }
+
+test "a diagram may have as many forks as the limit, and no more" {
+  vote = group(:at_least(3), few_parts.map(part))
+  expect widths(of(vote, few_parts, fork_limit: 13)).sum() == 13
+  expect of(vote, few_parts, fork_limit: 12) fails TooTangled {}
+}

@@ -2,11 +2,15 @@
 // part could do about that.
 import big { Integer }
 import ./blocks { Block }
+import ./decisions
 import ./meaning { is_share, keeps, outage_weight, saved_weight, whole_weight, with_uptime }
 import ./minutes { Minutes, month }
 import ./monotony
 import ./percent { Percent, Steps, all_steps }
 import ./weighing { Dependence, Weights, blend }
+
+// Whatever their blocks, this many parts are never too tangled.
+pub const always_untangled = 14
 
 pub data Influence {
   rank: Int,
@@ -26,6 +30,9 @@ pub data Forecast {
 
 pub fn of(service: Block, parts: [Int], uptimes: [Steps], promise: Steps) -> Forecast {
   require parts.size == uptimes.size
+  claim never panics except ["deep recursion", "deep values"]
+  claim terminates
+  claim if parts.size <= always_untangled { succeeds }
   spec whole = whole_weight(parts.size)
   claim if succeeds {
     is_share(result.downtime, outage_weight(service, parts, uptimes, []), whole)
@@ -63,6 +70,11 @@ pub fn of(service: Block, parts: [Int], uptimes: [Steps], promise: Steps) -> For
     }
   }
 
+  prove if parts.size <= always_untangled {
+    decisions.most_forks(parts.size) <= decisions.max_forks
+  }
+
+  proof meaning.is_a_chance(service, parts, uptimes, [])
   weights = weighing.weigh(service, parts, uptimes)
   savings = weights.dependences.map(it => weights.outage.sub(it.if_up.mul_int(all_steps)))
   prove every position, saving in savings {
@@ -79,6 +91,17 @@ pub fn of(service: Block, parts: [Int], uptimes: [Steps], promise: Steps) -> For
     }
 
     proof monotony.better_part_never_hurts(service, parts, uptimes, position, 0, all_steps)
+    proof meaning.is_a_chance(service, parts, with_uptime(uptimes, position, 0), [])
+    proof meaning.is_a_chance(service, parts, with_uptime(uptimes, position, all_steps), [])
+    prove with_uptime(uptimes, position, uptimes[position]) == uptimes
+    proof monotony.better_part_never_hurts(
+      service,
+      parts,
+      uptimes,
+      position,
+      uptimes[position],
+      all_steps,
+    )
     influences.push(Influence {
       rank: ranks[position],
       saving: share(savings[position], weights.whole),
@@ -104,6 +127,7 @@ pub fn availability_alone(block: Block, parts: [Int], uptimes: [Steps], fork_lim
     every promise: Steps { keeps(block, parts, uptimes, promise) == (promise <= result) }
   }
 
+  proof meaning.is_a_chance(block, parts, uptimes, [])
   availability_of(weighing.weigh(block, parts, uptimes, fork_limit: fork_limit))
 }
 
@@ -176,7 +200,7 @@ fn solve(part: Dependence, whole: Integer, promise: Steps) -> Steps? {
 }
 
 fn availability_of(weights: Weights) -> Steps {
-  proved require weights.whole.value() > 0
+  proved require weights.whole.value() > 0 and 0 <= weights.outage.value() <= weights.whole.value()
   claim every promise: Steps {
     (weights.outage.value() * all_steps <= (all_steps - promise) * weights.whole.value())
       == (promise <= result)
@@ -186,14 +210,14 @@ fn availability_of(weights: Weights) -> Steps {
 }
 
 fn share(weight: Integer, whole: Integer) -> Minutes {
-  proved require whole.value() > 0
+  proved require whole.value() > 0 and 0 <= weight.value() <= whole.value()
   claim is_share(result, weight.value(), whole.value())
 
   Minutes.units(divide_up(weight.mul_int(month.units), whole))
 }
 
 fn divide_up(number: Integer, divisor: Integer) -> Int {
-  proved require divisor.value() > 0
+  proved require divisor.value() > 0 and 0 <= number.value() <= month.units * divisor.value()
   claim (result - 1) * divisor.value() < number.value() <= result * divisor.value()
 
   division = number.neg().div_rem_floor(divisor) else panic("the divisor is positive")

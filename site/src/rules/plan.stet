@@ -60,6 +60,8 @@ pub fn Plan.draft(self) -> Draft {
 }
 
 pub fn Plan.part(self, id: Int) -> read Part {
+  claim result.id == id and @parts.has(result)
+
   @parts.first_where(part => part.id == id)
     else panic("a checked plan lists every part that it uses")
 }

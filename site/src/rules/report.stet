@@ -28,6 +28,10 @@ pub data Report {
 pub type Outlook = ready(Report) | unfinished(Group) | too_tangled
 
 pub fn of(plan: Plan) -> Outlook {
+  claim never panics except ["deep recursion", "deep values"]
+  claim terminates
+  claim if result == :too_tangled { plan.parts.size > forecast.always_untangled }
+
   // A plan goes without a verdict as unfinished just when it is, and the group named is to blame.
   claim (result is :unfinished(_))
     == any block in blocks_in(plan.root()) { block is :group(group) and cannot_be_judged(group) }

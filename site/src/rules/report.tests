@@ -1,3 +1,4 @@
+import big { Integer }
 import ./edits { Entry }
 import ./examples { Example }
 import ./helpers {
@@ -22,6 +23,102 @@ test "the largest number of parts is worked out exactly" {
 
 test "a plan that's too tangled gets no figure at all" {
   expect of(plan_of([tangle(16)], List<Percent>.filled(32, 99))) == :too_tangled
+}
+
+// A plan of the usual shape. Each registry has a main and a backup, in the data centers that
+// `hosts` gives for it. The data centers are the first parts, and no two parts have the same
+// uptime.
+data Hosting { centers: Int, hosts: List<(Int, Int)> }
+
+fn Hosting.uptime(self, id: Int) -> Steps {
+  Steps(if id < @centers { 999_900 - 137 * id } else { 999_000 - 211 * id })
+}
+
+fn Hosting.plan(self) -> Plan {
+  registries = List.filled_by(@hosts.size, at => group(:one, [
+    group(:all, [part(@centers + 2 * at), part(@hosts[at].0)]),
+    group(:all, [part(@centers + 2 * at + 1), part(@hosts[at].1)]),
+  ]))
+  chances = List.filled_by(@centers + 2 * @hosts.size, id => percent.from_steps(@uptime(id)))
+  plan_of(registries, chances)
+}
+
+// Once it's known which data centers are up, the registries are independent. This adds up those
+// cases exactly, with one part made perfect if `perfect` names it.
+fn Hosting.downtime(self, perfect: Int? = none) -> Minutes {
+  chances = List.filled_by(@centers + 2 * @hosts.size, id => if id == perfect {
+    1_000_000
+  } else {
+    Int(@uptime(id))
+  })
+
+  var working = Integer.from_int(0)
+  for up_bits in 0..(1 << @centers) {
+    is_up = List.filled_by(@centers, id => (up_bits >> id) & 1 == 1)
+    var weight = Integer.from_int(1)
+    for id, up in is_up {
+      weight = weight.mul_int(if up { chances[id] } else { 1_000_000 - chances[id] })
+    }
+
+    for at, (main, backup) in @hosts {
+      main_down = 1_000_000 - if is_up[main] { chances[@centers + 2 * at] } else { 0 }
+      backup_down = 1_000_000 - if is_up[backup] { chances[@centers + 2 * at + 1] } else { 0 }
+      weight = weight.mul_int(1_000_000_000_000 - main_down * backup_down)
+    }
+
+    working = working.add(weight)
+  }
+
+  whole = Integer.from_int(1_000_000).pow(chances.size)
+  up_units = working.mul_int(432_000_000).div_rem_floor(whole)?.quotient.to_int()
+  Minutes.units(432_000_000 - (up_units else panic("it's a share of a month")))
+}
+
+fn expect_exact_report(hosting: Hosting) {
+  plan = hosting.plan()
+  report = report_of(plan)
+  expect report.downtime == hosting.downtime()
+  for finding in [report.ranking[0], report.ranking[report.ranking.size - 1]] {
+    expect finding.influence.downtime_if_perfect == hosting.downtime(perfect: finding.part.id)
+  }
+
+  expect report.downtime_unshared is not none
+  expect group_uptimes(plan).size >= 3 * hosting.hosts.size
+}
+
+type Spread = ring | paired | one_backup_center | every_pair
+
+fn spread(kind: Spread, registries: Int, centers: Int) -> Hosting {
+  hosts = List.filled_by(registries, at => match kind {
+    :ring => (at % centers, (at + 1) % centers)
+    :paired => (at % (centers / 2), centers / 2 + at % (centers / 2))
+    :one_backup_center => (at % (centers - 1), centers - 1)
+    :every_pair => (at % centers, (at + 1 + at / centers) % centers)
+  })
+
+  Hosting { centers, hosts }
+}
+
+test "20 registries with backups, in 8 shared data centers, are worked out exactly" {
+  set_time_limit(120s)
+  expect_exact_report(spread(each(Spread.ring, :paired, :one_backup_center, :every_pair), 20, 8))
+}
+
+type Center = Int where 0 <= it < 8
+
+test "so they are wherever each main and backup is hosted" (hosts: [(Center, Center); 20]) {
+  set_time_limit(120s)
+  expect_exact_report(Hosting {
+    centers: 8,
+    hosts: hosts.map(((main, backup)) => (Int(main), Int(backup))),
+  })
+}
+
+test "a full plan that's too tangled gets its answer once it's put in order, as the page advises" {
+  set_time_limit(120s)
+  scattered = spread(:one_backup_center, 24, 12)
+  expect of(scattered.plan()) == :too_tangled
+  expect_exact_report(Hosting { ..scattered, hosts: scattered.hosts.sorted() })
 }
 
 test "counting a part twice in a line would look worse than the truth" {

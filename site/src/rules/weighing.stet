@@ -1,7 +1,7 @@
 // Works out the exact chance of an outage from a decision diagram, in whole numbers of any size.
 import big { Integer }
 import ./blocks { Block, works }
-import ./decisions { Decisions, Fork, depth, follow, next_node }
+import ./decisions { Decisions, Fork, depth, follow, is_joined_up, most_forks, next_node }
 import ./meaning { outage_weight, whole_weight, with_uptime }
 import ./percent { Steps, all_steps }
 
@@ -33,6 +33,7 @@ pub fn weigh(
   fork_limit: Int = decisions.max_forks,
 ) -> Weights {
   require parts.size == uptimes.size
+  claim if most_forks(parts.size) <= fork_limit { succeeds }
   claim if succeeds {
     result.outage.value() == outage_weight(service, parts, uptimes, [])
   }
@@ -78,6 +79,8 @@ data Sweep { outages: List<Integer>, dependences: List<Dependence> }
 // part.
 fn sweep(diagram: Decisions, arrivals: [Integer], uptimes: [Steps]) -> Sweep {
   proved require depth(diagram) == uptimes.size
+  proved require is_joined_up(diagram) and arrivals.size == diagram.width()
+  claim result.outages.size == diagram.width()
   claim every node, outage in result.outages {
     outage.value() == outage_from(diagram, node, uptimes)
   }
@@ -136,6 +139,9 @@ fn sweep(diagram: Decisions, arrivals: [Integer], uptimes: [Steps]) -> Sweep {
 
 // The weight of the paths to each node of the next layer.
 fn pass_down(forks: [Fork], rest: Decisions, arrivals: [Integer], uptime: Steps) -> List<Integer> {
+  proved require arrivals.size == forks.size
+  proved require every fork in forks { fork.if_up < rest.width() and fork.if_down < rest.width() }
+  claim result.size == rest.width()
   claim every uptimes: List<Steps> {
     outage_after(rest, result, uptimes) == blend(
       uptime,
@@ -162,6 +168,8 @@ fn pass_down(forks: [Fork], rest: Decisions, arrivals: [Integer], uptime: Steps)
 }
 
 fn arrive(edit arrivals: List<Integer>, node: Size, weight: Integer) {
+  proved require node < arrivals.size
+  claim arrivals.size == old arrivals.size
   claim every diagram: Decisions {
     every uptimes: List<Steps> {
       outage_after(diagram, arrivals, uptimes)
@@ -192,6 +200,8 @@ fn join(
   rest: ProofOnly<Decisions>,
   uptimes: ProofOnly<List<Steps>>,
 ) -> Integer {
+  proved require arrivals.size == forks.size
+  proved require every fork in forks { fork.if_up < outages.size and fork.if_down < outages.size }
   proved require every node, outage in outages {
     outage.value() == outage_from(rest, node, uptimes)
   }
