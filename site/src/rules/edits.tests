@@ -1,4 +1,6 @@
 import ./examples { Example }
+import ./forecast
+import ./minutes { Minutes }
 
 // Its blocks are the service (0), the register (1), the main site (2) with places 3 and 4, and the
 // backup site (5) with places 6 and 7.
@@ -88,5 +90,222 @@ test "no run of edits damages a plan, or loses a place that wasn't removed" (ste
     expect after.root().places().size == current.root().places().size + gain
     expect plan.read(after.write()) == after
     current = after
+  }
+}
+
+// A plain model of a plan. Its blocks are in one flat list, where each names the group that it's
+// in, and a group's members are in the list's order. A place goes by its part's name.
+type Content = part(Text) | group(Text, Rule)
+data Node { id: Int, parent: Int?, content: Content }
+data Model { promise: Percent, uptimes: Map<Text, Percent>, nodes: List<Node> }
+
+fn nodes_of(within: Plan, block: Block, parent: Int?) -> List<Node> {
+  match block {
+    :place(it) => [Node { id: it.id, parent, content: :part(within.part(it.part).name) }]
+    :group(it) => [Node { id: it.id, parent, content: :group(it.name, it.rule) }]
+      + it.members.flat_map(member => nodes_of(within, member, it.id))
+  }
+}
+
+fn model_of(within: Plan) -> Model {
+  Model {
+    promise: within.promise,
+    uptimes: Map.of(within.parts, part => (part.name, part.uptime)),
+    nodes: nodes_of(within, within.root(), none),
+  }
+}
+
+// The node and all that's under it, in reading order.
+fn Model.under(self, node: Node) -> List<Node> {
+  [node] + @nodes.filter(it => it.parent == node.id).flat_map(member => @under(member))
+}
+
+fn Model.find(self, id: Int) -> Size { @nodes.find_where(it => it.id == id) else fail Refusal.gone }
+
+fn Model.group(self, id: Int) -> (Text, Rule) {
+  :group(name, rule) = @nodes[@find(id)].content else fail Refusal.gone
+  (name, rule)
+}
+
+fn Model.add(edit self, at: Size, parent: Int, content: Content) -> ignorable Int {
+  var id = 0
+  while @nodes.any(it => it.id == id) { id += 1 }
+  @nodes.insert(at, Node { id, parent, content })
+  id
+}
+
+fn Model.named(self, name: Str) -> Text? {
+  @uptimes.keys().first_where(it => it.lower_ascii() == name.trim().lower_ascii())
+}
+
+fn Model.enter(edit self, it: Entry) -> Content {
+  if it.name.is_blank() { fail Refusal.no_name }
+  name = @named(it.name) else it.name.trim()
+  _ = @uptimes.get_or_insert(name, it.uptime)
+  :part(name)
+}
+
+fn Model.attach(edit self, id: Int, relation: Relation, it: Entry) {
+  at = @find(id)
+  if @nodes[at].content is not :part(_) { fail Refusal.gone }
+  parent = @nodes[at].parent else panic("a place is in a group")
+  content = @enter(it)
+  rule: Rule = match relation {
+    :backup => :one
+    :dependency => :all
+    :replacement => {
+      @nodes[at].content = content
+      return
+    }
+  }
+
+  @add(at + 1, parent, content)
+  if @group(parent).1 == rule { return }
+  pair = @add(at, parent, :group("", rule))
+  (@nodes[at + 1].parent, @nodes[at + 2].parent) = (pair, pair)
+}
+
+fn Model.move(edit self, id: Int, into: Int, next: Int?) {
+  node = copy @nodes[@find(id)]
+  if node.parent is none { fail Refusal.gone }
+  if @under(node).any(it => it.id == into and it.content is :group(_, _)) {
+    fail Refusal.inside_itself
+  }
+
+  _ = @group(into)
+  _ = @nodes.remove(@find(id))
+  at = @nodes.find_where(it => it.id == next and it.parent == into) else @nodes.size
+  @nodes.insert(at, Node { ..node, parent: into })
+}
+
+fn Model.rename(edit self, was: Str, typed: Str) {
+  if typed.is_blank() { fail Refusal.no_name }
+  if @named(typed) is some(holder) and holder != was { fail Refusal.name_taken }
+  uptime = @uptimes.swap_remove(was) else panic("the part is listed")
+  @uptimes[typed.trim()] = uptime
+  for edit node in @nodes {
+    if node.content == :part(was) { node.content = :part(typed.trim()) }
+  }
+}
+
+fn name_in(parts: [Part], id: Int) -> Text {
+  parts.first_where(it => it.id == id)?.name else fail Refusal.gone
+}
+
+// What the edit should make of the plan.
+fn modeled(before: Plan, change: Edit) -> Model {
+  var model = model_of(before)
+  match change {
+    :set_promise(promise) => model.promise = promise
+    :set_uptime(id, uptime) => model.uptimes[name_in(before.parts, id)] = uptime
+    :rename_part(id, name) => model.rename(name_in(before.parts, id), name)
+    :rename_group(id, name) =>
+      model.nodes[model.find(id)].content = :group(name.trim(), model.group(id).1)
+    :set_rule(id, rule) => model.nodes[model.find(id)].content = :group(model.group(id).0, rule)
+    :add_part(id, it) => {
+      _ = model.group(id)
+      content = model.enter(it)
+      model.add(model.nodes.size, id, content)
+    }
+    :add_group(id) => {
+      _ = model.group(id)
+      model.add(model.nodes.size, id, :group("", :one))
+    }
+    :attach(id, relation, it) => model.attach(id, relation, it)
+    :remove(id) => if model.nodes.remove(model.find(id)).parent is none { fail Refusal.gone }
+    :move(id, into, next) => model.move(id, into, next)
+  }
+
+  nodes = model.under(model.nodes.first_where(it => it.parent is none) else panic("no service"))
+  model.uptimes.retain((name, _) => nodes.any(it => it.content == :part(name)))
+  if model.depth(nodes[0]) > 8 { fail Refusal.too_deep }
+  Model { ..model, nodes }
+}
+
+fn Model.depth(self, node: Node) -> Int {
+  if node.content is :part(_) { return 0 }
+  1 + (@nodes.filter(it => it.parent == node.id).map(member => @depth(member)).max() else 0)
+}
+
+// A few names, so that they often clash with each other and with the sample's.
+table Name | typed: Str {
+  cloud    | "Cloud"
+  shouted  | " CLOUD "
+  center   | "data center"
+  power    | "Power"
+  blank    | " "
+}
+
+type Needed = Int where 1 <= it <= 3
+
+type Move =
+  | set_promise(Percent)
+  | set_uptime(Id, Percent)
+  | rename_part(Id, Name)
+  | rename_group(Id, Name)
+  | need_all(Id)
+  | need_one(Id)
+  | need_some(Id, Needed)
+  | add_part(Id, Name, Percent)
+  | add_group(Id)
+  | attach(Id, Relation, Name, Percent)
+  | remove(Id)
+  | move(Id, Id, Id?)
+
+// These limits keep a plan well under 200 blocks, which the model doesn't count.
+type Moves = List<Move> where it.size <= 40
+
+fn edit_of(move: Move) -> Edit {
+  match move {
+    :set_promise(promise) => :set_promise(promise)
+    :set_uptime(id, uptime) => :set_uptime(id, uptime)
+    :rename_part(id, name) => :rename_part(id, name.typed)
+    :rename_group(id, name) => :rename_group(id, name.typed)
+    :need_all(id) => :set_rule(id, :all)
+    :need_one(id) => :set_rule(id, :one)
+    :need_some(id, count) => :set_rule(id, :at_least(count))
+    :add_part(id, name, uptime) => :add_part(id, Entry { name: name.typed, uptime })
+    :add_group(id) => :add_group(id)
+    :attach(id, relation, name, uptime) => :attach(id, relation, Entry { name: name.typed, uptime })
+    :remove(id) => :remove(id)
+    :move(id, into, next) => :move(id, into, next.map(it => Int(it)))
+  }
+}
+
+test "an edit does what a plain model does, and leaves all else alone" (moves: Moves) {
+  var current = sample()
+  for move in moves {
+    change = edit_of(move)
+    expected = modeled(current, change) catch refusal {
+      expect apply(current, change) fails (refusal)
+      continue
+    }
+
+    current = apply(current, change)
+    expect model_of(current) == expected
+  }
+}
+
+fn downtime_of(within: Plan) -> Minutes {
+  uptimes = within.parts.map(part => percent.steps(part.uptime))
+  forecast.of(within.root(), within.parts.map(part => part.id), uptimes, 0).downtime
+}
+
+test "in any place, a backup never adds downtime, and a dependency never saves any" (
+  moves: Moves,
+  name: Name,
+  uptime: Percent,
+) {
+  var current = sample()
+  for move in moves {
+    current = apply(current, edit_of(move)) catch _ { continue }
+  }
+
+  added = Entry { name: if name == :blank { "Spare" } else { name.typed }, uptime }
+  for place in current.root().places() {
+    backed_up = apply(current, :attach(place.id, :backup, added)) catch :too_deep { continue }
+    expect downtime_of(backed_up) <= downtime_of(current)
+    burdened = apply(current, :attach(place.id, :dependency, added)) catch :too_deep { continue }
+    expect downtime_of(burdened) >= downtime_of(current)
   }
 }
