@@ -95,6 +95,11 @@ pub fn Block.flattened(self) -> List<Block> {
 }
 
 pub fn Block.groups(self) -> List<Group> {
+  claim every group in result { blocks_in(self).has(:group(group)) }
+  claim every block in blocks_in(self) {
+    if block is :group(group) { result.has(group) }
+  }
+
   @flattened().filter_map(block => if block is :group(group) { some(group) } else { none })
 }
 

@@ -1,6 +1,6 @@
 // Every change that can be made to a plan.
 import unicode
-import ./blocks { Block, Group, Part, Place, Rule }
+import ./blocks { Block, Group, Part, Place, Rule, blocks_in, works }
 import ./percent { Percent }
 import ./plan { Draft, Plan, Refusal }
 
@@ -29,6 +29,32 @@ pub type Edit =
 
 // The plan with one change made. It fails with a Refusal if that wouldn't pass the plan's checks.
 pub fn apply(before: Plan, change: Edit) -> Plan {
+  claim if succeeds {
+    result.promise == if change is :set_promise(promise) { promise } else { before.promise }
+  }
+
+  claim if succeeds {
+    every part in result.parts { is_expected_part(part, before, change) }
+  }
+
+  // A group keeps its rule, unless the edit sets that.
+  claim if succeeds {
+    every id: Int {
+      every rule: Rule {
+        if has_rule(result.root(), id, rule) {
+          has_rule(before.root(), id, rule)
+            or change == :set_rule(id, rule)
+            or is_new(id, before, change)
+        }
+      }
+    }
+  }
+
+  // Changing a figure or a part's name leaves every block alone.
+  claim if succeeds and change is :set_promise(_) | :set_uptime(_, _) | :rename_part(_, _) {
+    result.service == before.service
+  }
+
   var draft = before.draft()
   match change {
     :set_promise(promise) => draft.promise = promise
@@ -59,6 +85,57 @@ pub fn apply(before: Plan, change: Edit) -> Plan {
   draft.checked()
 }
 
+// A part is as it was, but for what the edit sets. Sharing a part doesn't change its uptime, and a
+// new part has the one that was entered.
+spec fn is_expected_part(part: Part, before: Plan, change: Edit) -> Bool {
+  match change {
+    :set_uptime(id, uptime) if id == part.id => part.uptime == uptime
+      and any was in before.parts { was.id == id and was.name == part.name }
+    :rename_part(id, _) if id == part.id => any was in before.parts {
+      was.id == id and was.uptime == part.uptime
+    }
+    :add_part(_, entry) | :attach(_, _, entry) => before.parts.has(part)
+      or (part.uptime == entry.uptime and every was in before.parts { was.id != part.id })
+    else => before.parts.has(part)
+  }
+}
+
+// Whether the block is, or holds, a group with this id and rule.
+spec fn has_rule(block: Block, id: Int, rule: Rule) -> Bool {
+  :group(group) = block else return false
+  (group.id == id and group.rule == rule)
+    or any member in group.members { has_rule(member, id, rule) }
+}
+
+spec fn is_new(id: Int, before: Plan, change: Edit) -> Bool {
+  change is :add_group(_) | :attach(_, _, _) and is_free(id, before.root())
+}
+
+spec fn is_free(id: Int, root: Block) -> Bool {
+  every block in blocks_in(root) { block.id() != id }
+}
+
+// Whether every group in `block` is in `source` too, with the same rule.
+spec fn has_rules_from(block: Block, source: Block) -> Bool {
+  every id: Int {
+    every rule: Rule {
+      if has_rule(block, id, rule) { has_rule(source, id, rule) }
+    }
+  }
+}
+
+proof fn holds_rules_of_its_blocks(root: Block, inner: Block) {
+  require blocks_in(root).has(inner)
+  claim has_rules_from(inner, root)
+
+  if root is :group(group) and inner != root {
+    prove any member in group.members { blocks_in(member).has(inner) }
+    if group.members.first_where(member => blocks_in(member).has(inner)) is some(member) {
+      holds_rules_of_its_blocks(member, inner)
+    }
+  }
+}
+
 // The id that the next new block will get.
 pub fn free_block_id(within: Plan) -> Int { first_free(block_ids(within.root())) }
 
@@ -77,7 +154,13 @@ fn position_of(within: Draft, part: Int) -> Size {
 }
 
 fn group_at(within: Draft, id: Int) -> Group {
-  within.root().groups().first_where(group => group.id == id) else fail Refusal.gone
+  claim if succeeds {
+    result.id == id and has_rules_from(:group(result), within.root())
+  }
+
+  found = within.root().groups().first_where(group => group.id == id) else fail Refusal.gone
+  proof holds_rules_of_its_blocks(within.root(), :group(found))
+  found
 }
 
 // Finds the part with the entry's name, or else adds it.
@@ -92,6 +175,14 @@ fn part_for(edit draft: Draft, entry: Entry) -> Int {
 fn put_group(edit draft: Draft, changed: Group) { draft.service = replaced(draft.service, changed) }
 
 fn replaced(group: Group, changed: Group) -> Group {
+  claim every id: Int {
+    every rule: Rule {
+      if has_rule(:group(result), id, rule) {
+        has_rule(:group(group), id, rule) or has_rule(:group(changed), id, rule)
+      }
+    }
+  }
+
   if group.id == changed.id { return copy changed }
   members = group.members.map(member => if member is :group(inner) {
     Block.group(replaced(inner, changed))
@@ -113,7 +204,10 @@ fn insert(edit draft: Draft, block: Block, into: Int, next: Int?) {
 }
 
 fn locate(within: Draft, id: Int) -> (Group, Size) {
+  claim if succeeds { has_rules_from(:group(result.0), within.root()) }
+
   group = within.root().group_around(id) else fail Refusal.gone
+  proof holds_rules_of_its_blocks(within.root(), :group(group))
   (
     group,
     group.members.find_where(member => member.id() == id) else panic("it's in the group around it"),
@@ -121,6 +215,12 @@ fn locate(within: Draft, id: Int) -> (Group, Size) {
 }
 
 fn take_out(edit draft: Draft, id: Int) -> Block {
+  claim if succeeds {
+    has_rules_from(result, old draft.root()) and has_rules_from(draft.root(), old draft.root())
+  }
+
+  claim draft.promise == old draft.promise and draft.parts == old draft.parts
+
   var (group, position) = locate(draft, id)
   block = group.members.remove(position)
   put_group(edit draft, group)

@@ -1,7 +1,7 @@
 // Everything that the architect has entered, and what makes it fit to calculate with.
 import json { Json }
 import unicode
-import ./blocks { Block, Group, Part, Place, places_in, works }
+import ./blocks { Block, Group, Part, Place, blocks_in, places_in, works }
 import ./percent { Percent }
 
 // These limits keep the page quick, whatever a file or a link holds.
@@ -30,6 +30,14 @@ pub type Plan {
   }
   // No part is listed twice, by its id or by its name.
   claim are_distinct(@parts)
+  // An id names one block, so an edit can't reach a second.
+  claim have_own_ids(blocks_in(:group(@service)))
+
+pub spec fn have_own_ids(blocks: [Block]) -> Bool {
+  every first, a in blocks {
+    every second, b in blocks { first == second or a.id() != b.id() }
+  }
+}
 
 pub spec fn are_distinct(parts: [Part]) -> Bool {
   every first, a in parts {
@@ -129,10 +137,16 @@ pub fn Draft.checked(self) -> Plan {
 }
 
 fn check_blocks(root: Block) {
+  claim if succeeds { have_own_ids(blocks_in(root)) }
+
   if root.depth() > max_depth_of_groups { fail Refusal.too_deep }
-  ids = root.flattened().map(block => block.id())
-  if ids.size > max_blocks { fail Refusal.too_many_blocks }
-  if Set.of(ids).size < ids.size { fail Refusal.damaged }
+  blocks = root.flattened()
+  if blocks.size > max_blocks { fail Refusal.too_many_blocks }
+  var ids = Set<Int>()
+  for block in blocks {
+    if not ids.add(block.id()) { fail Refusal.damaged }
+  }
+
   for group in root.groups() {
     if group.name.char_count() > max_name_length { fail Refusal.long_name }
     if group.rule is :at_least(count) and not 1 <= count <= max_blocks { fail Refusal.damaged }
