@@ -2,7 +2,7 @@
 import unicode
 import ./blocks { Block, Group, Part, Place, Rule, blocks_in, works }
 import ./percent { Percent }
-import ./plan { Draft, Plan, Refusal }
+import ./plan { Draft, Plan, Refusal, have_own_ids }
 
 // A part to put somewhere. If the plan has one of this name already, that part is shared, and keeps
 // its own uptime.
@@ -48,6 +48,11 @@ pub fn apply(before: Plan, change: Edit) -> Plan {
         }
       }
     }
+  }
+
+  // A backup never causes an outage.
+  claim if succeeds and change is :attach(_, :backup, _) {
+    is_no_worse(result.root(), before.root())
   }
 
   // Changing a figure or a part's name leaves every block alone.
@@ -115,6 +120,28 @@ spec fn is_free(id: Int, root: Block) -> Bool {
   every block in blocks_in(root) { block.id() != id }
 }
 
+// Whichever parts are down, `after` works if `before` does.
+spec fn is_no_worse(after: Block, before: Block) -> Bool {
+  every parts: List<Int> {
+    every is_up: List<Bool> {
+      if works(before, parts, is_up) { works(after, parts, is_up) }
+    }
+  }
+}
+
+// Whether `changed` is no worse than any group in `root` that it would replace.
+spec fn only_improves(changed: Group, root: Block) -> Bool {
+  every block in blocks_in(root) {
+    if block.id() == changed.id { is_no_worse(:group(changed), block) }
+  }
+}
+
+proof fn with_better_members(after: Group, before: Group) {
+  require after.rule == before.rule and after.members.size == before.members.size
+  require every at, member in before.members { is_no_worse(after.members[at], member) }
+  claim is_no_worse(:group(after), :group(before))
+}
+
 // Whether every group in `block` is in `source` too, with the same rule.
 spec fn has_rules_from(block: Block, source: Block) -> Bool {
   every id: Int {
@@ -175,6 +202,7 @@ fn part_for(edit draft: Draft, entry: Entry) -> Int {
 fn put_group(edit draft: Draft, changed: Group) { draft.service = replaced(draft.service, changed) }
 
 fn replaced(group: Group, changed: Group) -> Group {
+  claim if only_improves(changed, :group(group)) { is_no_worse(:group(result), :group(group)) }
   claim every id: Int {
     every rule: Rule {
       if has_rule(:group(result), id, rule) {
@@ -190,6 +218,13 @@ fn replaced(group: Group, changed: Group) -> Group {
     member
   })
 
+  prove if only_improves(changed, :group(group)) {
+    is_no_worse(:group(Group { ..group, members }), :group(group))
+  } by {
+    prove every member in group.members { only_improves(changed, member) }
+    with_better_members(Group { ..group, members }, group)
+  }
+
   Group { ..group, members }
 }
 
@@ -204,6 +239,7 @@ fn insert(edit draft: Draft, block: Block, into: Int, next: Int?) {
 }
 
 fn locate(within: Draft, id: Int) -> (Group, Size) {
+  claim if succeeds { blocks_in(within.root()).has(:group(result.0)) }
   claim if succeeds { has_rules_from(:group(result.0), within.root()) }
 
   group = within.root().group_around(id) else fail Refusal.gone
@@ -230,7 +266,11 @@ fn take_out(edit draft: Draft, id: Int) -> Block {
 // A backup or a dependency joins the group that's there if that has the right rule. Otherwise the
 // pair gets a group of its own.
 fn attach(edit draft: Draft, id: Int, relation: Relation, entry: Entry) {
+  proved require have_own_ids(blocks_in(draft.root()))
+  claim if succeeds and relation == :backup { is_no_worse(draft.root(), old draft.root()) }
+
   var (group, position) = locate(draft, id)
+  spec was = group
   if group.members[position] is not :place(_) { fail Refusal.gone }
   part = part_for(edit draft, entry)
   added = Block.place(Place { id: first_free(block_ids(draft.root())), part })
@@ -243,7 +283,13 @@ fn attach(edit draft: Draft, id: Int, relation: Relation, entry: Entry) {
     pair_id = first_free(block_ids(draft.root()) + [added.id()])
     group.members[position] =
       :group(Group { id: pair_id, name: "", rule, members: [copy group.members[position], added] })
+    prove if relation == :backup { is_no_worse(:group(group), :group(was)) } by {
+      prove is_no_worse(group.members[position], was.members[position])
+      with_better_members(group, was)
+    }
   }
 
+  prove if relation == :backup { is_no_worse(:group(group), :group(was)) }
+  prove if relation == :backup { only_improves(group, draft.root()) }
   put_group(edit draft, group)
 }
