@@ -1,7 +1,7 @@
 // The figures for the first example were worked out apart from this code, as exact fractions over
 // all 4,096 combinations of its twelve parts.
 import test_tabs { becomes_true, css, open_tab, role }
-import ./helpers { enter, open_plan, verdict }
+import ./helpers { enter, open_blocks, open_plan, verdict }
 import ./rules/edits { Entry }
 import ./rules/examples { Example }
 import ./rules/helpers as shapes
@@ -176,7 +176,7 @@ test "20 registries with backups, in 8 shared data centers, get a verdict" {
   ]))
   uptimes =
     List<Percent>.filled(8, 99.9) + List<Percent>.filled(20, 99.5) + List<Percent>.filled(20, 99)
-  tab = open_plan(shapes.plan_of(registries, uptimes))
+  tab = open_blocks(registries, uptimes)
 
   // Each pair of data centers serves five registries, and the four pairs are independent.
   expect verdict(tab) == ["We can't promise 99.9%", "55.99 min", "12.79 min", "99.8703%"]

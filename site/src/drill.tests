@@ -13,6 +13,8 @@ test "a shared part fails everywhere at once, and takes its backup with it" {
   expect tab.count(css(".reached")) == tab.count(css("polyline:not(.reached)"))
   tab.click(css("#place-8"))
   expect tab.texts(css(".tile.failing strong")) == List.filled(3, "Tallinn data center")
+  expect tab.texts(css(".tile[aria-pressed=true] small")) == ["Off", "Off", "Off"]
+  expect tab.count(css(".tile small", text: "Off")) == 3
   expect tab.texts(css(".frame.failing strong")) == ["Business Register"]
   expect hint(tab) == "The service is down with 1 part off. Restore all"
   expect tab.count(css(".terminal.failing")) == 1

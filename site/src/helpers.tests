@@ -1,4 +1,7 @@
 import test_tabs { BrowserTab, css, open_tab }
+import ./rules/blocks { Block }
+import ./rules/helpers as shapes
+import ./rules/percent { Percent }
 import ./rules/plan { Plan }
 
 pub fn enter(tab: BrowserTab, field: Str, text: Str) {
@@ -18,4 +21,9 @@ pub fn open_plan(plan: Plan) -> BrowserTab {
   tab = open_tab("/")
   tab.store(:local, "uptime-plan", plan.write())
   tab
+}
+
+// Opens a plan that needs all of `members`, whose parts are named "P0", "P1" and so on.
+pub fn open_blocks(members: [Block], uptimes: [Percent], promise: Percent = 99.9) -> BrowserTab {
+  open_plan(shapes.plan_of(members, uptimes, promise: promise))
 }

@@ -1,5 +1,5 @@
 import ./examples { Example }
-import ./helpers { Shape, block_of, group, part }
+import ./helpers { Shape, block_of, finished, group, part, plan_of }
 
 type Room = Int where 200 <= it <= 1500
 
@@ -40,8 +40,17 @@ test "each place has a tile in the drawing, and nothing crosses a tile" (
   }
 }
 
-// Whether the drawn wires lead from the start to the end, through the tiles of parts that are up.
-fn is_connected(drawing: Drawing, down: [Int]) -> Bool {
+test "there's a way through the wires just when the service works" (up: [Bool; 4], room: Room) {
+  sites = [group(:all, [part(1), part(0)]), part(2)]
+  members: List<Block> = [group(:one, sites), part(3), group(:one, [part(0), part(1)])]
+  drawing = draw(Group { id: 0, name: "", rule: :all, members }, room)
+  down = [0, 1, 2, 3].filter(id => not up[id])
+  expect points_reached(drawing, down).has(drawing.end)
+    == (((up[1] and up[0]) or up[2]) and up[3] and (up[0] or up[1]))
+}
+
+// The points that a request gets to. It passes a gate only if enough of its wires bring it there.
+fn points_reached(drawing: Drawing, down: [Int]) -> Set<Point> {
   var links = drawing.wires.map(wire => (wire.points[0], wire.points[wire.points.size - 1]))
   for tile in drawing.tiles {
     left = Point { x: tile.area.x, y: tile.area.y + tile.area.height / 2 }
@@ -51,21 +60,34 @@ fn is_connected(drawing: Drawing, down: [Int]) -> Bool {
   }
 
   var reached = Set.of([drawing.start])
-  while links.first_where(((from, to)) => reached.has(from) and not reached.has(to))
-      is some((_, next)) {
-    _ = reached.add(next)
-  }
+  loop {
+    before = reached.size
+    for (_, point) in links {
+      needed = drawing.frames.first_where(frame => frame.gate == point)?.group.needed() else 1
+      if links.count(((from, to)) => to == point and reached.has(from)) >= needed {
+        _ = reached.add(point)
+      }
+    }
 
-  reached.has(drawing.end)
+    if reached.size == before { return reached }
+  }
 }
 
-test "there's a way through the wires just when the service works" (up: [Bool; 4], room: Room) {
-  sites = [group(:all, [part(1), part(0)]), part(2)]
-  members: List<Block> = [group(:one, sites), part(3), group(:one, [part(0), part(1)])]
-  drawing = draw(Group { id: 0, name: "", rule: :all, members }, room)
-  down = [0, 1, 2, 3].filter(id => not up[id])
-  expect is_connected(drawing, down)
-    == (((up[1] and up[0]) or up[2]) and up[3] and (up[0] or up[1]))
+test "the drill lights just the wires that a request can get to" (
+  shapes: [Shape; 3],
+  up: [Bool; 5],
+  room: Room,
+) {
+  plan = plan_of(shapes.map(shape => block_of(finished(shape))), [99, 99, 99, 99, 99])
+  down = [0, 1, 2, 3, 4].filter(id => not up[id])
+  failing =
+    plan.root().flattened().filter(it => not plan.works_without(it, down)).map(it => it.id())
+  drawing = draw(plan.service, room)
+  reached = points_reached(drawing, down)
+  expect reached.has(drawing.end) == plan.works_without(plan.root(), down)
+  for wire in drawing.wires {
+    expect reached.has(wire.points[0]) == not wire.after.any(id => failing.has(id))
+  }
 }
 
 test "a line that doesn't fit is wrapped" {

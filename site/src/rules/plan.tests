@@ -41,3 +41,10 @@ test "a plan from the first release reads as it did, without the part that it do
   expect plan.service
     == Group { id: 0, name: "S", rule: :at_least(1), members: [:place(Place { id: 1, part: 3 })] }
 }
+
+test "a part's or a group's name can have 60 characters, and no more" {
+  for name in ["Backup server", "Land Register lookup"] {
+    expect read_with(name, "õ".repeat(60)) succeeds
+    expect read_with(name, "õ".repeat(61)) fails Refusal.long_name
+  }
+}

@@ -21,6 +21,11 @@ test "the largest number of parts is worked out exactly" {
   )
 }
 
+test "a group of 59 parts still gets its own uptime in the diagram" {
+  vote = group(:at_least(30), List.filled_by(59, id => part(id)))
+  expect group_uptimes(plan_of([vote], List<Percent>.filled(59, 50))).get(1) == 50
+}
+
 test "a plan that's too tangled gets no figure at all" {
   expect of(plan_of([tangle(16)], List<Percent>.filled(32, 99))) == :too_tangled
 }

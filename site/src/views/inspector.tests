@@ -107,3 +107,17 @@ test "a double click on Remove doesn't take the group as well" {
   tab.double_click("Remove from here")
   expect tab.value("Group's name") == "Sign-in" and tab.count(css(".tile")) == 14
 }
+
+test "the panel shows the selected group's rule, and the selected part's own downtime" {
+  tab = open_tab("/")
+  expect tab.texts(css(".rule [aria-pressed=true]")) == ["All"]
+  tab.click(css(".frame strong", text: "Income checks"))
+  expect tab.texts(css(".rule [aria-pressed=true]")) == ["At least"]
+  tab.click(css(".frame strong", text: "Sign-in"))
+  expect tab.texts(css(".rule [aria-pressed=true]")) == ["One"]
+
+  tab.click(css("#place-8"))
+  expect tab.is_visible("It's down 34.56 min a month, in all 3 of its places at once.")
+  tab.click("Also needs")
+  expect tab.texts(css(".adding [aria-pressed=true]")) == ["Also needs"]
+}

@@ -40,3 +40,9 @@ test "the keys put a block in another order, which changes no figure" {
     == ["Smart-ID", "Mobile-ID", "X-Road gateway", "Population main"]
   expect verdict(tab)[1] == "53.39 min"
 }
+
+test "a group's members are listed in order, each with its own uptime" {
+  tab = open_tab("/")
+  tab.click(css("#place-3"))
+  expect tab.texts(role(:treeitem))[1..4] == ["Sign-in One of 2", "Smart-ID 99.5%", "Mobile-ID 99%"]
+}

@@ -1,5 +1,6 @@
 import test_tabs { css, open_tab, role }
-import ../helpers { enter, verdict }
+import ../helpers { enter, open_blocks, verdict }
+import ../rules/helpers as shapes { group, part }
 
 with test_tabs
 
@@ -56,4 +57,43 @@ test "the table can be sorted by reach" {
   tab = open_tab("/")
   tab.click(role(:button, "Reach"))
   expect tab.texts(css(".part button"))[..2] == ["Population backup", "Business backup"]
+}
+
+test "each figure is under its own heading, in its own part's row" {
+  // P0 is needed, twice over, and so is one of P1 and P2. That's 0.99 × (1 − 0.1 × 0.2), or 97.02%.
+  tab = open_blocks([part(0), group(:one, [part(1), part(2)]), part(0)], [99, 90, 80], promise: 97)
+  expect tab.texts(css(".ranking th"))
+    == ["Part", "Uptime", "Reach", "Saved if perfect", "Uptime needed"]
+  expect tab.texts(css(".ranking td")) == [
+    "1 P1", "%", "19.80%", "855.36 min", "89.899%",
+    "1 P2", "%", "9.90%", "855.36 min", "79.798%",
+    "3 P0 ×2 Single point of failure", "%", "98.00%", "423.36 min", "98.9796%",
+  ]
+  expect [1, 2, 3].map(row => tab.attribute(css("tbody tr:nth-child({row}) .track span"), "style"))
+    == ["width: 100%;", "width: 100%;", "width: 49.5%;"]
+  expect tab.has_text(css(".ranking"), "is the least that keeps 97% if no other part changes.")
+  expect tab.name_of(css(".part .shared-mark")) == "shared by 2 places"
+
+  tab.click(css(".part button", text: "P2"))
+  expect tab.texts(css(".part button[aria-current=true]")) == ["P2"]
+}
+
+test "a tiny reach or needed uptime isn't shown as none at all" {
+  // P0 and P1 stand in for each other, and P2 only matters where P0 has the service up anyway.
+  either = group(:one, [part(0), part(1), group(:all, [part(0), part(2)])])
+  tab = open_blocks([either], [99.999, 50, 50], promise: 50.25)
+  expect tab.texts(css(".part button")) == ["P0", "P1", "P2"]
+  expect tab.texts(css(".reach")) == ["50.00%", "<0.01%", "0.00%"]
+  expect tab.texts(css(".needed")) == ["0.5%", "Any will do", "Any will do"]
+}
+
+test "savings and uptimes are sorted as numbers, and keep their rows" {
+  tab = open_blocks([part(0), part(1), part(2)], [99, 9, 100])
+  tab.click(role(:button, "Saved if perfect"))
+  expect tab.texts(css(".part button, .amount"))
+    == ["P2", "0 min", "P0", "38.88 min", "P1", "38,918.88 min"]
+  tab.click(role(:button, "Uptime"))
+  expect tab.texts(css(".part button")) == ["P1", "P0", "P2"]
+  enter(tab, "Uptime of P0", "8")
+  expect tab.texts(css(".tile small")) == ["8%", "9%", "100%"]
 }

@@ -1,4 +1,6 @@
 import test_tabs { BrowserTab, css, open_tab }
+import ../helpers { enter, open_blocks }
+import ../rules/helpers as shapes { group, part }
 
 with test_tabs
 
@@ -30,4 +32,22 @@ test "the caption says what the part can and can't do for the promise" {
     == ["The promise holds as long as it stays at 99.6033% or more."]
   tab.click(css(".part button", text: "Population backup"))
   expect tab.texts(css("figcaption")) == ["The promise holds even if this part never works."]
+}
+
+test "the chart makes room for a needed uptime below today's, and shades what the promise allows" {
+  tab = open_blocks([part(0)], [99.99], promise: 99)
+  tab.click(css("#place-1"))
+
+  // The part needs 99%, so the scale starts at 98%. That's 864 minutes, and the top is 1,036.8.
+  expect tab.texts(css(".lowest")) == ["98%"]
+  expect numbers(tab, ".limit", ["y1", "y2"]) == [66.3, 66.3]
+  expect numbers(tab, ".kept", ["y", "height"]) == [66.3, 41.7]
+  expect numbers(tab, ".crossing", ["cx", "cy"]) == [140.0, 66.3]
+  expect tab.texts(css(".kept-label")) == ["Promise kept"]
+}
+
+test "if any uptime will do, the promise is still on the chart, and nothing crosses it" {
+  tab = open_blocks([group(:one, [part(0), part(1)])], [99, 99], promise: 90)
+  tab.click(css("#place-2"))
+  expect numbers(tab, ".limit", ["y1"]) == [24.7] and tab.count(css(".crossing")) == 0
 }

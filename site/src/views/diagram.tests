@@ -1,0 +1,48 @@
+import test_tabs { BoundingBox, css, open_tab }
+import ../helpers { open_plan }
+import ../rules/examples { Example }
+
+with test_tabs
+
+fn middle(box: BoundingBox) -> (F64, F64) { (box.x + box.width / 2.0, box.y + box.height / 2.0) }
+
+fn is_left_of(a: BoundingBox, b: BoundingBox) -> Bool { a.x + a.width <= b.x }
+
+fn is_near(a: F64, b: F64) -> Bool { (a - b).abs() < 2.0 }
+
+test "what must all work is drawn in a line, and alternatives are stacked and wired to a gate" {
+  tab = open_plan(Example.false_backup.plan())
+  [main, center, backup, center_again] = tab.bounding_boxes(css(".tile")) else panic("four tiles")
+  [request, answer] = tab.bounding_boxes(css(".terminal")) else panic("two terminals")
+  gate = tab.bounding_box(css(".gate circle"))
+  expect is_left_of(request, main) and is_left_of(main, center) and main.y == center.y
+  expect is_left_of(center, gate) and is_left_of(gate, answer)
+  expect main.y + main.height < backup.y and (backup.x, center_again.x) == (main.x, center.x)
+  expect is_near(middle(gate).1, middle(answer).1)
+
+  // Each site's two tiles have a wire between them.
+  wires = tab.bounding_boxes(css(".wires polyline"))
+  for left in [main, backup] {
+    expect wires.any(
+      wire => is_near(middle(wire).1, middle(left).1)
+        and is_near(middle(wire).0, (left.x + left.width + center.x) / 2.0)
+    )
+  }
+}
+
+test "a shared part has one color in all its places, which no other has" {
+  tab = open_tab("/")
+  expect tab.texts(css(".tile[data-hue='1'] strong")) == List.filled(3, "Tallinn data center")
+  expect tab.texts(css(".tile[data-hue='2'] strong")) == List.filled(2, "Tartu data center")
+  expect tab.count(css(".tile[data-hue]")) == 5
+}
+
+test "a group that's selected is the only block marked, until another plan is opened" {
+  tab = open_plan(Example.false_backup.plan())
+  tab.click(css(".frame strong", text: "Land Register"))
+  expect tab.texts(css(".drawing [aria-current=true] strong")) == ["Land Register"]
+  expect tab.count(css(".drawing [aria-current=true]")) == 1
+  tab.click("Start from")
+  tab.click("Parental benefit application")
+  expect tab.count(css(".drawing [aria-current=true]")) == 0
+}
