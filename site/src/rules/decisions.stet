@@ -13,7 +13,7 @@ pub data Fork { if_up: Size, if_down: Size }
 // There's a layer for each part. The end says, for each way to arrive, whether the service works.
 pub type Decisions = layer(List<Fork>, Decisions) | end(List<Bool>)
 
-// The parts are shared in so many ways that the diagram would have too many forks.
+// The diagram would have too many forks. That takes much sharing, or deeply nested votes.
 pub data TooTangled {}
 
 // How many nodes the top layer has.

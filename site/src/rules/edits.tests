@@ -29,6 +29,13 @@ test "a name that's in use shares that part, which keeps its uptime" {
   expect after.parts == sample().parts and after.places_of(1).size == 3
 }
 
+test "an Estonian name is the same part in any case, however its letters were typed" {
+  once = apply(sample(), :add_part(0, entry("Äriregister")))
+  for name in ["äriregister", "A\u{308}RIREGISTER"] {
+    expect apply(once, :add_part(0, entry(name))).parts == once.parts
+  }
+}
+
 test "a part is attached in one place only" {
   expect register_after(:attach(4, :backup, entry("Cloud")))
     == "one(all(Main server, one(Data center, Cloud)), all(Backup server, Data center))"

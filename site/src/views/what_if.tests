@@ -1,5 +1,5 @@
 import test_tabs { BrowserTab, css, open_tab }
-import ../helpers { enter, open_blocks }
+import ../helpers { open_blocks }
 import ../rules/helpers as shapes { group, part }
 
 with test_tabs
