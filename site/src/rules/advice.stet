@@ -91,6 +91,8 @@ pub fn advise(
   :raise(best, percent.from_steps(needed))
 }
 
+// Every part has a row, whose rank is no better than the first row's. A rank counts the parts that
+// save more, so no part saves more than the first.
 proof fn first_saves_most(plan: Plan, ranking: [Finding], position: Int) {
   require is_ranking_of(plan, ranking) and 0 <= position < plan.parts.size
   claim ranking.size > 0 and is_finding_on(plan, ranking[0])
@@ -98,15 +100,11 @@ proof fn first_saves_most(plan: Plan, ranking: [Finding], position: Int) {
     and 0 <= saved_by(plan, position) <= saved_by(plan, first)
 
   own = uptimes(plan)
-  prove with_uptime(own, position, own[position]) == own
   monotony.better_part_never_hurts(plan.root(), ids(plan), own, position, own[position], all_steps)
-  prove ids(plan).find(plan.parts[position].id) == position
   prove ranking.map(finding => finding.part).has(plan.parts[position])
   if ranking.map(finding => finding.part).find(plan.parts[position]) is some(row) {
-    prove ranking[row].part == plan.parts[position]
     prove is_finding_on(plan, ranking[row])
     prove is_finding_on(plan, ranking[0])
-    prove ranking[0].influence.rank <= ranking[row].influence.rank
     if ids(plan).find(ranking[0].part.id) is some(first) {
       savings = savings_of(plan.root(), ids(plan), own)
       prove savings[position] == saved_by(plan, position)

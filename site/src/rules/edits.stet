@@ -4,6 +4,8 @@ import ./blocks { Block, Group, Part, Place, Rule, blocks_in, works }
 import ./percent { Percent }
 import ./plan { Draft, Plan, Refusal, have_own_ids }
 
+part edits_proof
+
 // A part to put somewhere. If the plan has one of this name already, that part is shared, and keeps
 // its own uptime.
 pub data Entry { name: Text, uptime: Percent }
@@ -129,40 +131,6 @@ spec fn is_no_worse(after: Block, before: Block) -> Bool {
   }
 }
 
-// Whether `changed` is no worse than any group in `root` that it would replace.
-spec fn only_improves(changed: Group, root: Block) -> Bool {
-  every block in blocks_in(root) {
-    if block.id() == changed.id { is_no_worse(:group(changed), block) }
-  }
-}
-
-proof fn with_better_members(after: Group, before: Group) {
-  require after.rule == before.rule and after.members.size == before.members.size
-  require every at, member in before.members { is_no_worse(after.members[at], member) }
-  claim is_no_worse(:group(after), :group(before))
-}
-
-// Whether every group in `block` is in `source` too, with the same rule.
-spec fn has_rules_from(block: Block, source: Block) -> Bool {
-  every id: Int {
-    every rule: Rule {
-      if has_rule(block, id, rule) { has_rule(source, id, rule) }
-    }
-  }
-}
-
-proof fn holds_rules_of_its_blocks(root: Block, inner: Block) {
-  require blocks_in(root).has(inner)
-  claim has_rules_from(inner, root)
-
-  if root is :group(group) and inner != root {
-    prove any member in group.members { blocks_in(member).has(inner) }
-    if group.members.first_where(member => blocks_in(member).has(inner)) is some(member) {
-      holds_rules_of_its_blocks(member, inner)
-    }
-  }
-}
-
 // The id that the next new block will get.
 pub fn free_block_id(within: Plan) -> Int { first_free(block_ids(within.root())) }
 
@@ -283,13 +251,8 @@ fn attach(edit draft: Draft, id: Int, relation: Relation, entry: Entry) {
     pair_id = first_free(block_ids(draft.root()) + [added.id()])
     group.members[position] =
       :group(Group { id: pair_id, name: "", rule, members: [copy group.members[position], added] })
-    prove if relation == :backup { is_no_worse(:group(group), :group(was)) } by {
-      prove is_no_worse(group.members[position], was.members[position])
-      with_better_members(group, was)
-    }
+    prove if relation == :backup { is_no_worse(:group(group), :group(was)) }
   }
 
-  prove if relation == :backup { is_no_worse(:group(group), :group(was)) }
-  prove if relation == :backup { only_improves(group, draft.root()) }
   put_group(edit draft, group)
 }

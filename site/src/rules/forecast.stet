@@ -70,6 +70,7 @@ pub fn of(service: Block, parts: [Int], uptimes: [Steps], promise: Steps) -> For
     }
   }
 
+  // Even if no paths were joined, 14 parts would take 16,383 forks.
   prove if parts.size <= always_untangled {
     decisions.most_forks(parts.size) <= decisions.max_forks
   }
@@ -131,6 +132,8 @@ pub fn availability_alone(block: Block, parts: [Int], uptimes: [Steps], fork_lim
   availability_of(weighing.weigh(block, parts, uptimes, fork_limit: fork_limit))
 }
 
+// The figures for the part at `position`. Its rank is one more than the number that would save
+// more.
 pub spec fn is_influence(
   it: Influence,
   service: Block,

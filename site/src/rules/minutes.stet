@@ -74,21 +74,8 @@ pub proof fn shows_the_nearest_margin(
 
   if downtime > allowed {
     over = downtime - allowed
-    prove (over.units - 1) * whole < 0 - spare <= over.units * whole
     prove show_margin(downtime, allowed) == spelled((over.units + 49) / 100)
-    is_near(show_margin(downtime, allowed), (over.units + 49) / 100, 0 - spare, whole)
-  } else if downtime < allowed {
-    left = allowed - downtime
-    prove left.units * whole <= spare < (left.units + 1) * whole
-    prove show_margin(downtime, allowed) == spelled((left.units + 50) / 100)
-    is_near(show_margin(downtime, allowed), (left.units + 50) / 100, spare, whole)
   }
-}
-
-proof fn is_near(text: [u8], hundredths: Size, exact: Int, whole: Int) {
-  require text == spelled(hundredths)
-  require -50 * whole <= 100 * hundredths * whole - exact <= 50 * whole
-  claim is_nearest(text, exact, whole)
 }
 
 expect show(down_at(99.9)) == "43.20 min" and show(down_at(97)) == "1,296.00 min"

@@ -136,7 +136,6 @@ fn ranked(plan: Plan, influences: [Influence]) -> List<Finding> {
     invariant ranking.map(finding => finding.part) == plan.parts[..position]
     invariant every finding in ranking { is_finding_on(plan, finding) }
 
-    prove ids(plan).find(part.id) == position
     prove plan.parts.map(other => not [part.id].has(other.id))
       == plan.parts.map(other => other.id != part.id)
     prove places_in(plan.root()).filter(place => place.part == part.id).size
