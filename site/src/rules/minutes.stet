@@ -45,17 +45,24 @@ spec fn is_nearest(text: [u8], exact: Int, whole: Int) -> Bool {
   }
 }
 
-// Rounding twice does no harm, and only no downtime at all is shown as 0.
-pub proof fn shows_the_nearest_hundredth(downtime: Minutes, weight: Int, whole: Int) {
-  require 0 <= weight <= whole and whole > 0 and is_share(downtime, weight, whole)
-  claim if weight == 0 {
-    show(downtime) == "0 min"
-  } else {
-    is_nearest(show(downtime), weight * month.units, whole)
-  }
+// Whether the text is right for this share of a month. Only no downtime at all is shown as 0.
+pub spec fn is_text_of_share(text: [u8], weight: Int, whole: Int) -> Bool {
+  if weight == 0 { text == "0 min" } else { is_nearest(text, weight * month.units, whole) }
 }
 
-// The same goes for the margin, but less than a ten-thousandth of a minute to spare is shown as 0.
+// The same for that share's margin, but less than a ten-thousandth of a minute to spare counts
+// as 0.
+pub spec fn is_text_of_margin(text: [u8], weight: Int, whole: Int, allowed: Minutes) -> Bool {
+  spare = allowed.units * whole - weight * month.units
+  if 0 <= spare < whole { text == "0 min" } else { is_nearest(text, spare.abs(), whole) }
+}
+
+// A figure is rounded once by the forecast and again here, and that does no harm.
+pub proof fn shows_the_nearest_hundredth(downtime: Minutes, weight: Int, whole: Int) {
+  require 0 <= weight <= whole and whole > 0 and is_share(downtime, weight, whole)
+  claim is_text_of_share(show(downtime), weight, whole)
+}
+
 pub proof fn shows_the_nearest_margin(
   downtime: Minutes,
   allowed: Minutes,
@@ -64,13 +71,7 @@ pub proof fn shows_the_nearest_margin(
 ) {
   require 0 <= weight <= whole and whole > 0 and is_share(downtime, weight, whole)
   require 0 <= allowed <= month
-
-  spec spare = allowed.units * whole - weight * month.units
-  claim if 0 <= spare < whole {
-    show_margin(downtime, allowed) == "0 min"
-  } else {
-    is_nearest(show_margin(downtime, allowed), spare.abs(), whole)
-  }
+  claim is_text_of_margin(show_margin(downtime, allowed), weight, whole, allowed)
 
   if downtime > allowed {
     over = downtime - allowed

@@ -3,7 +3,7 @@ import ./advice { Advice, advise, is_out_of_reach, is_sound }
 import ./blocks { Block, Group, Part, Place, blocks_in, places_in, works }
 import ./forecast { Influence, is_influence }
 import ./meaning { is_share, keeps, outage_weight, whole_weight }
-import ./minutes { Minutes }
+import ./minutes { Minutes, is_text_of_margin, is_text_of_share }
 import ./percent { Percent, Steps }
 import ./plan { Plan }
 
@@ -93,6 +93,25 @@ spec fn is_verdict_on(plan: Plan, report: Report) -> Bool {
     and every other: Steps {
       keeps(plan.root(), ids(plan), uptimes(plan), other) == (other <= report.availability.units)
     }
+}
+
+// The headline's minutes, as they're written, are the nearest hundredths to the plan's exact ones.
+pub proof fn headline_is_rounded_fairly(plan: Plan, report: Report) {
+  require is_verdict_on(plan, report)
+
+  spec outage = outage_weight(plan.root(), ids(plan), uptimes(plan), [])
+  spec whole = whole_weight(plan.parts.size)
+  claim is_text_of_share(minutes.show(report.downtime), outage, whole)
+  claim is_text_of_margin(
+    minutes.show_margin(report.downtime, report.allowed()),
+    outage,
+    whole,
+    report.allowed(),
+  )
+
+  meaning.is_a_chance(plan.root(), ids(plan), uptimes(plan), [])
+  minutes.shows_the_nearest_hundredth(report.downtime, outage, whole)
+  minutes.shows_the_nearest_margin(report.downtime, report.allowed(), outage, whole)
 }
 
 // Each part has one row, with its own figures, and the rows are in the order of their ranks.
