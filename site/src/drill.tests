@@ -39,6 +39,7 @@ test "two of three survives one failure, but not two" {
   expect tab.count(css(".reached")) == tab.count(css("polyline:not(.reached)")) - 6
   press_part(tab, "Tax and Customs Board")
   expect hint(tab) == "The service still works with 1 part off. Restore all"
+  expect tab.count(css(".terminal.failing")) == 0
   tab.click("Edit")
   expect tab.count(css(".failing, .reached")) == 0
 }
@@ -58,4 +59,11 @@ test "pressing a part twice leaves it on, and doesn't zoom" {
   tab.double_click(css("#place-1"))
   expect tab.count(css(".failing")) == 0
   expect tab.is_disabled("Zoom out") and tab.is_enabled("Zoom in")
+}
+
+test "switching one part back on leaves the others off" {
+  tab = open_tab("/")
+  tab.click("Try an outage")
+  for name in ["X-Road gateway", "Smart-ID", "Mobile-ID", "Smart-ID"] { press_part(tab, name) }
+  expect tab.texts(css(".tile.failing strong")) == ["X-Road gateway", "Mobile-ID"]
 }

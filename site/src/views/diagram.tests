@@ -1,6 +1,7 @@
 import test_tabs { BoundingBox, css, open_tab }
-import ../helpers { open_plan }
+import ../helpers { open_blocks, open_plan }
 import ../rules/examples { Example }
+import ../rules/helpers as shapes { part }
 
 with test_tabs
 
@@ -45,4 +46,12 @@ test "a group that's selected is the only block marked, until another plan is op
   tab.click("Start from")
   tab.click("Parental benefit application")
   expect tab.count(css(".drawing [aria-current=true]")) == 0
+}
+
+test "a service that's a vote has its own frame, with its gate and its uptime" {
+  tab = open_blocks([part(0), part(1), part(2), part(3)], [90, 90, 90, 90])
+  tab.click("At least")
+  expect tab.texts(css(".frame small, .gate")) == ["At least 2 of 4 · 99.63%", "2"]
+  tab.type("Number that must work", "3")
+  expect tab.texts(css(".frame small, .gate")) == ["At least 3 of 4 · 94.77%", "3"]
 }

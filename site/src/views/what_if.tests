@@ -51,3 +51,10 @@ test "if any uptime will do, the promise is still on the chart, and nothing cros
   tab.click(css("#place-2"))
   expect numbers(tab, ".limit", ["y1"]) == [24.7] and tab.count(css(".crossing")) == 0
 }
+
+test "a part that needs very little still needs something" {
+  tab = open_blocks([group(:one, [part(0), part(1)])], [99, 50], promise: 50.0001)
+  tab.click(css("#place-2"))
+  expect tab.texts(css("figcaption"))
+    == ["The promise holds as long as it stays at 0.0002% or more."]
+}
