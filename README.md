@@ -26,34 +26,53 @@ It's written in Stet, whose pages are experimental. It has only been tried in Ch
 The brief left these open, so they were decided here:
 
 - A month has 30 days. A promise is kept if the *expected* availability is at least the promise, so any one month can still be worse.
-- Percentages have up to four decimals. Availability is rounded down, and a needed uptime is rounded up. Minutes are shown to the nearest hundredth.
+- Percentages have up to four decimals. Availability is rounded down, and a needed uptime is rounded up. Minutes are shown to the nearest hundredth, or as "<0.01" if that would be 0. "0 min" means none at all, or less than a ten-thousandth of a minute to spare.
 - A part's influence is the downtime that would be saved if it never failed. The table also has its Birnbaum importance, as "Reach".
 - A plan with an empty group, or a group that needs more members than it has, gets no verdict.
-- A plan can have 60 parts and 200 blocks, nested 8 deep. If its parts are shared in so many ways that the calculation needs over 20,000 forks, the page says that it's too tangled, and doesn't estimate. Near those limits, an edit takes about a second.
+- A plan can have 60 parts and 200 blocks, nested 8 deep. Near those limits, an edit takes about a second.
+- If the calculation needs over 20,000 forks, the page says that the plan is too tangled, and doesn't estimate. That can happen to 24 registries that take turns among 12 data centers, until those that share one are put next to each other. It can also happen to "at least" groups nested seven deep, with nothing shared. A group that needs over 1,000 forks by itself has no uptime on its label.
 
 ## What's proved
 
-[meaning.stet](site/src/rules/meaning.stet) defines the chance of an outage as a sum over every combination of parts being up or down, with one state for each part. The real code uses a decision diagram. For any blocks, uptimes and promise, whenever [the forecast](site/src/rules/forecast.stet) gives an answer:
+[meaning.stet](site/src/rules/meaning.stet) defines the chance of an outage as a sum over every combination of parts being up or down, with one state for each part. The real code uses a decision diagram.
 
-- The expected downtime is that chance of a month, rounded up to a ten-thousandth of a minute. So are each part's saving, and the downtime if that part were perfect or dead.
-- The promise is called kept exactly when the unrounded availability reaches it, and those minutes never contradict that.
-- "The most we can promise" would be kept, and nothing higher would.
-- A part keeps the promise at its needed uptime and at every higher one, and at no lower one. The forecast says that no uptime will do exactly when 100% won't.
-- One part ranks above another exactly when it would save more.
+**Every [plan](site/src/rules/plan.stet),** whether it comes from an edit, an example, a file or the browser's storage:
+
+- Each place names a listed part, and each listed part has a place. No two parts have the same id or name, and no two blocks have the same id. That's checked at run time whenever a plan is made, and the proof is that no plan gets around the check.
+
+**The [report](site/src/rules/report.stet)** that the page draws, for every plan:
+
+- Working it out always ends, and never panics, given enough memory and stack. It calls a plan unfinished exactly when it is. Any other plan of up to 14 parts gets figures, and a larger one gets figures or is called too tangled.
+- The expected downtime is the chance of an outage, at the plan's own uptimes, as a share of a month that's rounded up to a ten-thousandth of a minute. So are each part's saving, and the downtime if that part were perfect or dead.
+- The plan's promise is called kept exactly when the unrounded availability reaches it, and those minutes never contradict that. "The most we can promise" would be kept, and nothing higher would.
+- Each part has one row, with its own figures, and the rows are in rank order. A rank is one more than the number of parts that would save more. A part is a single point of failure exactly when the service is down with only that part down.
+- A part keeps the promise at its needed uptime and at every higher one, and at no lower one. Its row says that no uptime will do exactly when 100% won't.
+- The part that the [advice](site/src/rules/advice.stet) names saves as much as any other, and an uptime that it suggests is the least that keeps the promise. It only says that even a perfect part can't meet the promise if none of the parts can. Whenever the promise is broken and none can, it says that, or that no part would save anything.
+
+**[Minutes](site/src/rules/minutes.stet)** are rounded twice, and the text for a downtime, a saving or the margin is still the nearest hundredth to the exact figure.
+
+**An [edit](site/src/rules/edits.stet)** that's accepted:
+
+- The parts that remain keep their names and uptimes, the groups that remain keep their rules, and the promise stays, but for the one that the edit sets. Sharing a part doesn't change its uptime.
+- A backup never causes an outage. Whichever parts are down, a service that worked without it works with it.
 
 It's also proved that "all", "one" and "at least" mean what they say, and that raising a part's uptime never adds downtime.
 
+The proofs take Stet's own libraries as given, such as its big integers and its rule for when two names are the same.
+
 ## What's only tested
 
-- That the forecast does give an answer. The proofs allow it to refuse a plan as too tangled, or to panic.
-- Passing a plan's parts to the forecast, and all that's done with its answer: rounding for display, the table's order, Reach, single points of failure, the advice, the chart, each group's uptime, and the figure for counting every place separately.
-- Reading percentages, the edits, the diagram's layout, the outage drill, undo, saving, files and links. A plan's limits, and that its parts have distinct names and ids, are checked after every edit and on every load.
+- **That a plan of over 14 parts gets figures.** Plans of 20 registries, each with a main and a backup in 8 shared data centers, are tried with generated hosting, and compared with an exact sum.
+- **That a good plan or edit is accepted, and where an edit puts its blocks.** Generated runs of every kind of edit are compared with a plain model, refusals included. That a backup never raises the figure for downtime is tested on those plans too.
+- **Reach, each group's uptime, and the figure for counting every place separately.** They're compared with plain calculations on generated plans.
+- **All that the views do with the report:** the words, which figure goes where, the bars, the chart, and sorting the table by a column. The page tests read these back, and compare them with answers that were worked out separately.
+- Reading and writing percentages, the diagram's layout, the outage drill, undo, saving, files and links.
 
-The page tests read figures back and compare them with answers that were worked out separately. The rules' tests compare generated services with a plain list of every combination.
+A plan's limits are checked at run time, after every edit and on every load.
 
 ## The code
 
-site/src/rules has no vars or views. A plan's `blocks` become a `condition`, then `decisions`, which `weighing` turns into exact weights for the `forecast` and the `report`. state.stet holds the open plan, and site/src/views draws it.
+site/src/rules has no vars or views. What's saved or being edited is a `Draft`, and only its `checked` makes a `Plan`. A plan's `blocks` become a `condition`, then `decisions`, which `weighing` turns into exact weights for the `forecast`, the `report` and its `advice`. state.stet holds the open plan, and site/src/views draws it.
 
 The page uses Stet's look, data table, tree view, zoomable frame, combobox, menus, dialog, toasts, tooltips, shortcuts, file button, icons and undo. It leaves these parts:
 
