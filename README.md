@@ -47,7 +47,7 @@ The brief left these open, so they were decided here:
 - The plan's promise is called kept exactly when the unrounded availability reaches it, and those minutes never contradict that. "The most we can promise" would be kept, and nothing higher would.
 - Each part has one row, with its own figures, and the rows are in rank order. A rank is one more than the number of parts that would save more. A part is a single point of failure exactly when the service is down with only that part down.
 - A part keeps the promise at its needed uptime and at every higher one, and at no lower one. Its row says that no uptime will do exactly when 100% won't.
-- The part that the [advice](site/src/rules/advice.stet) names saves as much as any other, and an uptime that it suggests is the least that keeps the promise. It only says that even a perfect part can't meet the promise if none of the parts can. Whenever the promise is broken and none can, it says that, or that no part would save anything.
+- The part that the [advice](site/src/rules/advice.stet) names would save at least as much as any other, and an uptime that it suggests is the least that keeps the promise. It only says that even a perfect part can't meet the promise if none of the parts can. Whenever the promise is broken and none can, it says that, or that no part would save anything.
 
 **[Minutes](site/src/rules/minutes.stet)** are rounded twice, and the text for a downtime, a saving or the margin is still the nearest hundredth to the exact figure.
 
