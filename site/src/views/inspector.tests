@@ -121,3 +121,11 @@ test "the panel shows the selected group's rule, and the selected part's own dow
   tab.click("Also needs")
   expect tab.texts(css(".adding [aria-pressed=true]")) == ["Also needs"]
 }
+
+test "a stray space in a shared part's name doesn't make it a part of its own" {
+  tab = open_plan(Example.false_backup.plan())
+  tab.click(css("#place-7"))
+  tab.click("Swap")
+  add_part(tab, "Swap it in", "Data  center")
+  expect verdict(tab)[..2] == ["We can't promise 99.95%", "47.52 min"]
+}
