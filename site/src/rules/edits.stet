@@ -2,7 +2,7 @@
 import unicode
 import ./blocks { Block, Group, Part, Place, Rule, blocks_in, works }
 import ./percent { Percent }
-import ./plan { Draft, Plan, Refusal, have_own_ids }
+import ./plan { Draft, Plan, Refusal, have_own_ids, likeness }
 
 part edits_proof
 
@@ -93,18 +93,24 @@ pub fn apply(before: Plan, change: Edit) -> Plan {
 }
 
 // A part is as it was, but for what the edit sets. Sharing a part doesn't change its uptime, and a
-// new part has the one that was entered.
+// new part has the one that was entered. No part is added or renamed to look like another.
 spec fn is_expected_part(part: Part, before: Plan, change: Edit) -> Bool {
   match change {
     :set_uptime(id, uptime) if id == part.id => part.uptime == uptime
       and any was in before.parts { was.id == id and was.name == part.name }
-    :rename_part(id, _) if id == part.id => any was in before.parts {
-      was.id == id and was.uptime == part.uptime
-    }
+    :rename_part(id, name) if id == part.id => is_unused(name, before, id)
+      and any was in before.parts { was.id == id and was.uptime == part.uptime }
     :add_part(_, entry) | :attach(_, _, entry) => before.parts.has(part)
-      or (part.uptime == entry.uptime and every was in before.parts { was.id != part.id })
+      or (part.uptime == entry.uptime
+        and is_unused(entry.name, before, part.id)
+        and every was in before.parts { was.id != part.id })
     else => before.parts.has(part)
   }
+}
+
+// Whether no part but this one has a name that looks like `name`.
+spec fn is_unused(name: Str, within: Plan, part: Int) -> Bool {
+  every other in within.parts { other.id == part or likeness(other.name) != likeness(name) }
 }
 
 // Whether the block is, or holds, a group with this id and rule.

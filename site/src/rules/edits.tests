@@ -36,6 +36,42 @@ test "an Estonian name is the same part in any case, however its letters were ty
   }
 }
 
+// Ways to write "X-Road gateway" that look the same on the page.
+fn disguises() -> List<Text> {
+  var found = List<Text>()
+  for gap in [" ", "  ", "\t", "\u{a0}", "\u{202f}", " \u{200b} "] {
+    for hyphen in ["-", "\u{2010}", "\u{2011}"] {
+      for hidden in ["", "\u{ad}", "\u{200b}", "\u{200e}", "\u{feff}"] {
+        found.push("{hidden}X{hyphen}Road{gap}gate{hidden}way{gap}{hidden}")
+      }
+    }
+  }
+
+  found
+}
+
+test "a name that looks like a part's is that part, however it comes into the plan" {
+  before = Example.benefit.plan()
+  for name in disguises() {
+    changes = [Edit.add_part(0, entry(name))]
+      + Relation.all.map(relation => Edit.attach(8, relation, entry(name)))
+    for change in changes {
+      after = apply(before, change)
+      expect after.parts.size == before.parts.size and after.places_of(0).size == 2
+    }
+
+    expect apply(before, :rename_part(1, name)) fails Refusal.name_taken
+    expect apply(before, :rename_part(0, name)) succeeds
+  }
+}
+
+test "names that look different are different parts" {
+  var current = Example.blank.plan()
+  names: List<Text> = ["DC 1 2", "DC 12", "DC12", "DC-12", "DC1²", "Oismae", "Õismäe"]
+  for name in names { current = apply(current, :add_part(0, entry(name))) }
+  expect current.parts.map(part => part.name) == names
+}
+
 test "a part is attached in one place only" {
   expect register_after(:attach(4, :backup, entry("Cloud")))
     == "one(all(Main server, one(Data center, Cloud)), all(Backup server, Data center))"

@@ -74,6 +74,18 @@ pub fn Plan.part(self, id: Int) -> read Part {
     else panic("a checked plan lists every part that it uses")
 }
 
+// What's left of a name without its case, and without what can't be seen on the page: the number
+// and kind of spaces, the kind of hyphen, and invisible characters. Pasted names bring all of those.
+pub fn likeness(name: Str) -> Text {
+  var seen = ""
+  for char in name.chars {
+    if unicode.is_default_ignorable(char) { continue }
+    seen.push_char(if char is '\u{2010}' | '\u{2011}' { '-' } else { char })
+  }
+
+  unicode.name_key(unicode.words(seen).join(" "))
+}
+
 // A name that differs only in case is the same name, so that one thing isn't counted as two.
 pub fn part_named(parts: [Part], name: Str) -> read Part? {
   key = unicode.name_key(name)
