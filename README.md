@@ -12,7 +12,7 @@ It's written in Stet, whose pages are experimental. It has only been tried in Ch
 ## Using it
 
 - **Select a block** in the diagram or the outline to change it. A group needs all, one or at least some number of its members. A part can be given a backup, or another part that it needs. Drag in the outline to regroup.
-- **To share a part,** add it under a name that's in the plan already. Case doesn't matter.
+- **To share a part,** add it under a name that's in the plan already. Case doesn't matter, and nor do extra spaces or invisible characters. If a file or an older plan has two names that differ only in those, the page warns that they're counted separately.
 - **Read the table** to see what each part costs, and what it would need to keep the promise by itself.
 - **Try an outage** to switch parts off and see how far a request gets.
 - The browser keeps one plan, with undo and redo until a reload. A plan can also be downloaded, or copied as a link. The examples' agencies are real, but their uptimes and hosting are made up.
@@ -54,6 +54,7 @@ The brief left these open, so they were decided here:
 **An [edit](site/src/rules/edits.stet)** that's accepted:
 
 - The parts that remain keep their names and uptimes, the groups that remain keep their rules, and the promise stays, but for the one that the edit sets. Sharing a part doesn't change its uptime.
+- A name that's in use never makes a second part, and no part is renamed to another's name. Which names count as the same is only tested.
 - A backup never causes an outage. Whichever parts are down, a service that worked without it works with it.
 
 It's also proved that "all", "one" and "at least" mean what they say, and that raising a part's uptime never adds downtime.

@@ -53,6 +53,11 @@ view Page() {
         "The plan saved in this browser couldn't be read, so this is an example."
       </p>
     }
+    if state.plan.look_alike() is some(part) {
+      <p class="alert warning" role="alert">
+        "Two parts are called “{part.name}”, and they're counted as failing separately. Rename one, or swap it for the other if they're the same."
+      </p>
+    }
     <main>
       <div class="results">
         <Verdict/>

@@ -66,7 +66,7 @@ pub fn apply(before: Plan, change: Edit) -> Plan {
   match change {
     :set_promise(promise) => draft.promise = promise
     :set_uptime(part, uptime) => draft.parts[position_of(draft, part)].uptime = uptime
-    :rename_part(part, name) => draft.parts[position_of(draft, part)].name = unicode.trim(name)
+    :rename_part(part, name) => rename_part(edit draft, part, name)
     :rename_group(id, name) =>
       put_group(edit draft, Group { ..group_at(draft, id), name: unicode.trim(name) })
     :set_rule(id, rule) => put_group(edit draft, Group { ..group_at(draft, id), rule })
@@ -162,6 +162,16 @@ fn group_at(within: Draft, id: Int) -> Group {
   found = within.root().groups().first_where(group => group.id == id) else fail Refusal.gone
   proof holds_rules_of_its_blocks(within.root(), :group(found))
   found
+}
+
+fn rename_part(edit draft: Draft, id: Int, name: Str) {
+  position = position_of(draft, id)
+  key = likeness(name)
+  if draft.parts.any(other => other.id != id and likeness(other.name) == key) {
+    fail Refusal.name_taken
+  }
+
+  draft.parts[position].name = unicode.trim(name)
 }
 
 // Finds the part with the entry's name, or else adds it.

@@ -75,7 +75,8 @@ pub fn Plan.part(self, id: Int) -> read Part {
 }
 
 // What's left of a name without its case, and without what can't be seen on the page: the number
-// and kind of spaces, the kind of hyphen, and invisible characters. Pasted names bring all of those.
+// and kind of spaces, the kind of hyphen, and invisible characters. Pasted names bring all of
+// those.
 pub fn likeness(name: Str) -> Text {
   var seen = ""
   for char in name.chars {
@@ -86,13 +87,24 @@ pub fn likeness(name: Str) -> Text {
   unicode.name_key(unicode.words(seen).join(" "))
 }
 
-// A name that differs only in case is the same name, so that one thing isn't counted as two.
+// Names that look alike are the same name, so that one thing isn't counted as two.
 pub fn part_named(parts: [Part], name: Str) -> read Part? {
-  key = unicode.name_key(name)
-  parts.first_where(part => unicode.name_key(part.name) == key)
+  key = likeness(name)
+  parts.first_where(part => likeness(part.name) == key)
 }
 
 pub fn Plan.part_named(self, name: Str) -> read Part? { part_named(@parts, name) }
+
+// A part whose name looks like an earlier one's. No edit makes such a pair, but a file or an older
+// saved plan can have one, and refusing that would lose the plan.
+pub fn Plan.look_alike(self) -> read Part? {
+  var seen = Set<Text>()
+  for part in @parts {
+    if not seen.add(likeness(part.name)) { return part }
+  }
+
+  none
+}
 
 pub fn Plan.block(self, id: Int) -> Block? {
   @root().flattened().first_where(block => block.id() == id)

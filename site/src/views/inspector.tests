@@ -1,6 +1,7 @@
 import test_tabs { css, open_tab, role }
 import ../helpers { add_part, enter, open_plan, verdict }
 import ../rules/examples { Example }
+import ../rules/plan
 
 with test_tabs
 
@@ -128,4 +129,17 @@ test "a stray space in a shared part's name doesn't make it a part of its own" {
   tab.click("Swap")
   add_part(tab, "Swap it in", "Data  center")
   expect verdict(tab)[..2] == ["We can't promise 99.95%", "47.52 min"]
+}
+
+test "a saved plan with two parts that look alike still opens, and is warned of until it's mended" {
+  saved = Example.false_backup.plan().write().replace("Backup server", "Main  server")
+  tab = open_plan(plan.read(saved))
+  expect verdict(tab)[1] == "47.52 min"
+  expect tab.has_text(role(:alert), "Two parts are called “Main server”")
+  tab.click(css("#place-6"))
+  tab.click("Swap")
+  add_part(tab, "Swap it in", "Main server")
+
+  // The one server and its building are up 0.99 × 0.999 of the time.
+  expect verdict(tab)[3] == "98.901%" and tab.count(role(:alert)) == 0
 }
