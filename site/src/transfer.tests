@@ -61,3 +61,12 @@ test "a damaged file or link is refused, and changes nothing" {
   expect tab.has_text(css(".toasts"), "The file couldn't be opened.")
   expect verdict(tab)[1] == "53.39 min" and tab.is_disabled("Undo")
 }
+
+// A test can't serve the page from a folder, so its file name and query stand in for one.
+test "opening a link leaves the page at its own address" {
+  link = "#plan={codec.base64_url(Example.false_backup.plan().write())}"
+  tab = open_tab("/index.html?from=mail{link}")
+  expect verdict(tab)[1] == "47.52 min" and tab.address() == "/index.html?from=mail"
+  tab.click("Copy link")
+  expect (tab.copied() else "").ends_with("/index.html?from=mail{link}")
+}
