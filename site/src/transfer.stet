@@ -15,6 +15,9 @@ const max_bytes = 500_000
 // A link has the plan after its "#", which a browser never sends to a server.
 const link_prefix = "plan="
 
+// The page can be served from any folder, so this isn't always "/".
+live own_address: Text = router.url.cut('#').0
+
 // Undo doesn't outlast a reload, so this asks before it replaces any work.
 action offer(incoming: Plan) {
   queue if running
@@ -55,8 +58,7 @@ pub fn download() {
 pub action copy_link() {
   skip if running
 
-  link =
-    "{window.origin}{router.url.cut('#').0}#{link_prefix}{codec.base64_url(state.plan.write())}"
+  link = "{window.origin}{@own_address}#{link_prefix}{codec.base64_url(state.plan.write())}"
   if await Clipboard.write(link) {
     toasts.show("The link is copied. It holds the whole plan as it is now.", kind: :success)
   } else {
@@ -70,5 +72,5 @@ pub fn open_link() {
   encoded = fragment.strip_prefix(link_prefix) else return
   bytes = codec.from_base64_exact(encoded, codec.base64_url_safe) else []
   offer_text(if bytes.size > max_bytes { none } else { bytes.utf8() }, "link")
-  router.replace("/")
+  router.replace(Href.on_this_site(@own_address) else "#")
 }
