@@ -1,6 +1,6 @@
 // The figures for the first example were worked out apart from this code, as exact fractions over
 // all 4,096 combinations of its twelve parts.
-import test_tabs { becomes_true, css, open_tab, role }
+import test_tabs { BrowserTab, becomes_true, css, open_tab, role }
 import ./helpers { enter, open_blocks, open_plan, verdict }
 import ./rules/edits { Entry }
 import ./rules/examples { Example }
@@ -99,6 +99,20 @@ test "the plan is kept after a reload, and Undo can't erase another tab's work" 
   expect first.value("Monthly promise") == "99.5" and first.is_disabled("Undo")
   first.reload()
   expect first.value("Monthly promise") == "99.5"
+}
+
+// Saves a plan as another tab would, before this one has heard of it.
+fn save_unheard(tab: BrowserTab) -> Text {
+  newer = shapes.plan_of([shapes.part(0)], [90]).write()
+  tab.store(:local, "uptime-plan", newer, is_heard: false)
+  newer
+}
+
+test "an edit doesn't erase work that this tab hasn't heard of yet" {
+  tab = open_tab("/")
+  newer = save_unheard(tab)
+  tab.click("Promise 99%")
+  expect tab.stored(:local, "uptime-plan") == newer
 }
 
 test "a saved plan that can't be read gives way to the example, with a warning" {
