@@ -1,7 +1,7 @@
 // The figures for the first example were worked out apart from this code, as exact fractions over
 // all 4,096 combinations of its twelve parts.
 import test_tabs { BrowserTab, becomes_true, css, open_tab, role }
-import ./helpers { enter, open_blocks, open_plan, verdict }
+import ./helpers { enter, open_blocks, open_plan, start_from, verdict }
 import ./rules/edits { Entry }
 import ./rules/examples { Example }
 import ./rules/helpers as shapes
@@ -113,6 +113,28 @@ test "an edit doesn't erase work that this tab hasn't heard of yet" {
   newer = save_unheard(tab)
   tab.click("Promise 99%")
   expect tab.stored(:local, "uptime-plan") == newer
+}
+
+type Save = field | removal | undo | redo | example
+
+test "a tab that's behind catches up and says so, whichever way it tries to save" (save: Save) {
+  tab = open_tab("/")
+  for step in ["Promise 99%", "Promise 99.9%", "Promise 99.5%", "Undo"] { tab.click(step) }
+  tab.click(css("#place-1"))
+  newer = save_unheard(tab)
+  match save {
+    :field => enter(tab, "Part's uptime", "50")
+    :removal => tab.click("Remove from here")
+    :undo => tab.click("Undo")
+    :redo => tab.click("Redo")
+    :example => start_from(tab, "An empty plan")
+  }
+
+  expect tab.stored(:local, "uptime-plan") == newer and verdict(tab)[3] == "90%"
+  expect tab.has_text(css(".toasts"), "changed in another tab")
+  expect tab.is_disabled("Undo") and tab.is_disabled("Redo")
+  tab.click("Promise 99.95%")
+  expect verdict(tab) == ["We can't promise 99.95%", "4,320.00 min", "4,298.40 min", "90%"]
 }
 
 test "a saved plan that can't be read gives way to the example, with a warning" {

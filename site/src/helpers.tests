@@ -17,6 +17,11 @@ pub fn add_part(tab: BrowserTab, button: Str, name: Str, uptime: Str? = none) {
   tab.click(button)
 }
 
+pub fn start_from(tab: BrowserTab, title: Str) {
+  tab.click("Start from")
+  tab.click(title)
+}
+
 pub fn open_plan(plan: Plan) -> BrowserTab {
   tab = open_tab("/")
   tab.store(:local, "uptime-plan", plan.write())

@@ -1,12 +1,7 @@
 import test_tabs { BrowserTab, css, open_tab }
-import ./helpers { enter, verdict }
+import ./helpers { enter, start_from, verdict }
 
 with test_tabs
-
-fn start_from(tab: BrowserTab, title: Str) {
-  tab.click("Start from")
-  tab.click(title)
-}
 
 fn open_text(tab: BrowserTab, text: Str) {
   tab.add_file("plan.json", "application/json", text.bytes)
