@@ -117,7 +117,9 @@ test "an edit doesn't erase work that this tab hasn't heard of yet" {
 
 type Save = field | removal | undo | redo | example
 
-test "a tab that's behind catches up and says so, whichever way it tries to save" (save: Save) {
+test "a tab that's behind catches up and says so, whichever way it tries to save" {
+  set_time_limit(120s)
+  save = each(Save.field, :removal, :undo, :redo, :example)
   tab = open_tab("/")
   for step in ["Promise 99%", "Promise 99.9%", "Promise 99.5%", "Undo"] { tab.click(step) }
   tab.click(css("#place-1"))
@@ -135,6 +137,18 @@ test "a tab that's behind catches up and says so, whichever way it tries to save
   expect tab.is_disabled("Undo") and tab.is_disabled("Redo")
   tab.click("Promise 99.95%")
   expect verdict(tab) == ["We can't promise 99.95%", "4,320.00 min", "4,298.40 min", "90%"]
+}
+
+test "editing goes on while the browser's storage is full, and is saved once there's room" {
+  tab = open_plan(Example.false_backup.plan())
+  tab.set_storage_full(true)
+  tab.click("Promise 99%")
+  enter(tab, "Uptime of Data center", "100")
+  expect verdict(tab)[..2] == ["We can promise 99%", "4.32 min"]
+  tab.set_storage_full(false)
+  tab.click("Promise 99.5%")
+  tab.reload()
+  expect verdict(tab)[..2] == ["We can promise 99.5%", "4.32 min"]
 }
 
 test "a saved plan that can't be read gives way to the example, with a warning" {

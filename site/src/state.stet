@@ -44,7 +44,6 @@ pub fn change(edit_to_make: Edit) -> ignorable Bool {
   }
 
   keep(after)
-  true
 }
 
 // Why an edit would be refused, if it would be.
@@ -55,24 +54,38 @@ pub fn problem_with(within: Plan, edit_to_make: Edit) -> Text? {
 
 // Takes up another plan, as one step to undo.
 pub fn open(other: Plan) {
-  keep(other)
-  @selected_id = none
+  if keep(other) { @selected_id = none }
 }
 
-fn keep(next: Plan) {
-  if next == @plan { return }
-  @history.record(@plan)
-  @saved.set(next.draft())
+fn keep(next: Plan) -> Bool {
+  before = copy @plan
+  if next == before { return true }
+  if not save(next) { return false }
+  @history.record(before)
+  true
 }
 
 pub fn undo() {
   var earlier = copy @plan
-  if @history.undo(edit earlier) { @saved.set(earlier.draft()) }
+  if @history.undo(edit earlier) { save(earlier) }
 }
 
 pub fn redo() {
   var later = copy @plan
-  if @history.redo(edit later) { @saved.set(later.draft()) }
+  if @history.redo(edit later) { save(later) }
+}
+
+// A tab may not have heard of another's save yet. It then catches up, and leaves that work alone.
+fn save(next: Plan) -> ignorable Bool {
+  shown = copy @saved.value
+  @saved.read_again()
+  if @saved.value != shown {
+    toasts.show("The plan was changed in another tab, so that wasn't done.", kind: :error)
+    return false
+  }
+
+  @saved.set(next.draft())
+  true
 }
 
 fn read_saved(text: Str) -> Draft? {
