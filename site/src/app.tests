@@ -101,6 +101,14 @@ test "the plan is kept after a reload, and Undo can't erase another tab's work" 
   expect first.value("Monthly promise") == "99.5"
 }
 
+// A test can't kill the browser, so this looks in the one area that outlasts that.
+test "an edit is saved where a crash can't take it" {
+  tab = open_tab("/")
+  tab.click("Promise 99%")
+  expect tab.stored(:unsent, "uptime-plan")
+    == edits.apply(Example.benefit.plan(), :set_promise(99)).write()
+}
+
 // Saves a plan as another tab would, before this one has heard of it.
 fn save_unheard(tab: BrowserTab) -> Text {
   newer = shapes.plan_of([shapes.part(0)], [90]).write()
