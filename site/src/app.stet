@@ -50,7 +50,7 @@ view Page() {
     </header>
     if state.is_saved_plan_unreadable {
       <p class="alert warning" role="alert">
-        "The plan saved in this browser couldn't be read, so this is an example."
+        "The plan saved in this browser couldn't be read, so this is an example or an older plan."
       </p>
     }
     if state.plan.look_alike() is some(part) {

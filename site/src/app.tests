@@ -1,6 +1,6 @@
 // The figures for the first example were worked out apart from this code, as exact fractions over
 // all 4,096 combinations of its twelve parts.
-import test_tabs { BrowserTab, becomes_true, css, open_tab, role }
+import test_tabs { BrowserTab, TabStorageArea, becomes_true, css, open_blank_tab, open_tab, role }
 import ./helpers { enter, open_blocks, open_plan, start_from, verdict }
 import ./rules/edits { Entry }
 import ./rules/examples { Example }
@@ -112,7 +112,7 @@ test "an edit is saved where a crash can't take it" {
 // Saves a plan as another tab would, before this one has heard of it.
 fn save_unheard(tab: BrowserTab) -> Text {
   newer = shapes.plan_of([shapes.part(0)], [90]).write()
-  tab.store(:local, "uptime-plan", newer, is_heard: false)
+  tab.store(:unsent, "uptime-plan", newer, is_heard: false)
   newer
 }
 
@@ -120,7 +120,7 @@ test "an edit doesn't erase work that this tab hasn't heard of yet" {
   tab = open_tab("/")
   newer = save_unheard(tab)
   tab.click("Promise 99%")
-  expect tab.stored(:local, "uptime-plan") == newer
+  expect tab.stored(:unsent, "uptime-plan") == newer
 }
 
 type Save = field | removal | undo | redo | example
@@ -140,7 +140,7 @@ test "a tab that's behind catches up and says so, whichever way it tries to save
     :example => start_from(tab, "An empty plan")
   }
 
-  expect tab.stored(:local, "uptime-plan") == newer and verdict(tab)[3] == "90%"
+  expect tab.stored(:unsent, "uptime-plan") == newer and verdict(tab)[3] == "90%"
   expect tab.has_text(css(".toasts"), "changed in another tab")
   expect tab.is_disabled("Undo") and tab.is_disabled("Redo")
   tab.click("Promise 99.95%")
@@ -161,9 +161,21 @@ test "editing goes on while the browser's storage is full, and is saved once the
 
 test "a saved plan that can't be read gives way to the example, with a warning" {
   tab = open_tab("/")
-  tab.store(:local, "uptime-plan", `{"promise": 99}`)
+  tab.store(each(TabStorageArea.unsent, :local), "uptime-plan", `{"promise": 99}`)
   tab.reload()
   expect tab.has_text(role(:alert), "couldn't be read") and verdict(tab)[1] == "53.39 min"
+  tab.click("Promise 99%")
+  expect tab.count(role(:alert)) == 0
+}
+
+test "a plan that an earlier release saved is still there, and later edits take its place" {
+  tab = open_blank_tab()
+  tab.store(:local, "uptime-plan", Example.false_backup.plan().write())
+  tab.visit("/")
+  expect verdict(tab)[..2] == ["We can't promise 99.95%", "47.52 min"]
+  tab.click("Promise 99%")
+  tab.reload()
+  expect verdict(tab)[..2] == ["We can promise 99%", "47.52 min"]
 }
 
 test "the page fits a phone, and brings a selected block's panel into sight" {

@@ -24,7 +24,7 @@ pub fn start_from(tab: BrowserTab, title: Str) {
 
 pub fn open_plan(plan: Plan) -> BrowserTab {
   tab = open_tab("/")
-  tab.store(:local, "uptime-plan", plan.write())
+  tab.store(:unsent, "uptime-plan", plan.write())
   tab
 }
 

@@ -8,10 +8,20 @@ import ./rules/examples { Example }
 import ./rules/plan as plans { Draft, Plan }
 import ./rules/report
 
-// Undo would erase what another tab has done, so a change from there clears the history.
-live saved = storage.slot(
+// Earlier releases kept the plan here. It's only read, and stands in until the first save.
+live saved_earlier = storage.slot(
   "uptime-plan",
   Example.benefit.plan().draft(),
+  from_text: read_saved,
+  to_text: Draft.write,
+)
+
+// A browser that's killed can lose a minute of saves in any area but `:unsent`. Undo would erase
+// what another tab has done, so a change from there clears the history.
+live saved = storage.slot(
+  "uptime-plan",
+  @saved_earlier.value,
+  area: :unsent,
   from_text: read_saved,
   to_text: Draft.write,
   on.outside_change: @history.clear(),
@@ -21,7 +31,10 @@ var history = History<Plan>.new(max_steps: 200)
 var selected_id: Int? = none
 
 pub live plan = @saved.value.checked() catch _ { panic("only checked plans are saved or read") }
-pub live is_saved_plan_unreadable = @saved.is_unreadable
+
+pub live is_saved_plan_unreadable =
+  @saved.is_unreadable or (@saved.found is none and @saved_earlier.is_unreadable)
+
 pub live can_undo = @history.can_undo()
 pub live can_redo = @history.can_redo()
 pub live outlook = report.of(@plan)
