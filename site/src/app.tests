@@ -159,6 +159,14 @@ test "editing goes on while the browser's storage is full, and is saved once the
   expect verdict(tab)[..2] == ["We can promise 99.5%", "4.32 min"]
 }
 
+test "a reload asks first while the plan couldn't be saved" {
+  tab = open_tab("/")
+  tab.set_storage_full(true)
+  tab.click("Promise 99%")
+  tab.reload()
+  expect tab.browser_messages() == ["Leave site?"]
+}
+
 test "a saved plan that can't be read gives way to the example, with a warning" {
   tab = open_tab("/")
   tab.store(each(TabStorageArea.unsent, :local), "uptime-plan", `{"promise": 99}`)
