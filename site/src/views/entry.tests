@@ -1,10 +1,27 @@
 import test_tabs { css, open_tab }
+import ../helpers { enter }
 
 with test_tabs
 
 test "a reload asks first while something is still being typed" {
   tab = open_tab("/")
   tab.type("Group's name", "Pension application")
+  tab.reload()
+  expect tab.browser_messages() == ["Leave site?"]
+}
+
+test "in any field, a reload asks just while what's typed isn't in the plan" {
+  set_time_limit(120s)
+  field =
+    each("Monthly promise", "Uptime of Smart-ID", "Part's name", "Part's uptime", "Part to add")
+  tab = open_tab("/")
+  tab.click(css("#place-1"))
+  enter(tab, field, "97")
+  tab.reload()
+  expect tab.browser_messages().is_empty()
+
+  tab.click(css("#place-1"))
+  tab.type(field, "98")
   tab.reload()
   expect tab.browser_messages() == ["Leave site?"]
 }
