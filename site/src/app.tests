@@ -157,6 +157,7 @@ test "editing goes on while the browser's storage is full, and is saved once the
   tab.click("Promise 99.5%")
   tab.reload()
   expect verdict(tab)[..2] == ["We can promise 99.5%", "4.32 min"]
+  expect tab.browser_messages().is_empty()
 }
 
 test "a reload asks first while the plan couldn't be saved" {

@@ -1,4 +1,5 @@
 // The plan that's open, and all that follows from it. Only the functions here can change it.
+import router
 import storage
 import extra/undo { History }
 import widgets/toasts
@@ -44,6 +45,12 @@ pub live shared_parts = @plan.shared_parts()
 // The whole service stands in when nothing is selected, or when what was selected has gone.
 pub live selected: Block = @plan.block(@selected_id else @plan.service.id) else @plan.root()
 pub live selected_part: Int? = if @selected is :place(place) { place.part } else { none }
+
+task guard_unsaved_plan {
+  run while @saved.has_failed
+
+  await router.ask_before_leaving("The plan couldn't be saved. Leave without downloading it?")
+}
 
 pub fn select(block: Int) { @selected_id = block }
 

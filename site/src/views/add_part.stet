@@ -1,4 +1,5 @@
 // A form to name a part to add. Naming one that the plan has already is how a part gets shared.
+import router
 import text_search
 import widgets/combobox { Combobox }
 import widgets/floating
@@ -20,6 +21,12 @@ pub view AddPart(button: Str, edit_for: fn(Entry) -> Edit) {
 
   live suggestions =
     state.plan.parts.map(part => part.name).filter(it => text_search.contains(it, @name.trim()))
+
+  task guard_name {
+    run while not @name.is_blank()
+
+    await router.ask_before_leaving("Leave without adding the part?")
+  }
 
   fn submit() {
     typed = percent.read(@uptime_shown) catch misread {

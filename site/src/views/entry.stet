@@ -1,5 +1,6 @@
 // Fields that take effect at Enter or when they're left, so that half a number is never calculated.
 import page
+import router
 import widgets/floating
 import ../rules/percent { Percent }
 
@@ -25,6 +26,12 @@ pub view Field(
     restart on text
 
     start_over()
+  }
+
+  task guard_draft {
+    run while @draft is not none
+
+    await router.ask_before_leaving("Leave without what you've typed?")
   }
 
   fn submit() {
