@@ -25,3 +25,11 @@ test "in any field, a reload asks just while what's typed isn't in the plan" {
   tab.reload()
   expect tab.browser_messages() == ["Leave site?"]
 }
+
+test "an uptime that's refused doesn't vanish without a word when another block is selected" {
+  tab = open_tab("/")
+  tab.click(css("#place-1"))
+  tab.type("Part's uptime", "99.99999")
+  tab.click(css("#place-3"))
+  expect tab.has_text(css(".toasts"), "“99.99999” wasn't used. Use at most four decimals.")
+}
