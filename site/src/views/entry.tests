@@ -33,3 +33,22 @@ test "an uptime that's refused doesn't vanish without a word when another block 
   tab.click(css("#place-3"))
   expect tab.has_text(css(".toasts"), "“99.99999” wasn't used. Use at most four decimals.")
 }
+
+test "whatever takes a field away, a refused entry is quoted, and no other is" {
+  set_time_limit(120s)
+  (field, next): (Str, Text) = each(
+    ("Part's name", css("#place-3")),
+    ("Part's uptime", css("[role=treeitem]", text: "Sign-in One of 2")),
+    ("Uptime of X-Road gateway", "Remove from here"),
+  )
+  is_refused = each(true, false)
+  tab = open_tab("/")
+  tab.click(css("#place-1"))
+
+  // That's neither a percentage nor a name that's free.
+  enter(tab, field, "Mobile-ID")
+  if not is_refused { tab.type(field, "97") }
+  tab.click(next)
+  expect tab.has_text(css(".toasts"), "“Mobile-ID” wasn't used.") == is_refused
+  expect tab.has_text(css(".toasts"), "wasn't used") == is_refused
+}
