@@ -2,6 +2,7 @@
 import page
 import router
 import widgets/floating
+import widgets/toasts
 import ../rules/percent { Percent }
 
 // `problem_with` says what's wrong with an entry. One that's refused stays in the field, with the
@@ -32,6 +33,15 @@ pub view Field(
     run while @draft is not none
 
     await router.ask_before_leaving("Leave without what you've typed?")
+  }
+
+  // The click that leaves a field can also take it away, along with its message.
+  task report_loss {
+    on_exit(() => if @draft is some(typed) and @problem is some(message) {
+      toasts.show("“{typed}” wasn't used. {message}", kind: :warning)
+    })
+
+    await sleep(forever)
   }
 
   fn submit() {
