@@ -1,5 +1,7 @@
 import test_tabs { BrowserTab, css, open_tab }
-import ./helpers { verdict }
+import ./helpers { open_plan, open_text, verdict }
+import ./rules/examples { Example }
+import ./rules/helpers as shapes { part }
 
 with test_tabs
 
@@ -66,4 +68,12 @@ test "switching one part back on leaves the others off" {
   tab.click("Try an outage")
   for name in ["X-Road gateway", "Smart-ID", "Mobile-ID", "Smart-ID"] { press_part(tab, name) }
   expect tab.texts(css(".tile.failing strong")) == ["X-Road gateway", "Mobile-ID"]
+}
+
+test "a part that's off doesn't pass that on to a part of the next plan" {
+  tab = open_plan(Example.false_backup.plan())
+  tab.click("Try an outage")
+  press_part(tab, "Main server")
+  open_text(tab, shapes.plan_of([part(0), part(1), part(2)], [99, 99, 99]).write())
+  expect hint(tab) == "Press a part to switch it off, in every place at once."
 }

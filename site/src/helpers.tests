@@ -22,6 +22,11 @@ pub fn start_from(tab: BrowserTab, title: Str) {
   tab.click(title)
 }
 
+pub fn open_text(tab: BrowserTab, text: Str) {
+  tab.add_file("plan.json", "application/json", text.bytes)
+  tab.type(css("input[type=file]"), "plan.json")
+}
+
 pub fn open_plan(plan: Plan) -> BrowserTab {
   tab = open_tab("/")
   tab.store(:unsent, "uptime-plan", plan.write())

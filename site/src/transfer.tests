@@ -1,12 +1,7 @@
-import test_tabs { BrowserTab, css, open_tab }
-import ./helpers { enter, start_from, verdict }
+import test_tabs { css, open_tab }
+import ./helpers { enter, open_text, start_from, verdict }
 
 with test_tabs
-
-fn open_text(tab: BrowserTab, text: Str) {
-  tab.add_file("plan.json", "application/json", text.bytes)
-  tab.type(css("input[type=file]"), "plan.json")
-}
 
 test "an example opens at once over another, but asks before it replaces work" {
   tab = open_tab("/")
