@@ -77,3 +77,15 @@ test "a part that's off doesn't pass that on to a part of the next plan" {
   open_text(tab, shapes.plan_of([part(0), part(1), part(2)], [99, 99, 99]).write())
   expect hint(tab) == "Press a part to switch it off, in every place at once."
 }
+
+test "when a plan arrives from elsewhere, a part stays off just if it's still the same part" {
+  set_time_limit(120s)
+  (was, now, still_off): (Str, Str, List<Text>) =
+    each(("Main server", "Front server", []), ("99.95", "99.5", ["Main server"]))
+  tab = open_plan(Example.false_backup.plan())
+  tab.click("Try an outage")
+  press_part(tab, "Main server")
+  next = Example.false_backup.plan().write().replace(was, now)
+  if each(true, false) { open_text(tab, next) } else { tab.store(:unsent, "uptime-plan", next) }
+  expect tab.texts(css(".tile.failing strong")) == still_off
+}
