@@ -5,7 +5,7 @@ import ./state
 pub var is_on = false
 pub var down = List<Int>()
 
-live part_ids = state.plan.parts.map(part => part.id)
+live known_parts = state.plan.parts.map(part => (part.id, copy part.name))
 
 // The ids of the blocks that don't work.
 pub live failing = Set.of(
@@ -15,9 +15,10 @@ pub live failing = Set.of(
     .map(block => block.id())
 )
 
-// A new part can get the id of one that has gone, so a change of parts starts the drill again.
+// An id can pass to a new part, or to one in another plan. So any change to the parts or their
+// names starts the drill again.
 task follow_parts {
-  restart on @part_ids
+  restart on @known_parts
 
   restore_all()
 }
