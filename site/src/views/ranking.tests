@@ -97,3 +97,11 @@ test "savings and uptimes are sorted as numbers, and keep their rows" {
   enter(tab, "Uptime of P0", "8")
   expect tab.texts(css(".tile small")) == ["8%", "9%", "100%"]
 }
+
+test "the click that leaves an uptime isn't lost as the rows change places" {
+  tab = open_tab("/")
+  tab.type("Uptime of Tallinn data center", "100")
+  tab.click(css(".part button", text: "Smart-ID"))
+  expect tab.value("Part's name") == "Smart-ID" and verdict(tab)[1] == "18.85 min"
+  expect tab.texts(css(".part button"))[11] == "Tallinn data center"
+}
