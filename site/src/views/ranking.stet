@@ -43,6 +43,8 @@ fn inspect(part: Int) {
 
 pub view Ranking(report: Report) {
   var query = data_table.Query { page_size: plan.max_parts }
+  var held: List<Row>? = none
+  live rows = report.ranking.map(row_of)
   live columns = [
     data_table.column("name", "Part"),
     data_table.column("uptime", "Uptime"),
@@ -51,14 +53,23 @@ pub view Ranking(report: Report) {
     data_table.column("needed", "Uptime needed", numeric: true),
   ]
   live table = data_table.table(
-    report.ranking.map(row_of),
+    @held else @rows,
     row => "{row.id}",
     @columns,
     query: @query,
     on.query: @query = value,
   )
 
-  <section class="ranking panel">
+  // A press that leaves an uptime's field can change the ranking. The rows keep their places until
+  // it's over, or the click would miss.
+  task let_go {
+    run while @held is not none
+
+    await Window.wait_for(["click", "auxclick", "pointercancel", "keydown", "blur"])
+    @held = none
+  }
+
+  <section class="ranking panel" on.pointerdown={@held = @rows}>
     <h2>"Which improvement saves the most?"</h2>
     <p class="muted">
       <b>"Reach"</b> " is how much of a part's own downtime takes the service down. "
@@ -66,7 +77,11 @@ pub view Ranking(report: Report) {
       " is the least that keeps {percent.show(report.promise)} if no other part changes."
     </p>
     <data_table.Table table={@table} label="Parts by influence">
-      view cell(row, field) { <Cell row={row} field={field}/> }
+      view cell(placed, field) {
+        if @rows.first_where(it => it.id == placed.id) is some(row) {
+          <Cell row={row} field={field}/>
+        }
+      }
     </data_table.Table>
   </section>
 }
