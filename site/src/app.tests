@@ -264,6 +264,21 @@ test "20 registries with backups, in 8 shared data centers, get a verdict" {
   expect tab.count(css(".tile")) == 80 and tab.count(css(".rank")) == 48
 }
 
+test "24 registries that take turns among 11 data centers, with backups in a twelfth, get a verdict" {
+  set_time_limit(120s)
+  registries = List.filled_by(24, at => shapes.group(:one, [
+    shapes.group(:all, [shapes.part(12 + at), shapes.part(at % 11)]),
+    shapes.group(:all, [shapes.part(36 + at), shapes.part(11)]),
+  ]))
+  uptimes =
+    List<Percent>.filled(12, 99.9) + List<Percent>.filled(24, 99.5) + List<Percent>.filled(24, 99)
+  tab = open_blocks(registries, uptimes)
+
+  // Once the twelfth center's state is known, the other eleven are independent.
+  expect verdict(tab) == ["We can't promise 99.9%", "67.30 min", "24.10 min", "99.8442%"]
+  expect tab.count(css(".tile")) == 96 and tab.count(css(".rank")) == 60
+}
+
 test "a plan that's too tangled says so, and can still be edited" {
   set_time_limit(120s)
 
