@@ -119,6 +119,37 @@ test "so they are wherever each main and backup is hosted" (hosts: [(Center, Cen
   })
 }
 
+type FullCenter = Int where 0 <= it < 12
+
+test "24 registries in 12 data centers are worked out exactly, however they're spread" {
+  set_time_limit(120s)
+  hosting = spread(each(Spread.ring, :paired, :one_backup_center, :every_pair), 24, 12)
+  expect report_of(hosting.plan()).downtime == hosting.downtime()
+}
+
+test "they get figures wherever each main and backup is hosted" (
+  hosts: [(FullCenter, FullCenter); 24],
+) {
+  set_time_limit(120s)
+  hosting = Hosting { centers: 12, hosts: hosts.map(((main, backup)) => (Int(main), Int(backup))) }
+  expect report_of(hosting.plan()).ranking.size >= 49
+}
+
+// Five of nine must work, and one of those is the next such vote.
+fn nested_votes(level: Int, position: Int) -> Block {
+  own = List.filled_by(8, at => part(8 * level + at))
+  inner = if level < 6 { nested_votes(level + 1, position) } else { part(56) }
+  group(:at_least(5), own[..position] + [inner] + own[position..])
+}
+
+test "votes that are nested to the limit are worked out, wherever the inner one stands" {
+  set_time_limit(120s)
+
+  // By symmetry, a majority of nine fair coins is another fair coin.
+  plan = plan_of([nested_votes(0, each(0..9))], List<Percent>.filled(57, 50))
+  expect report_of(plan).downtime == 21_600
+}
+
 test "a full plan that's too tangled gets its answer once it's put in order, as the page advises" {
   set_time_limit(120s)
   scattered = spread(:one_backup_center, 24, 12)
