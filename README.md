@@ -30,7 +30,7 @@ The brief left these open, so they were decided here:
 - A part's influence is the downtime that would be saved if it never failed. The table also has its Birnbaum importance, as "Reach".
 - A plan with an empty group, or a group that needs more members than it has, gets no verdict.
 - A plan can have 60 parts and 200 blocks, nested 8 deep. Near those limits, an edit takes about a second.
-- If the calculation needs over 20,000 forks, the page says that the plan is too tangled, and doesn't estimate. That can happen to 24 registries that take turns among 12 data centers, until those that share one are put next to each other. It can also happen to "at least" groups nested seven deep, with nothing shared. A group that needs over 1,000 forks by itself has no uptime on its label.
+- If the calculation needs over 20,000 forks, it's tried once more, with the parts in an order that keeps shared ones together. If that needs as many, the page says that the plan is too tangled, and doesn't estimate. That happens to 56 parts that vote in each row and each column of a grid. A group that needs over 1,000 forks by itself has no uptime on its label, and the figure for counting every place separately is left out if it needs over 20,000.
 
 ## What's proved
 
@@ -42,7 +42,7 @@ The brief left these open, so they were decided here:
 
 **The [report](site/src/rules/report.stet)** that the page draws, for every plan:
 
-- Working it out always ends, and never panics, given enough memory and stack. It calls a plan unfinished exactly when it is. Any other plan of up to 14 parts gets figures, and a larger one gets figures or is called too tangled.
+- Working it out always ends, and never panics, given enough memory and stack. It calls a plan unfinished exactly when it is. Any other plan of up to 14 parts gets figures, and a larger one gets figures or is called too tangled. A second try is on the same blocks, parts and promise, and all that follows holds for it too.
 - The expected downtime is the chance of an outage, at the plan's own uptimes, as a share of a month that's rounded up to a ten-thousandth of a minute. So are each part's saving, and the downtime if that part were perfect or dead.
 - The plan's promise is called kept exactly when the unrounded availability reaches it, and those minutes never contradict that. "The most we can promise" would be kept, and nothing higher would.
 - Each part has one row, with its own figures, and the rows are in rank order. A rank is one more than the number of parts that would save more. A part is a single point of failure exactly when the service is down with only that part down.
@@ -63,7 +63,8 @@ The proofs take Stet's own libraries as given, such as its big integers and its 
 
 ## What's only tested
 
-- **That a plan of over 14 parts gets figures.** Plans of 20 registries, each with a main and a backup in 8 shared data centers, are tried with generated hosting, and compared with an exact sum.
+- **That a plan of over 14 parts gets figures.** Plans of 20 registries, each with a main and a backup in 8 shared data centers, are tried with generated hosting, and compared with an exact sum. So are four layouts of 24 registries in 12 data centers. Others of that size, with generated hosting, are only seen to get figures. Votes nested seven deep are tried too.
+- **That the order of the parts changes no figure.** It can change which of two equal parts comes first.
 - **That a good plan or edit is accepted, and where an edit puts its blocks.** Generated runs of every kind of edit are compared with a plain model, refusals included. That a backup never raises the figure for downtime is tested on those plans too.
 - **Reach, each group's uptime, and the figure for counting every place separately.** They're compared with plain calculations on generated plans.
 - **All that the views do with the report:** the words, which figure goes where, the bars, the chart, and sorting the table by a column. The page tests read these back, and compare them with answers that were worked out separately.
@@ -73,7 +74,7 @@ A plan's limits are checked at run time, after every edit and on every load.
 
 ## The code
 
-site/src/rules has no vars or views. What's saved or being edited is a `Draft`, and only its `checked` makes a `Plan`. A plan's `blocks` become a `condition`, then `decisions`, which `weighing` turns into exact weights for the `forecast`, the `report` and its `advice`. state.stet holds the open plan, and site/src/views draws it.
+site/src/rules has no vars or views. What's saved or being edited is a `Draft`, and only its `checked` makes a `Plan`. A plan's `blocks` become a `condition`, then `decisions`, which `weighing` turns into exact weights for the `forecast`, the `report` and its `advice`. `ordering` chooses the parts' order for a second try. state.stet holds the open plan, and site/src/views draws it.
 
 The page uses Stet's look, data table, tree view, zoomable frame, combobox, menus, dialog, toasts, tooltips, shortcuts, file button, icons and undo. It leaves these parts:
 

@@ -1,6 +1,8 @@
 // The figures for the first example were worked out apart from this code, as exact fractions over
 // all 4,096 combinations of its twelve parts.
-import test_tabs { BrowserTab, TabStorageArea, becomes_true, css, open_blank_tab, open_tab, role }
+import test_tabs {
+  BrowserTab, TabStorageArea, becomes_true, css, open_blank_tab, open_tab, role, wait,
+}
 import ./helpers { enter, open_blocks, open_plan, start_from, verdict }
 import ./rules/edits { Entry }
 import ./rules/examples { Example }
@@ -281,19 +283,11 @@ test "24 registries that take turns among 11 data centers, with backups in a twe
 
 test "a plan that's too tangled says so, and can still be edited" {
   set_time_limit(120s)
-
-  // One group names 16 parts, and the next pairs each of them with a part of its own.
-  var plan = edits.apply(edits.apply(Example.blank.plan(), :add_group(0)), :add_group(0))
-  plan = with_parts(plan, 1, List.filled_by(16, name => name))
-  for name in 0..16 {
-    pair = edits.free_block_id(plan)
-    plan = edits.apply(edits.apply(plan, :add_group(2)), :set_rule(pair, :all))
-    plan = with_parts(plan, pair, [name, 16 + name])
-  }
-
-  tab = open_plan(plan)
+  tab = open_blocks(shapes.grid(), List<Percent>.filled(56, 99.99))
   expect verdict(tab) == ["This plan is too tangled to work out exactly"]
   tab.click(css("#place-3"))
+  tab.click("in P0 group")
+  wait(1s)  // The next link is in the same place, so this mustn't be taken for a double press.
   tab.click("in P0 group")
   tab.click("Remove from here")
   expect verdict(tab)[..2] == ["We can promise 99.9%", "<0.01 min"]

@@ -38,7 +38,7 @@ pub live is_saved_plan_unreadable =
 
 pub live can_undo = @history.can_undo()
 pub live can_redo = @history.can_redo()
-pub live outlook = report.of(@plan)
+pub live outlook = report.in_either_order(@plan)
 pub live group_uptimes = report.group_uptimes(@plan)
 pub live shared_parts = @plan.shared_parts()
 

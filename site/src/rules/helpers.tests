@@ -82,6 +82,14 @@ pub fn tangle(count: Int) -> Block {
   group(:all, [firsts, group(:one, pairs)])
 }
 
+// 56 parts, which vote in each of 7 rows and again in each of 8 columns. No order untangles that.
+pub fn grid() -> List<Block> {
+  rows = List.filled_by(7, row => group(:at_least(4), List.filled_by(8, at => part(8 * row + at))))
+  columns =
+    List.filled_by(8, at => group(:at_least(4), List.filled_by(7, row => part(8 * row + at))))
+  [group(:all, rows), group(:all, columns)]
+}
+
 // The chance of an outage, from a list of all 32 combinations, as a weight out of 10^30.
 pub fn listed_outage(shape: Shape, uptimes: [Steps]) -> i128 {
   var total = i128(0)

@@ -67,6 +67,14 @@ pub fn Plan.draft(self) -> Draft {
   Draft { promise: @promise, parts: @parts, service: @service }
 }
 
+// The same plan, with its parts listed by where their ids first appear in `ids`.
+pub fn Plan.with_parts_ordered_by(self, ids: [Int]) -> Plan {
+  claim result.promise == @promise and result.service == @service
+  claim is_permutation(result.parts, @parts)
+
+  Plan { ..self, parts: @parts.sorted_by(part => ids.find(part.id) else ids.size) }
+}
+
 pub fn Plan.part(self, id: Int) -> read Part {
   claim result.id == id and @parts.has(result)
 

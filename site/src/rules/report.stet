@@ -4,6 +4,7 @@ import ./blocks { Block, Group, Part, Place, blocks_in, places_in, works }
 import ./forecast { Influence, is_influence }
 import ./meaning { is_share, keeps, outage_weight, whole_weight }
 import ./minutes { Minutes, is_text_of_margin, is_text_of_share }
+import ./ordering
 import ./percent { Percent, Steps }
 import ./plan { Plan }
 
@@ -21,11 +22,24 @@ pub data Report {
   ranking: List<Finding>,
   advice: Advice,
   // What the downtime would seem to be if each place failed by itself. It's none if nothing is
-  // shared.
+  // shared, or if that would be too tangled to work out.
   downtime_unshared: Minutes?,
 }
 
 pub type Outlook = ready(Report) | unfinished(Group) | too_tangled
+
+// What the page shows. Whether a plan is too tangled depends on the order of its parts, so one
+// that is gets a second try.
+pub fn in_either_order(plan: Plan) -> Outlook {
+  claim never panics except ["deep recursion", "deep values"]
+  claim terminates
+
+  // So whatever is claimed below holds for the page, and no plan loses the answer that it had.
+  claim result == of(plan) or (of(plan) == :too_tangled and result == of(ordering.untangled(plan)))
+
+  outlook = of(plan)
+  if outlook is :too_tangled { of(ordering.untangled(plan)) } else { outlook }
+}
 
 pub fn of(plan: Plan) -> Outlook {
   claim never panics except ["deep recursion", "deep values"]

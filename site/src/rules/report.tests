@@ -2,11 +2,11 @@ import big { Integer }
 import ./edits { Entry }
 import ./examples { Example }
 import ./helpers {
-  Shape, block_of, finished, group, listed_outage, part, plan_of, shape_works, tangle,
+  Shape, block_of, finished, grid, group, listed_outage, part, plan_of, shape_works, tangle,
 }
 
 fn report_of(plan: Plan) -> Report {
-  :ready(report) = of(plan) else panic("the plan should have a report")
+  :ready(report) = in_either_order(plan) else panic("the plan should have a report")
   report
 }
 
@@ -28,6 +28,7 @@ test "a group of 59 parts still gets its own uptime in the diagram" {
 
 test "a plan that's too tangled gets no figure at all" {
   expect of(plan_of([tangle(16)], List<Percent>.filled(32, 99))) == :too_tangled
+  expect in_either_order(plan_of(grid(), List<Percent>.filled(56, 99))) == :too_tangled
 }
 
 // A plan of the usual shape. Each registry has a main and a backup, in the data centers that
@@ -150,11 +151,19 @@ test "votes that are nested to the limit are worked out, wherever the inner one 
   expect report_of(plan).downtime == 21_600
 }
 
-test "a full plan that's too tangled gets its answer once it's put in order, as the page advises" {
+test "a full plan that's too tangled as it's listed gets the same answer as once it's in order" {
   set_time_limit(120s)
   scattered = spread(:one_backup_center, 24, 12)
   expect of(scattered.plan()) == :too_tangled
+  expect_exact_report(scattered)
   expect_exact_report(Hosting { ..scattered, hosts: scattered.hosts.sorted() })
+}
+
+test "no figure depends on the order of the parts" (shapes: [Shape; 2], chances: [Steps; 5]) {
+  plan = plan_of(shapes.map(shape => block_of(finished(shape))), chances.map(percent.from_steps))
+  (listed, ordered) = (report_of(plan), report_of(ordering.untangled(plan)))
+  expect Report { ..ordered, ranking: listed.ranking, advice: listed.advice } == listed
+  expect ordered.ranking.sorted_by(it => it.part.id) == listed.ranking.sorted_by(it => it.part.id)
 }
 
 test "counting a part twice in a line would look worse than the truth" {

@@ -21,7 +21,7 @@ pub view Verdict() {
       />
       :too_tangled => <NoAnswer
         title="This plan is too tangled to work out exactly"
-        reason="Its parts are shared in too many ways, or its “at least” groups are nested too deeply, and this page doesn't estimate. Put groups that share parts next to each other, or share or nest fewer."
+        reason="Its parts are shared in too many ways, and this page doesn't estimate. Share fewer, or try putting groups that share parts next to each other."
       />
     }
   </section>

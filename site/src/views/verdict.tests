@@ -1,7 +1,5 @@
 import test_tabs { BrowserTab, css, open_tab }
 import ../helpers { open_blocks }
-import ../rules/blocks { Block }
-import ../rules/percent { Percent }
 import ../rules/helpers as shapes { group, part }
 
 with test_tabs
@@ -57,20 +55,4 @@ test "an unfinished group with no name is still pointed out" {
   expect tab.texts(css(".frame.unfinished")) == ["At least 3 of 1"]
   tab.click(css(".frame.unfinished small"))
   expect tab.value("Number that must work") == "3"
-}
-
-// Five of nine must work, and the middle one of those is the next such vote.
-fn nested_votes(level: Int) -> Block {
-  own = List.filled_by(8, at => part(8 * level + at))
-  group(
-    :at_least(5),
-    own[..4] + [if level < 6 { nested_votes(level + 1) } else { part(56) }] + own[4..],
-  )
-}
-
-test "a plan that shares nothing can be too tangled too, and the reason allows for that" {
-  set_time_limit(120s)
-  tab = open_blocks([nested_votes(0)], List<Percent>.filled(57, 99))
-  expect tab.texts(css(".answer h2")) == ["This plan is too tangled to work out exactly"]
-  expect tab.count(css(".shared-mark")) == 0 and tab.has_text(css(".answer"), "nested too deeply")
 }
