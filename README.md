@@ -15,7 +15,7 @@ It's written in Stet, whose pages are experimental. It has only been tried in Ch
 - **To share a part,** add it under a name that's in the plan already. Case doesn't matter, and nor do extra spaces or invisible characters. If a file or an older plan has two names that differ only in those, the page warns that they're counted separately.
 - **Read the table** to see what each part costs, and what it would need to keep the promise by itself.
 - **Try an outage** to switch parts off and see how far a request gets.
-- The browser keeps one plan, with undo and redo until a reload. A plan can also be downloaded, or copied as a link. The examples' agencies are real, but their uptimes and hosting are made up.
+- The browser keeps one plan, with undo and redo until a reload. It asks before a reload if there's something typed or unsaved. If another tab has changed the plan first, a step is refused with a message. A plan can also be downloaded, or copied as a link. The examples' agencies are real, but their uptimes and hosting are made up.
 
 ## Its rules
 
@@ -25,6 +25,7 @@ It's written in Stet, whose pages are experimental. It has only been tried in Ch
 
 The brief left these open, so they were decided here:
 
+- Two names are the same part if they differ only in case, spacing, invisible characters, or a typographic hyphen. Letters from another alphabet that look alike, and dashes, still make two parts.
 - A month has 30 days. A promise is kept if the *expected* availability is at least the promise, so any one month can still be worse.
 - Percentages have up to four decimals. Availability is rounded down, and a needed uptime is rounded up. Minutes are shown to the nearest hundredth, or as "<0.01" if that would be 0. "0 min" means none at all, or less than a ten-thousandth of a minute to spare.
 - A part's influence is the downtime that would be saved if it never failed. The table also has its Birnbaum importance, as "Reach".
@@ -54,7 +55,7 @@ The brief left these open, so they were decided here:
 **An [edit](site/src/rules/edits.stet)** that's accepted:
 
 - The parts that remain keep their names and uptimes, the groups that remain keep their rules, and the promise stays, but for the one that the edit sets. Sharing a part doesn't change its uptime.
-- A name that's in use never makes a second part, and no part is renamed to another's name. Which names count as the same is only tested.
+- Entering a name that's in use never makes a second part, and never renames another part. Which names count as the same is only tested.
 - A backup never causes an outage. Whichever parts are down, a service that worked without it works with it.
 
 It's also proved that "all", "one" and "at least" mean what they say, and that raising a part's uptime never adds downtime.
@@ -68,13 +69,13 @@ The proofs take Stet's own libraries as given, such as its big integers and its 
 - **That a good plan or edit is accepted, and where an edit puts its blocks.** Generated runs of every kind of edit are compared with a plain model, refusals included. That a backup never raises the figure for downtime is tested on those plans too.
 - **Reach, each group's uptime, and the figure for counting every place separately.** They're compared with plain calculations on generated plans.
 - **All that the views do with the report:** the words, which figure goes where, the bars, the chart, and sorting the table by a column. The page tests read these back, and compare them with answers that were worked out separately.
-- Reading and writing percentages, the diagram's layout, the outage drill, undo, saving, files and links.
+- Reading and writing percentages, the diagram's layout, the outage drill, undo, saving, files and links. That a save outlasts a killed browser, and that links work when the page is served from a folder, were only tried by hand.
 
 A plan's limits are checked at run time, after every edit and on every load.
 
 ## The code
 
-site/src/rules has no vars or views. What's saved or being edited is a `Draft`, and only its `checked` makes a `Plan`. A plan's `blocks` become a `condition`, then `decisions`, which `weighing` turns into exact weights for the `forecast`, the `report` and its `advice`. `ordering` chooses the parts' order for a second try. state.stet holds the open plan, and site/src/views draws it.
+site/src/rules has no vars or views. What's saved or being edited is a `Draft`, and only its `checked` turns that into a `Plan`. A plan's `blocks` become a `condition`, then `decisions`, which `weighing` turns into exact weights for the `forecast`, the `report` and its `advice`. `ordering` chooses the parts' order for a second try. state.stet holds the open plan, and site/src/views draws it.
 
 The page uses Stet's look, data table, tree view, zoomable frame, combobox, menus, dialog, toasts, tooltips, shortcuts, file button, icons and undo. It leaves these parts:
 
