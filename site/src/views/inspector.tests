@@ -1,4 +1,4 @@
-import test_tabs { css, open_tab, role }
+import test_tabs { BrowserTab, css, open_tab, role }
 import ../helpers { add_part, enter, open_plan, verdict }
 import ../rules/examples { Example }
 import ../rules/plan
@@ -142,4 +142,65 @@ test "a saved plan with two parts that look alike still opens, and is warned of 
 
   // The one server and its building are up 0.99 × 0.999 of the time.
   expect verdict(tab)[3] == "98.901%" and tab.count(role(:alert)) == 0
+}
+
+// The example whose two servers share a building, here called "Data center - Tallinn".
+fn open_with_dashed_name() -> BrowserTab {
+  open_plan(edits.apply(Example.false_backup.plan(), :rename_part(1, "Data center - Tallinn")))
+}
+
+fn swap(tab: BrowserTab, place: Int, name: Str) {
+  tab.click(css("#place-{place}"))
+  tab.click("Swap")
+  add_part(tab, "Swap it in", name)
+}
+
+fn names_in_diagram(tab: BrowserTab) -> List<Text> { tab.texts(css(".tile strong")) }
+
+test "another kind of dash, or other spaces beside it, doesn't split a data center in two" {
+  tab = open_with_dashed_name()
+  swap(tab, 7, each("Data center – Tallinn", "data center—Tallinn", "Data center-Tallinn"))
+  expect verdict(tab)[..2] == ["We can't promise 99.95%", "47.52 min"]
+  expect tab.count(css(".rank")) == 3
+  expect names_in_diagram(tab)
+    == ["Main server", "Data center - Tallinn", "Backup server", "Data center - Tallinn"]
+}
+
+test "another word, or a space in place of the dash, makes another data center" {
+  tab = open_with_dashed_name()
+  swap(tab, 7, each("Data center - Tartu", "Data center Tallinn"))
+  expect verdict(tab)[..2] == ["We can promise 99.95%", "5.22 min"]
+  expect tab.count(css(".rank")) == 4 and tab.count(role(:alert)) == 0
+}
+
+test "a part can't take another's name by writing its dash as a minus sign" {
+  tab = open_with_dashed_name()
+  tab.click(css("#place-6"))
+  enter(tab, "Part's name", "Data center\u{2212}Tallinn")
+  expect tab.texts(role(:alert)) == ["Another part has that name."]
+}
+
+test "a part's own dash can be changed, in all its places" {
+  tab = open_with_dashed_name()
+  tab.click(css("#place-4"))
+  enter(tab, "Part's name", "Data center – Tallinn")
+  expect names_in_diagram(tab)
+    == ["Main server", "Data center – Tallinn", "Backup server", "Data center – Tallinn"]
+  expect verdict(tab)[1] == "47.52 min"
+}
+
+// No edit makes this plan now, so one of its dashes is put into the saved text.
+fn open_with_two_dashes() -> BrowserTab {
+  named = edits.apply(Example.false_backup.plan(), :rename_part(1, "Data center - Tallinn"))
+  split = edits.apply(named, :attach(7, :replacement, Entry { name: "Second", uptime: 99.9 }))
+  open_plan(plan.read(split.write().replace("Second", "Data center – Tallinn")))
+}
+
+test "a saved plan with names that differ by a dash keeps its figures, and is warned of" {
+  tab = open_with_two_dashes()
+  expect verdict(tab)[1] == "5.22 min"
+  expect tab.has_text(role(:alert), "Two parts are called “Data center – Tallinn”")
+  tab.click(css("#place-7"))
+  enter(tab, "Part's name", "Data center – Tartu")
+  expect verdict(tab)[1] == "5.22 min" and tab.count(role(:alert)) == 0
 }
