@@ -72,6 +72,78 @@ test "names that look different are different parts" {
   expect current.parts.map(part => part.name) == names
 }
 
+table Dash | typed: Str {
+  plain    | "-"
+  hyphen   | "\u{2010}"
+  no_break | "\u{2011}"
+  figure   | "\u{2012}"
+  en       | "\u{2013}"
+  em       | "\u{2014}"
+  bar      | "\u{2015}"
+  minus    | "\u{2212}"
+}
+
+table Gap  | typed: Str {
+  nothing  | ""
+  space    | " "
+  no_break | "\u{a0}"
+  thin     | "\u{2009}"
+  hidden   | " \u{200b} "
+}
+
+// One way to write a dash.
+data Style { before: Gap, dash: Dash, after: Gap }
+
+// Where a name has its dashes, if it has any. No two of these are the same name.
+table Pattern | text: Str {
+  joined      | "DCTallinn1"
+  spaced      | "DC Tallinn 1"
+  early       | "DC-Tallinn 1"
+  late        | "DC Tallinn-1"
+  both        | "DC-Tallinn-1"
+  doubled     | "DC--Tallinn 1"
+  leading     | "-DC Tallinn 1"
+  trailing    | "DC Tallinn 1-"
+}
+
+fn written(pattern: Pattern, styles: [Style; 2]) -> Text {
+  pieces = pattern.text.split('-').list()
+  var name: Text = pieces[0]
+  for at, piece in pieces[1..] {
+    name.add("{styles[at].before.typed}{styles[at].dash.typed}{styles[at].after.typed}{piece}")
+  }
+
+  name
+}
+
+test "names are one part just when their dashes are in the same places, however those are written" (
+  first_styles: [Style; 2],
+  second_styles: [Style; 2],
+  first_pattern: Pattern,
+) {
+  first = written(first_pattern, first_styles)
+  before = apply(sample(), :rename_part(1, first))
+  for pattern in Pattern.all {
+    second = written(pattern, second_styles)
+    is_same = pattern == first_pattern
+    changes = [Edit.add_part(0, entry(second))]
+      + Relation.all.map(relation => Edit.attach(7, relation, entry(second)))
+    for change in changes {
+      after = apply(before, change)
+      expect after.parts.size == if is_same { 3 } else { 4 }
+      expect after.part(1).name == unicode.trim(first)
+    }
+
+    if is_same {
+      expect apply(before, :rename_part(2, second)) fails Refusal.name_taken
+    } else {
+      expect apply(before, :rename_part(2, second)).look_alike() is none
+    }
+
+    expect apply(before, :rename_part(1, second)).part(1).name == unicode.trim(second)
+  }
+}
+
 test "a part is attached in one place only" {
   expect register_after(:attach(4, :backup, entry("Cloud")))
     == "one(all(Main server, one(Data center, Cloud)), all(Backup server, Data center))"
@@ -177,8 +249,15 @@ fn Model.add(edit self, at: Size, parent: Int, content: Content) -> ignorable In
   id
 }
 
+// What lies between a name's dashes.
+fn pieces_of(name: Str) -> List<Text> {
+  var marked: Text = name.lower_ascii()
+  for dash in Dash.all { marked = marked.replace(dash.typed, "|") }
+  marked.split('|').list().map(piece => Text(piece.trim()))
+}
+
 fn Model.named(self, name: Str) -> Text? {
-  @uptimes.keys().first_where(it => it.lower_ascii() == name.trim().lower_ascii())
+  @uptimes.keys().first_where(it => pieces_of(it) == pieces_of(name))
 }
 
 fn Model.enter(edit self, it: Entry) -> Content {
@@ -275,6 +354,8 @@ table Name | typed: Str {
   cloud    | "Cloud"
   shouted  | " CLOUD "
   center   | "data center"
+  dashed   | "Data-center"
+  pasted   | "data – center"
   power    | "Power"
   blank    | " "
 }
