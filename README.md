@@ -12,7 +12,7 @@ It's written in Stet, whose pages are experimental. It has only been tried in Ch
 ## Using it
 
 - **Select a block** in the diagram or the outline to change it. A group needs all, one or at least some number of its members. A part can be given a backup, or another part that it needs. Drag in the outline to regroup.
-- **To share a part,** add it under a name that's in the plan already. Case doesn't matter, and nor do extra spaces or invisible characters. If a file or an older plan has two names that differ only in those, the page warns that they're counted separately.
+- **To share a part,** add it under a name that's in the plan already. Case doesn't matter, and nor do extra spaces, invisible characters or the kind of dash. If a file, a link or an older plan has two names that differ only in those, the page warns that they're counted separately.
 - **Read the table** to see what each part costs, and what it would need to keep the promise by itself.
 - **Try an outage** to switch parts off and see how far a request gets.
 - The browser keeps one plan, with undo and redo until a reload. It asks before a reload if there's something typed or unsaved. If another tab has changed the plan first, a step is refused with a message. A plan can also be downloaded, or copied as a link. The examples' agencies are real, but their uptimes and hosting are made up.
@@ -25,7 +25,8 @@ It's written in Stet, whose pages are experimental. It has only been tried in Ch
 
 The brief left these open, so they were decided here:
 
-- Two names are the same part if they differ only in case, spacing, invisible characters, or a typographic hyphen. Letters from another alphabet that look alike, and dashes, still make two parts.
+- Two names are the same part if they differ only in case, extra spaces, invisible characters, the kind of dash, or the spaces beside a dash. The hyphens, the dashes and the minus sign (U+002D, U+2010 to U+2015, and U+2212) are one character, which still differs from a space and from no dash. A part keeps the spelling that it was given.
+- The page doesn't guess at near matches. A misspelling, or a letter from another alphabet that looks alike, makes a second part with no warning, and the figures can then be too hopeful.
 - A month has 30 days. A promise is kept if the *expected* availability is at least the promise, so any one month can still be worse.
 - Percentages have up to four decimals. Availability is rounded down, and a needed uptime is rounded up. Minutes are shown to the nearest hundredth, or as "<0.01" if that would be 0. "0 min" means none at all, or less than a ten-thousandth of a minute to spare.
 - A part's influence is the downtime that would be saved if it never failed. The table also has its Birnbaum importance, as "Reach".

@@ -82,17 +82,16 @@ pub fn Plan.part(self, id: Int) -> read Part {
     else panic("a checked plan lists every part that it uses")
 }
 
-// What's left of a name without its case, and without what can't be seen on the page: the number
-// and kind of spaces, the kind of hyphen, and invisible characters. Pasted names bring all of
-// those.
+// What's left of a name without its case, and without what pasting it can change: the number and
+// kind of spaces, the kind of dash, the spaces beside a dash, and invisible characters.
 pub fn likeness(name: Str) -> Text {
   var seen = ""
   for char in name.chars {
     if unicode.is_default_ignorable(char) { continue }
-    seen.push_char(if char is '\u{2010}' | '\u{2011}' { '-' } else { char })
+    seen.push_char(if char is '\u{2010}'..='\u{2015}' | '\u{2212}' { '-' } else { char })
   }
 
-  unicode.name_key(unicode.words(seen).join(" "))
+  unicode.name_key(unicode.words(seen).join(" ").replace(" -", "-").replace("- ", "-"))
 }
 
 // Names that look alike are the same name, so that one thing isn't counted as two.
