@@ -204,3 +204,11 @@ test "a saved plan with names that differ by a dash keeps its figures, and is wa
   enter(tab, "Part's name", "Data center – Tartu")
   expect verdict(tab)[1] == "5.22 min" and tab.count(role(:alert)) == 0
 }
+
+test "either of two parts that look alike can be swapped for the other, as the warning says" {
+  (place, other) = each((7, "Data center - Tallinn"), (4, "Data center – Tallinn"))
+  tab = open_with_two_dashes()
+  swap(tab, place, other)
+  expect names_in_diagram(tab) == ["Main server", other, "Backup server", other]
+  expect verdict(tab)[1] == "47.52 min" and tab.count(role(:alert)) == 0
+}
