@@ -100,7 +100,14 @@ pub fn part_named(parts: [Part], name: Str) -> read Part? {
   parts.first_where(part => likeness(part.name) == key)
 }
 
-pub fn Plan.part_named(self, name: Str) -> read Part? { part_named(@parts, name) }
+pub fn Plan.part_named(self, name: Str) -> read Part? {
+  // Every part can be picked by its own name, whatever the others are called.
+  claim every part in @parts {
+    if part.name == name { result == part }
+  }
+
+  part_named(@parts, name)
+}
 
 // A part whose name looks like an earlier one's. No edit makes such a pair, but a file or an older
 // saved plan can have one, and refusing that would lose the plan.
