@@ -12,7 +12,7 @@ It's written in Stet, whose pages are experimental. It has only been tried in Ch
 ## Using it
 
 - **Select a block** in the diagram or the outline to change it. A group needs all, one or at least some number of its members. A part can be given a backup, or another part that it needs. Drag in the outline to regroup.
-- **To share a part,** add it under a name that's in the plan already. Case doesn't matter, and nor do extra spaces, invisible characters or the kind of dash. If a file, a link or an older plan has two names that differ only in those, the page warns that they're counted separately.
+- **To share a part,** add it under a name that's in the plan already. Case doesn't matter, and nor do extra spaces, invisible characters or the kind of dash. If a file, a link or an older plan has two names that differ only in those, the page warns that they're counted separately, and each can still be picked by its own spelling.
 - **Read the table** to see what each part costs, and what it would need to keep the promise by itself.
 - **Try an outage** to switch parts off and see how far a request gets.
 - The browser keeps one plan, with undo and redo until a reload. It asks before a reload if there's something typed or unsaved. If another tab has changed the plan first, a step is refused with a message. A plan can also be downloaded, or copied as a link. The examples' agencies are real, but their uptimes and hosting are made up.
@@ -41,6 +41,7 @@ The brief left these open, so they were decided here:
 **Every [plan](site/src/rules/plan.stet),** whether it comes from an edit, an example, a file or the browser's storage:
 
 - Each place names a listed part, and each listed part has a place. No two parts have the same id or name, and no two blocks have the same id. That's checked at run time whenever a plan is made, and the proof is that no plan gets around the check.
+- Looking up a part's own name finds that part, even if another's looks like it.
 
 **The [report](site/src/rules/report.stet)** that the page draws, for every plan:
 

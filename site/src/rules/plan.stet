@@ -94,9 +94,11 @@ pub fn likeness(name: Str) -> Text {
   unicode.name_key(unicode.words(seen).join(" ").replace(" -", "-").replace("- ", "-"))
 }
 
-// Names that look alike are the same name, so that one thing isn't counted as two.
+// Names that look alike are the same name, so that one thing isn't counted as two. If a plan has
+// two such names already, the spelling tells them apart.
 pub fn part_named(parts: [Part], name: Str) -> read Part? {
-  key = likeness(name)
+  (spelling, key) = (unicode.name_key(name), likeness(name))
+  if parts.first_where(part => unicode.name_key(part.name) == spelling) is some(part) { return part }
   parts.first_where(part => likeness(part.name) == key)
 }
 
