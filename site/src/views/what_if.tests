@@ -24,14 +24,31 @@ test "the line passes through today's downtime, and crosses the promise at the n
 test "the caption says what the part can and can't do for the promise" {
   tab = open_tab("/")
   tab.click(css(".part button", text: "X-Road gateway"))
-  expect tab.texts(css("figcaption"))
-    == ["Even a perfect part can't meet the promise. 44.76 min would be left."]
+  expect tab.texts(css("figcaption")) == [
+    "Even at 100%, X-Road gateway can't meet the promise alone. 44.76 min of downtime would be left.",
+  ]
   expect tab.count(css(".crossing")) == 0
   tab.click("Promise 99.5%")
   expect tab.texts(css("figcaption"))
     == ["The promise holds as long as it stays at 99.6033% or more."]
   tab.click(css(".part button", text: "Population backup"))
   expect tab.texts(css("figcaption")) == ["The promise holds even if this part never works."]
+}
+
+test "a part that isn't enough is named, whether or not another part would be" {
+  tab = open_tab("/")
+  tab.click(css(".part button", text: "Smart-ID"))
+  expect tab.texts(css("figcaption"))
+    == ["Even at 100%, Smart-ID can't meet the promise alone. 51.24 min of downtime would be left."]
+  tab.click(css(".part button", text: "Tallinn data center"))
+  expect tab.texts(css("figcaption")) == ["It needs 99.9437% to meet the promise."]
+
+  tab.click("Promise 99.99%")
+  expect tab.texts(css("figcaption")) == [
+    "Even at 100%, Tallinn data center can't meet the promise alone. 18.85 min of downtime would be left.",
+  ]
+  expect tab.texts(css(".insights li"))[0]
+    .ends_with("But even a perfect part can't meet the promise alone.")
 }
 
 test "the chart makes room for a needed uptime below today's, and shades what the promise allows" {
