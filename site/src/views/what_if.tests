@@ -1,6 +1,6 @@
 import test_tabs { BrowserTab, css, open_tab }
 import ../helpers { open_blocks }
-import ../rules/helpers as shapes { group, part }
+import ../rules/helpers as shapes { Few, Shape, group, part }
 
 with test_tabs
 
@@ -49,6 +49,40 @@ test "a part that isn't enough is named, whether or not another part would be" {
   ]
   expect tab.texts(css(".insights li"))[0]
     .ends_with("But even a perfect part can't meet the promise alone.")
+}
+
+// The weight of an outage, out of 10^30, if one part never failed.
+fn outage_if_perfect(shape: Shape, uptimes: [percent.Percent], perfect: Int) -> i128 {
+  shapes.listed_outage(shape, List.filled_by(5, id => if id == perfect {
+    all_steps
+  } else {
+    percent.steps(uptimes[id])
+  }))
+}
+
+test "a caption gives up only on its own part, and just when no uptime of that part is enough" (
+  drawn: Shape,
+  uptimes: [percent.Percent; 5],
+  chosen: Few,
+) {
+  shape = shapes.finished(drawn)
+  step: i128 = 1_000_000_000_000_000_000_000_000  // The weight of 0.0001%.
+
+  // The chosen part can only just keep this promise, so a weaker one can't.
+  allowed = (outage_if_perfect(shape, uptimes, chosen) + step - 1) / step
+  promise = percent.from_steps(Steps(all_steps - allowed))
+  :ready(found) = report.of(shapes.plan_of([shapes.block_of(shape)], uptimes, promise: promise))
+    else panic("the plan should have a report")
+  for finding in found.ranking {
+    outage = outage_if_perfect(shape, uptimes, finding.part.id)
+    left_over = minutes.show(Minutes.units(Int((outage * 432 + step - 1) / step)))
+    if outage > allowed * step {
+      expect conclusion(finding)
+        == "Even at 100%, {finding.part.name} can't meet the promise alone. {left_over} of downtime would be left."
+    } else {
+      expect not conclusion(finding).contains("can't")
+    }
+  }
 }
 
 test "the chart makes room for a needed uptime below today's, and shades what the promise allows" {
