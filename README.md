@@ -21,7 +21,7 @@ It's written in Stet, whose pages are experimental. It has only been tried in Ch
 
 1. A part that appears in several places is one part, and fails in all of them at once.
 2. Probabilities are exact, assuming that distinct parts fail independently. They're kept as fractions of whole numbers, and only the results are rounded.
-3. If even a perfect part can't meet the promise, the page says so.
+3. If even a perfect part can't meet the promise, the page says so. It never says that no part can when one can: the headline speaks for all the parts, and a part's panel names the one that it speaks for.
 
 The brief left these open, so they were decided here:
 
@@ -70,7 +70,7 @@ The proofs take Stet's own libraries as given, such as its big integers and its 
 - **That the order of the parts changes no figure.** It can change which of two equal parts comes first.
 - **That a good plan or edit is accepted, and where an edit puts its blocks.** Generated runs of every kind of edit are compared with a plain model, refusals included. That a backup never raises the figure for downtime is tested on those plans too.
 - **Reach, each group's uptime, and the figure for counting every place separately.** They're compared with plain calculations on generated plans.
-- **All that the views do with the report:** the words, which figure goes where, the bars, the chart, and sorting the table by a column. The page tests read these back, and compare them with answers that were worked out separately.
+- **All that the views do with the report:** the words, which figure goes where, the bars, the chart, and sorting the table by a column. The page tests read these back, and compare them with answers that were worked out separately. The sentence in a part's panel is also tried on generated plans.
 - Reading and writing percentages, the diagram's layout, the outage drill, undo, saving, files and links. That a save outlasts a killed browser, and that links work when the page is served from a folder, were only tried by hand.
 
 A plan's limits are checked at run time, after every edit and on every load.

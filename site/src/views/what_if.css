@@ -1,4 +1,4 @@
-.what-if { display: grid; gap: 0.25rem; margin: 0; }
+.what-if { display: grid; gap: 0.25rem; margin: 0; overflow-wrap: anywhere; }
 svg { width: 100%; max-width: 24rem; }
 text { fill: var(--muted-foreground); font-size: 10.5px; }
 figcaption { margin: 0; color: var(--foreground); font-size: 0.85rem; font-weight: 550; }

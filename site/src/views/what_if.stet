@@ -86,7 +86,7 @@ pub view WhatIf(finding: Finding) {
 fn conclusion(finding: Finding) -> Text {
   left_over = minutes.show(finding.influence.downtime_if_perfect)
   needed = finding.influence.needed
-    else return "Even a perfect part can't meet the promise. {left_over} would be left."
+    else return "Even at 100%, {finding.part.name} can't meet the promise alone. {left_over} of downtime would be left."
   shown = percent.show(percent.from_steps(needed))
   if needed == 0 { return "The promise holds even if this part never works." }
   if needed > percent.steps(finding.part.uptime) { return "It needs {shown} to meet the promise." }

@@ -1,5 +1,5 @@
 import test_tabs { BrowserTab, css, open_tab }
-import ../helpers { open_blocks }
+import ../helpers { enter, open_blocks }
 import ../rules/helpers as shapes { Few, Shape, group, part }
 
 with test_tabs
@@ -83,6 +83,13 @@ test "a caption gives up only on its own part, and just when no uptime of that p
       expect not conclusion(finding).contains("can't")
     }
   }
+}
+
+test "a part's longest name doesn't widen its panel" {
+  tab = open_tab("/")
+  tab.click(css("#place-1"))
+  enter(tab, "Part's name", "W".repeat(60))
+  expect not tab.overflows_horizontally(css(".inspector"))
 }
 
 test "the chart makes room for a needed uptime below today's, and shades what the promise allows" {
