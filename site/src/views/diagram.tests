@@ -1,4 +1,4 @@
-import test_tabs { BoundingBox, css, open_tab }
+import test_tabs { BoundingBox, BrowserTab, css, open_tab }
 import ../helpers { open_blocks, open_plan }
 import ../rules/examples { Example }
 import ../rules/helpers as shapes { part }
@@ -54,4 +54,43 @@ test "a service that's a vote has its own frame, with its gate and its uptime" {
   expect tab.texts(css(".frame small, .gate")) == ["At least 2 of 4 · 99.63%", "2"]
   tab.type("Number that must work", "3")
   expect tab.texts(css(".frame small, .gate")) == ["At least 3 of 4 · 94.77%", "3"]
+}
+
+fn zoom_in(tab: BrowserTab, times: Int) {
+  for _ in 0..times { tab.click("Zoom in") }
+}
+
+// The browser rounds its measurements, so this allows half a pixel.
+fn is_inside(inner: BoundingBox, outer: BoundingBox) -> Bool {
+  inner.x >= outer.x - 0.5
+    and inner.y >= outer.y - 0.5
+    and inner.x + inner.width <= outer.x + outer.width + 0.5
+    and inner.y + inner.height <= outer.y + outer.height + 0.5
+}
+
+fn frame_of(tab: BrowserTab) -> BoundingBox { tab.bounding_box(css(".zoomable-frame")) }
+
+test "Tab brings a group's label into view, so that Enter doesn't select one unseen" {
+  tab = open_tab("/")
+  zoom_in(tab, 3)
+  tab.click("Edit")
+  for _ in 0..3 { tab.press("tab") }
+  expect is_inside(tab.bounding_box(css(".frame strong", text: "Sign-in")), frame_of(tab))
+  tab.press("enter")
+  expect tab.value("Group's name") == "Sign-in"
+}
+
+test "at twice the size, each block is inside the frame while it has the focus" {
+  set_time_limit(120s)
+  tab = open_tab("/")
+  zoom_in(tab, 1)
+  width = tab.bounding_box(css(".drawing")).width
+  tab.focus(css(".zoomable-frame"))
+
+  // There are 9 groups and 15 places.
+  for key in List.filled(24, "tab") + List.filled(23, "shift+tab") {
+    tab.press(key)
+    expect is_inside(tab.bounding_box(css(".drawing :focus")), frame_of(tab))
+    expect is_near(tab.bounding_box(css(".drawing")).width, width)
+  }
 }
