@@ -1,7 +1,8 @@
-import test_tabs { BoundingBox, BrowserTab, css, open_tab }
+import test_tabs { BoundingBox, BrowserTab, css, open_blank_tab, open_tab }
 import ../helpers { open_blocks, open_plan }
 import ../rules/examples { Example }
-import ../rules/helpers as shapes { part }
+import ../rules/helpers as shapes { group, part }
+import ../rules/plan { Plan }
 
 with test_tabs
 
@@ -93,4 +94,103 @@ test "at twice the size, each block is inside the frame while it has the focus" 
     expect is_inside(tab.bounding_box(css(".drawing :focus")), frame_of(tab))
     expect is_near(tab.bounding_box(css(".drawing")).width, width)
   }
+}
+
+// Where the drawing is in its frame, wherever the page has scrolled to.
+fn position_of_drawing(tab: BrowserTab) -> BoundingBox {
+  (box, frame) = (tab.bounding_box(css(".drawing")), frame_of(tab))
+  BoundingBox { ..box, x: box.x - frame.x, y: box.y - frame.y }
+}
+
+fn is_same_place(a: BoundingBox, b: BoundingBox) -> Bool { is_inside(a, b) and is_inside(b, a) }
+
+// The words on the group that has the focus. For a part, or a group with none, it's the whole
+// block.
+fn focused_box(tab: BrowserTab) -> BoundingBox {
+  words = css(".frame:focus :is(strong, small)")
+  if tab.count(words) == 0 { return tab.bounding_box(css(".drawing :focus")) }
+  lines = tab.bounding_boxes(words)
+  (top, bottom) = (lines[0], lines[lines.size - 1])
+  BoundingBox {
+    ..top,
+    width: max(top.width, bottom.width),
+    height: bottom.y + bottom.height - top.y,
+  }
+}
+
+// Each way, all of the box is there, or its middle if it's too large.
+fn is_shown(box: BoundingBox, within: BoundingBox) -> Bool {
+  var needed = box
+  if box.width > within.width { (needed.x, needed.width) = (middle(box).0, 0.0) }
+  if box.height > within.height { (needed.y, needed.height) = (middle(box).1, 0.0) }
+  is_inside(needed, within)
+}
+
+// A drawing that's taller than the window.
+fn tall() -> Plan {
+  shapes.plan_of([group(:one, List.filled_by(14, at => part(at % 2)))], [99, 99])
+}
+
+// A drawing that's shrunk to fit, with a group that has no label and one that has no members.
+fn wide() -> Plan {
+  shapes.plan_of([group(:all, List.filled_by(9, at => part(at % 2))), group(:one, [])], [99, 99])
+}
+
+test "at any zoom, the keyboard's focus is shown, and the diagram moves only if it has to" {
+  set_time_limit(120s)
+  desk = (1280, 800)
+  phone = (390, 500)
+  cases = [
+    (Example.benefit.plan(), desk, 2),
+    (Example.benefit.plan(), phone, 3),
+    (tall(), desk, 1),
+    (wide(), desk, 3),
+    (wide(), phone, 0),
+  ]
+  (plan, (width, height), presses) = cases[each(0..cases.size)]
+  window = BoundingBox { x: 0.0, y: 0.0, width: F64(width), height: F64(height) }
+  tab = open_plan(plan)
+  tab.resize(width, height)
+  stops = tab.count(css(".drawing button"))
+  zoom_in(tab, presses)
+  tab.focus(css(".zoomable-frame"))
+  var before = position_of_drawing(tab)
+  for key in List.filled(stops, "tab") + List.filled(stops - 1, "shift+tab") {
+    tab.press(key)
+    (box, frame, after) = (focused_box(tab), frame_of(tab), position_of_drawing(tab))
+    expect is_shown(box, frame) and is_shown(box, window)
+    expect is_near(after.width, before.width)
+    was = BoundingBox { ..box, x: box.x + before.x - after.x, y: box.y + before.y - after.y }
+    if is_inside(was, frame) { expect is_same_place(after, before) }
+    before = after
+  }
+}
+
+test "a click or a tap on a block that's partly in view doesn't move the diagram" {
+  is_touch = each(false, true)
+  is_drill = each(false, true)
+  tab = open_blank_tab()
+  if is_touch { tab.add_touch_screen() }
+  tab.visit("/")
+  if is_drill { tab.click("Try an outage") }
+  zoom_in(tab, 1)
+  tab.focus(css(".zoomable-frame"))
+  tab.press("tab")
+  before = position_of_drawing(tab)
+  frame = frame_of(tab)
+  cut = tab.bounding_boxes(css(".tile"))
+      .first_where(tile => tile.overlaps(frame) and not is_inside(tile, frame))
+    else panic("the frame's edge cuts a part")
+  (x, y) = (max(cut.x - frame.x, 0.0) + 5.0, max(cut.y - frame.y, 0.0) + 5.0)
+  if is_touch {
+    tab.finger_down(css(".zoomable-frame"), x, y)
+    tab.finger_up()
+  } else {
+    tab.point_at(css(".zoomable-frame"), x, y)
+    tab.pointer_down()
+    tab.pointer_up()
+  }
+
+  expect tab.count(css(if is_drill { ".tile.failing:focus" } else { ".tile.twin:focus" })) == 1
+  expect is_same_place(position_of_drawing(tab), before)
 }
