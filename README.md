@@ -14,6 +14,7 @@ It's written in Stet, whose pages are experimental. It has only been tried in Ch
 - **Select a block** in the diagram or the outline to change it. A group needs all, one or at least some number of its members. A part can be given a backup, or another part that it needs. Drag in the outline to regroup.
 - **To share a part,** add it under a name that's in the plan already. Case doesn't matter, and nor do extra spaces, invisible characters or the kind of dash. If a file, a link or an older plan has two names that differ only in those, the page warns that they're counted separately, and each can still be picked by its own spelling.
 - **Read the table** to see what each part costs, and what it would need to keep the promise by itself.
+- **Zoom the diagram,** and it follows Tab: it moves, at the same zoom, to show the part or the group's label that gets the focus, or the middle of one that's too large. The rest of the group is shown too if it fits. It doesn't move for one that's wholly in view, or for a click or a tap.
 - **Try an outage** to switch parts off and see how far a request gets.
 - The browser keeps one plan, with undo and redo until a reload. It asks before a reload if there's something typed or unsaved. If another tab has changed the plan first, a step is refused with a message. A plan can also be downloaded, or copied as a link. The examples' agencies are real, but their uptimes and hosting are made up.
 
@@ -71,13 +72,14 @@ The proofs take Stet's own libraries as given, such as its big integers and its 
 - **That a good plan or edit is accepted, and where an edit puts its blocks.** Generated runs of every kind of edit are compared with a plain model, refusals included. That a backup never raises the figure for downtime is tested on those plans too.
 - **Reach, each group's uptime, and the figure for counting every place separately.** They're compared with plain calculations on generated plans.
 - **All that the views do with the report:** the words, which figure goes where, the bars, the chart, and sorting the table by a column. The page tests read these back, and compare them with answers that were worked out separately. The sentence in a part's panel is also tried on generated plans.
+- **That a zoomed diagram follows Tab.** Chromium measures every stop, forward and back, at each zoom, in three plans and two sizes of window, though not in every combination.
 - Reading and writing percentages, the diagram's layout, the outage drill, undo, saving, files and links. That a save outlasts a killed browser, and that links work when the page is served from a folder, were only tried by hand.
 
 A plan's limits are checked at run time, after every edit and on every load.
 
 ## The code
 
-site/src/rules has no vars or views. What's saved or being edited is a `Draft`, and only its `checked` turns that into a `Plan`. A plan's `blocks` become a `condition`, then `decisions`, which `weighing` turns into exact weights for the `forecast`, the `report` and its `advice`. `ordering` chooses the parts' order for a second try. state.stet holds the open plan, and site/src/views draws it.
+site/src/rules has no vars or views. What's saved or being edited is a `Draft`, and only its `checked` turns that into a `Plan`. A plan's `blocks` become a `condition`, then `decisions`, which `weighing` turns into exact weights for the `forecast`, the `report` and its `advice`. `ordering` chooses the parts' order for a second try. `layout` places the diagram's blocks, and `framing` moves a zoomed view to one. state.stet holds the open plan, and site/src/views draws it.
 
 The page uses Stet's look, data table, tree view, zoomable frame, combobox, menus, dialog, toasts, tooltips, shortcuts, file button, icons and undo. It leaves these parts:
 

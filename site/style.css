@@ -84,6 +84,9 @@ aside {
 
 .shared-mark svg { width: 1em; height: 1em; }
 
+/* The page scrolls to a block as soon as Tab has moved the diagram, so that move can't take time. */
+.zoomable-picture:has(:focus-visible) { transition: none; }
+
 @media (max-width: 1100px) {
   .page { padding-inline: 0.75rem; }
   main { grid-template-columns: minmax(0, 1fr); }

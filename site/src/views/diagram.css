@@ -84,7 +84,8 @@ small { color: var(--muted-foreground); font-size: 0.92em; font-variant-numeric:
   background: color-mix(in srgb, var(--foreground) 3%, transparent);
 }
 
-.frame > * { flex: none; overflow: hidden; text-overflow: ellipsis; white-space: nowrap; }
+.label { display: grid; align-self: start; max-width: 100%; }
+.label > * { overflow: hidden; text-overflow: ellipsis; white-space: nowrap; }
 .frame.unfinished { border: 1px dashed var(--warning); background: var(--warning-soft); }
 
 .tile {

@@ -1,12 +1,16 @@
 // The block diagram. The wires are SVG, and the blocks are buttons that lie over them.
+import browser
 import icons { Icon }
-import extra/zoomable { Zoomable }
+import extra/zoomable { Zoom, Zoomable }
 import ../drill
+import ../rules/framing { Bounds, Span }
 import ../rules/layout { Area, Frame, Point, Tile, Wire }
 import ../rules/percent
 import ../state
 import ../viewport
 import ./marks { SharedMark, hue_among }
+
+var zoom = Zoom()
 
 live drawing = layout.draw(state.plan.service, viewport.diagram_width)
 live is_service_down = drill.failing.has(state.plan.service.id)
@@ -14,6 +18,36 @@ live is_service_down = drill.failing.has(state.plan.service.id)
 fn inspect(block: Int) {
   state.select(block)
   viewport.reveal_inspector()
+}
+
+// Shows the block that Tab is about to give the focus to. A click or a tap gives it too, but
+// mustn't move the diagram.
+action follow_tab() {
+  restart if running
+
+  if @zoom.scale == 1.0 { return }
+  scrolled = window.scroll_y
+  _ = await Window.next_frame()
+  block = document.query_selector(".drawing :focus") else return
+  whole = block.closest(".drawing") else panic("the block was found in it")
+  label = block.query_selector(".label") else block
+  @zoom = framing.showing(@zoom, bounds_in(whole, block), bounds_in(whole, label))
+
+  // The browser has scrolled the page to where the block was, which may be far outside the frame.
+  await next_draw()
+  window.scroll_to(window.scroll_x, scrolled)
+  label.scroll_into_view(block: :nearest)
+}
+
+fn bounds_in(whole: Element, inner: Element) -> Bounds {
+  (all, it) = (whole.get_bounding_client_rect(), inner.get_bounding_client_rect())
+  Bounds {
+    across: Span {
+      start: (it.left - all.left) / all.width,
+      end: (it.right - all.left) / all.width,
+    },
+    down: Span { start: (it.top - all.top) / all.height, end: (it.bottom - all.top) / all.height },
+  }
 }
 
 pub view Diagram() {
@@ -34,7 +68,11 @@ pub view Diagram() {
       </div>
     </header>
     <Hint/>
-    <Zoomable label="Block diagram">
+    <Zoomable
+      label="Block diagram"
+      zoom={edit @zoom}
+      on.keydown={if event.key == "Tab" { follow_tab() }}
+    >
       <div
         class="drawing"
         class.drilling={drill.is_on}
@@ -114,11 +152,13 @@ view GroupFrame(frame: Frame) {
     on.click={inspect(@group.id)}
   >
     if frame.has_heading {
-      if not @group.name.is_empty() { <strong>{@group.name}</strong> }
-      <small>
-        if @group.members.is_empty() { "Empty group" } else { {@group.rule_text()} }
-        if state.group_uptimes.get(@group.id) is some(uptime) { " · {percent.show(uptime)}" }
-      </small>
+      <span class="label">
+        if not @group.name.is_empty() { <strong>{@group.name}</strong> }
+        <small>
+          if @group.members.is_empty() { "Empty group" } else { {@group.rule_text()} }
+          if state.group_uptimes.get(@group.id) is some(uptime) { " · {percent.show(uptime)}" }
+        </small>
+      </span>
     }
   </Placed>
 }

@@ -81,17 +81,26 @@ test "Tab brings a group's label into view, so that Enter doesn't select one uns
   expect tab.value("Group's name") == "Sign-in"
 }
 
+test "Shift and Tab from the zoom buttons shows the last part" {
+  tab = open_tab("/")
+  zoom_in(tab, 2)
+  tab.press_in("Zoom in", "shift+tab")
+  expect is_inside(tab.bounding_box(css(".tile:focus", showing: "Tartu")), frame_of(tab))
+}
+
 test "at twice the size, each block is inside the frame while it has the focus" {
   set_time_limit(120s)
   tab = open_tab("/")
   zoom_in(tab, 1)
   width = tab.bounding_box(css(".drawing")).width
   tab.focus(css(".zoomable-frame"))
+  frame = frame_of(tab)
 
-  // There are 9 groups and 15 places.
+  // There are 9 groups and 15 places. The frame is in the window, so the page needn't scroll.
   for key in List.filled(24, "tab") + List.filled(23, "shift+tab") {
     tab.press(key)
-    expect is_inside(tab.bounding_box(css(".drawing :focus")), frame_of(tab))
+    expect is_inside(tab.bounding_box(css(".drawing :focus")), frame)
+    expect is_same_place(frame_of(tab), frame)
     expect is_near(tab.bounding_box(css(".drawing")).width, width)
   }
 }
@@ -118,12 +127,12 @@ fn focused_box(tab: BrowserTab) -> BoundingBox {
   }
 }
 
-// Each way, all of the box is there, or its middle if it's too large.
-fn is_shown(box: BoundingBox, within: BoundingBox) -> Bool {
+// What has to show of a box: each way, all of it, or its middle if it's too large.
+fn to_show(box: BoundingBox, within: BoundingBox) -> BoundingBox {
   var needed = box
   if box.width > within.width { (needed.x, needed.width) = (middle(box).0, 0.0) }
   if box.height > within.height { (needed.y, needed.height) = (middle(box).1, 0.0) }
-  is_inside(needed, within)
+  needed
 }
 
 // A drawing that's taller than the window.
@@ -148,7 +157,7 @@ test "at any zoom, the keyboard's focus is shown, and the diagram moves only if 
     (wide(), phone, 0),
   ]
   (plan, (width, height), presses) = cases[each(0..cases.size)]
-  window = BoundingBox { x: 0.0, y: 0.0, width: F64(width), height: F64(height) }
+  screen = BoundingBox { x: 0.0, y: 0.0, width: F64(width), height: F64(height) }
   tab = open_plan(plan)
   tab.resize(width, height)
   stops = tab.count(css(".drawing button"))
@@ -158,7 +167,8 @@ test "at any zoom, the keyboard's focus is shown, and the diagram moves only if 
   for key in List.filled(stops, "tab") + List.filled(stops - 1, "shift+tab") {
     tab.press(key)
     (box, frame, after) = (focused_box(tab), frame_of(tab), position_of_drawing(tab))
-    expect is_shown(box, frame) and is_shown(box, window)
+    needed = to_show(box, frame)
+    expect is_inside(needed, frame) and is_inside(to_show(needed, screen), screen)
     expect is_near(after.width, before.width)
     was = BoundingBox { ..box, x: box.x + before.x - after.x, y: box.y + before.y - after.y }
     if is_inside(was, frame) { expect is_same_place(after, before) }
