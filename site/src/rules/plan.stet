@@ -98,7 +98,10 @@ pub fn likeness(name: Str) -> Text {
 // two such names already, the spelling tells them apart.
 pub fn part_named(parts: [Part], name: Str) -> read Part? {
   (spelling, key) = (unicode.name_key(name), likeness(name))
-  if parts.first_where(part => unicode.name_key(part.name) == spelling) is some(part) { return part }
+  if parts.first_where(part => unicode.name_key(part.name) == spelling) is some(part) {
+    return part
+  }
+
   parts.first_where(part => likeness(part.name) == key)
 }
 
