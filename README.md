@@ -14,15 +14,27 @@ It's written in Stet, whose pages are experimental. It has only been tried in Ch
 - **Select a block** in the diagram or the outline to change it. A group needs all, one or at least some number of its members. A part can be given a backup, or another part that it needs. Drag in the outline to regroup.
 - **To share a part,** add it under a name that's in the plan already. Case doesn't matter, and nor do extra spaces, invisible characters or the kind of dash. If a file, a link or an older plan has two names that differ only in those, the page warns that they're counted separately, and each can still be picked by its own spelling.
 - **Read the table** to see what each part costs, and what it would need to keep the promise by itself.
+- **Enter suppliers' offers** under "What should we buy?", and the page finds the cheapest set that keeps the promise. Tick any set to see what it would give, and apply it to make those uptimes the plan's own.
 - **Zoom the diagram,** and it follows Tab: it moves, at the same zoom, to show the part or the group's label that gets the focus, or the middle of one that's too large. The rest of the group is shown too if it fits. It doesn't move for one that's wholly in view, or for a click or a tap.
 - **Try an outage** to switch parts off and see how far a request gets.
-- The browser keeps one plan, with undo and redo until a reload. It asks before a reload if there's something typed or unsaved. If another tab has changed the plan first, a step is refused with a message. A plan can also be downloaded, or copied as a link. The examples' agencies are real, but their uptimes and hosting are made up.
+- The browser keeps one plan, with undo and redo until a reload. It asks before a reload if there's something typed or unsaved. If another tab has changed the plan first, a step is refused with a message. A plan can also be downloaded, or copied as a link. The examples' agencies are real, but their uptimes, hosting and offers are made up.
 
 ## Its rules
 
 1. A part that appears in several places is one part, and fails in all of them at once.
 2. Probabilities are exact, assuming that distinct parts fail independently. They're kept as fractions of whole numbers, and only the results are rounded.
 3. If even a perfect part can't meet the promise, the page says so. It never says that no part can when one can: the headline speaks for all the parts, and a part's panel names the one that it speaks for.
+4. The set of offers that's called cheapest keeps the promise, and no cheaper set does. The page says that no set will do only when none will.
+5. Applying a set gives exactly the downtime and the verdict that were shown for it.
+6. An offer never passes to another part, and changes no figure of the plan until it's applied.
+
+For offers:
+
+- An offer has a part, an uptime above that part's own, and a price of 0 to 1,000,000 whole euros a month. A plan can have 12, and they're saved with it. One at most is bought for a part, and it improves all of that part's places.
+- Among sets of equal price, the least exact downtime wins, then the fewest offers, then the set with the earliest offer that the other lacks.
+- An offer that its part has caught up with stays, but can't be chosen or ticked. An offer goes when its part's last place does.
+- Ticks aren't saved, and are cleared when another plan is opened.
+- An unfinished or too tangled plan keeps its offers, and has no figures for them. On a large plan the figures may come later, and an earlier plan's are never shown.
 
 The brief left these open, so they were decided here:
 
@@ -34,6 +46,10 @@ The brief left these open, so they were decided here:
 - A plan with an empty group, or a group that needs more members than it has, gets no verdict.
 - A plan can have 60 parts and 200 blocks, nested 8 deep. Near those limits, an edit takes about a second.
 - If the calculation needs over 20,000 forks, it's tried once more, with the parts in an order that keeps shared ones together. If that needs as many, the page says that the plan is too tangled, and doesn't estimate. That happens to 56 parts that vote in each row and each column of a grid. A group that needs over 1,000 forks by itself has no uptime on its label, and the figure for counting every place separately is left out if it needs over 20,000.
+- An offer's uptime and price can be changed, but not its part. Its price can be changed even while it's no better than now.
+- A price can have a euro sign, and commas or spaces between its thousands. Any other comma or point is refused, so "12,5" is never read as 125.
+- A promise that's kept already needs no offer, even a free one.
+- A tick outlasts other edits, but one that's lost doesn't come back, even by Undo. Undoing or redoing the opening of a plan clears the ticks, and so does a change from another tab.
 
 ## What's proved
 
