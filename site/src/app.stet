@@ -73,7 +73,9 @@ view Page() {
       <p>
         "The figures are exact if different parts fail independently, so anything that takes several down together belongs in the plan as a shared part. They're averages over 30-day months, and any one month can be worse."
       </p>
-      <p>"The examples' uptimes and hosting are made up. Your plan stays in this browser."</p>
+      <p>
+        "The examples' uptimes, hosting and offers are made up. Your plan stays in this browser."
+      </p>
     </footer>
     <dialog.ConfirmDialog/>
     <toasts.ToastList/>

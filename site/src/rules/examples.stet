@@ -1,5 +1,6 @@
-// Plans to start from. The agencies are real, but the uptimes and the hosting are made up.
+// Plans to start from. The agencies are real, but the uptimes, hosting and offers are made up.
 import ./blocks { Block, Group, Part, Place, Rule }
+import ./offers { Offer, Price }
 import ./percent { Percent }
 import ./plan { Draft, Plan }
 
@@ -20,23 +21,35 @@ pub fn Example.plan(self) -> Plan {
 fn benefit() -> Plan {
   tallinn = Sketch.part("Tallinn data center", 99.92)
   tartu = Sketch.part("Tartu data center", 99.8)
-  finish("Parental benefit application", 99.9, [
-    :part("X-Road gateway", 99.98),
-    :group("Sign-in", :one, [:part("Smart-ID", 99.5), :part("Mobile-ID", 99)]),
-    :group("Population Register", :one, [
-      site("Population main", 99.7, tallinn),
-      site("Population backup", 99, tartu),
-    ]),
-    :group("Business Register", :one, [
-      site("Business main", 99.6, tallinn),
-      site("Business backup", 99, tallinn),
-    ]),
-    :group("Income checks", :at_least(2), [
-      :part("Tax and Customs Board", 99.7),
-      :part("Health Insurance Fund", 99.5),
-      site("Unemployment Fund", 99, tartu),
-    ]),
-  ])
+  finish(
+    "Parental benefit application",
+    99.9,
+    [
+      :part("X-Road gateway", 99.98),
+      :group("Sign-in", :one, [:part("Smart-ID", 99.5), :part("Mobile-ID", 99)]),
+      :group("Population Register", :one, [
+        site("Population main", 99.7, tallinn),
+        site("Population backup", 99, tartu),
+      ]),
+      :group("Business Register", :one, [
+        site("Business main", 99.6, tallinn),
+        site("Business backup", 99, tallinn),
+      ]),
+      :group("Income checks", :at_least(2), [
+        :part("Tax and Customs Board", 99.7),
+        :part("Health Insurance Fund", 99.5),
+        site("Unemployment Fund", 99, tartu),
+      ]),
+    ],
+    quotes: [
+      ("Tallinn data center", 99.94, 900),
+      ("Tallinn data center", 99.99, 4000),
+      ("X-Road gateway", 99.99, 700),
+      ("Unemployment Fund", 99.9, 300),
+      ("Mobile-ID", 99.9, 150),
+      ("Business backup", 99.9, 250),
+    ],
+  )
 }
 
 fn false_backup() -> Plan {
@@ -56,10 +69,22 @@ fn site(name: Str, uptime: Percent, host: Sketch) -> Sketch {
   :group("", :all, [:part(name, uptime), host])
 }
 
-fn finish(name: Str, promise: Percent, members: [Sketch]) -> Plan {
+fn finish(
+  name: Str,
+  promise: Percent,
+  members: [Sketch],
+  quotes: [(Text, Percent, Price)] = [],
+) -> Plan {
   var parts = List<Part>(), last_id = 0
   blocks = members.map(member => number(member, edit parts, edit last_id))
-  draft = Draft { promise, parts, service: Group { id: 0, name, rule: :all, members: blocks } }
+  offers = List.filled_by(quotes.size, id => {
+    (quoted, uptime, price) = quotes[id]
+    part = parts.first_where(it => it.name == quoted) else panic("an offer is for a listed part")
+    Offer { id, part: part.id, uptime, price }
+  })
+
+  service = Group { id: 0, name, rule: :all, members: blocks }
+  draft = Draft { promise, parts, service, offers }
   draft.checked() catch _ { panic("the examples are within the limits") }
 }
 

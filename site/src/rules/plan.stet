@@ -2,6 +2,7 @@
 import json { Json }
 import unicode
 import ./blocks { Block, Group, Part, Place, blocks_in, places_in, works }
+import ./offers { Offer }
 import ./percent { Percent }
 
 // These limits keep the page quick, whatever a file or a link holds.
@@ -9,9 +10,10 @@ pub const max_parts = 60
 pub const max_blocks = 200
 pub const max_depth_of_groups = 8
 pub const max_name_length = 60
+pub const max_offers = 12
 
 // A plan as it's saved, or partway through an edit. Nothing is known about it.
-pub data Draft { promise: Percent, parts: List<Part>, service: Group }
+pub data Draft { promise: Percent, parts: List<Part>, service: Group, offers: List<Offer> = [] }
 pub Draft is Json
 
 // A draft that has passed the checks. Other files can only get one from `checked`, and it has no
@@ -20,6 +22,7 @@ pub type Plan {
   pub readonly promise: Percent,
   pub readonly parts: List<Part>,
   pub readonly service: Group,
+  pub readonly offers: List<Offer>,
 }
   // Every place names a part that's listed, and every listed part has a place.
   claim every place in places_in(:group(@service)) {
@@ -32,6 +35,11 @@ pub type Plan {
   claim are_distinct(@parts)
   // An id names one block, so an edit can't reach a second.
   claim have_own_ids(blocks_in(:group(@service)))
+  // No offer outlives its part, so none is left for a new part that gets the same id.
+  claim every offer in @offers {
+    any part in @parts { part.id == offer.part }
+  }
+  claim are_told_apart(@offers)
 
 pub spec fn have_own_ids(blocks: [Block]) -> Bool {
   every first, a in blocks {
@@ -47,9 +55,16 @@ pub spec fn are_distinct(parts: [Part]) -> Bool {
   }
 }
 
+pub spec fn are_told_apart(offers: [Offer]) -> Bool {
+  every first, a in offers {
+    every second, b in offers { first == second or a.id != b.id }
+  }
+}
+
 pub table Refusal | advice: Str {
   too_many_parts  | "A plan can have up to 60 parts."
   too_many_blocks | "A plan can have up to 200 blocks."
+  too_many_offers | "A plan can have up to 12 offers."
   too_deep        | "Groups can be nested up to 8 deep."
   no_name         | "Give the part a name."
   long_name       | "A name can have up to 60 characters."
@@ -64,12 +79,12 @@ pub fn Plan.root(self) -> Block { :group(@service) }
 pub fn Draft.root(self) -> Block { :group(@service) }
 
 pub fn Plan.draft(self) -> Draft {
-  Draft { promise: @promise, parts: @parts, service: @service }
+  Draft { promise: @promise, parts: @parts, service: @service, offers: @offers }
 }
 
 // The same plan, with its parts listed by where their ids first appear in `ids`.
 pub fn Plan.with_parts_ordered_by(self, ids: [Int]) -> Plan {
-  claim result.promise == @promise and result.service == @service
+  claim result.promise == @promise and result.service == @service and result.offers == @offers
   claim is_permutation(result.parts, @parts)
 
   Plan { ..self, parts: @parts.sorted_by(part => ids.find(part.id) else ids.size) }
@@ -163,20 +178,27 @@ pub fn Plan.name_of(self, block: Block) -> Text {
   }
 }
 
-// Every edit and every plan that's read ends here. Parts that appear nowhere are dropped.
+// Every edit and every plan that's read ends here. Parts that appear nowhere are dropped, and so
+// are their offers.
 pub fn Draft.checked(self) -> Plan {
   claim if succeeds { result.promise == @promise and result.service == @service }
   claim if succeeds {
     every part in result.parts { @parts.has(part) }
   }
 
+  claim if succeeds {
+    result.offers == @offers.filter(offer => result.parts.any(part => part.id == offer.part))
+  }
+
   check_blocks(@root())
   check_parts(@parts)
+  check_offers(@offers, @parts)
   parts = @root()
     .part_ids()
     .map(id => @parts.first_where(part => part.id == id) else fail Refusal.damaged)
   if parts.size > max_parts { fail Refusal.too_many_parts }
-  Plan { promise: @promise, parts, service: @service }
+  offers = @offers.filter(offer => parts.any(part => part.id == offer.part))
+  Plan { promise: @promise, parts, service: @service, offers }
 }
 
 fn check_blocks(root: Block) {
@@ -205,6 +227,17 @@ fn check_parts(parts: [Part]) {
     if part.name.char_count() > max_name_length { fail Refusal.long_name }
     if not names.add(unicode.name_key(part.name)) { fail Refusal.name_taken }
     if not ids.add(part.id) { fail Refusal.damaged }
+  }
+}
+
+fn check_offers(offers: [Offer], parts: [Part]) {
+  claim if succeeds { are_told_apart(offers) }
+
+  if offers.size > max_offers { fail Refusal.too_many_offers }
+  var ids = Set<Int>()
+  for offer in offers {
+    if not ids.add(offer.id) { fail Refusal.damaged }
+    if not parts.any(part => part.id == offer.part) { fail Refusal.damaged }
   }
 }
 

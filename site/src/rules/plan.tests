@@ -40,6 +40,7 @@ test "a plan from the first release reads as it did, without the part that it do
   expect plan.promise == 99.9 and plan.parts == [Part { id: 3, name: "DNS", uptime: 99.5 }]
   expect plan.service
     == Group { id: 0, name: "S", rule: :at_least(1), members: [:place(Place { id: 1, part: 3 })] }
+  expect plan.offers.is_empty()
 }
 
 test "a part's or a group's name can have 60 characters, and no more" {
@@ -47,4 +48,32 @@ test "a part's or a group's name can have 60 characters, and no more" {
     expect read_with(name, "õ".repeat(60)) succeeds
     expect read_with(name, "õ".repeat(61)) fails Refusal.long_name
   }
+}
+
+fn read_offers(offers: [Text]) -> Plan {
+  read_with(`"offers":[]`, `"offers":[` + offers.join(",") + "]")
+}
+
+fn offer_text(id: Int, part: Int = 0, uptime: Str = "99.9", price: Str = "100") -> Text {
+  `{"id":` + "{id}" + `,"part":` + "{part}" + `,"uptime":` + uptime + `,"price":` + price + "}"
+}
+
+test "offers are read in their order, even one that its part has caught up with" {
+  expect read_offers([
+    offer_text(5, part: 2, price: "1000000"),
+    offer_text(1, uptime: "50", price: "0"),
+  ]).offers
+    == [
+      Offer { id: 5, part: 2, uptime: 99.9, price: 1_000_000 },
+      Offer { id: 1, part: 0, uptime: 50, price: 0 },
+    ]
+  expect read_offers(List.filled_by(12, id => offer_text(id))).offers.size == 12
+}
+
+test "a plan with damaged offers, or too many, is refused" {
+  expect read_offers(List.filled_by(13, id => offer_text(id))) fails Refusal.too_many_offers
+  expect read_offers([offer_text(0), offer_text(0)]) fails Refusal.damaged
+  expect read_offers([offer_text(0, part: 9)]) fails Refusal.damaged
+  expect read_offers([offer_text(0, uptime: "100.1")]) fails Refusal.damaged
+  expect read_offers([offer_text(0, price: each("-1", "12.5", "1000001"))]) fails Refusal.damaged
 }
