@@ -1,6 +1,7 @@
 // Every change that can be made to a plan.
 import unicode
 import ./blocks { Block, Group, Part, Place, Rule, blocks_in, works }
+import ./offers { Offer, Price }
 import ./percent { Percent }
 import ./plan { Draft, Plan, Refusal, have_own_ids, likeness }
 
@@ -28,6 +29,10 @@ pub type Edit =
   | attach(place: Int, relation: Relation, entry: Entry)
   | remove(block: Int)
   | move(block: Int, into: Int, before: Int?)
+  | add_offer(part: Int, uptime: Percent, price: Price)
+  | set_offer_uptime(offer: Int, uptime: Percent)
+  | set_offer_price(offer: Int, price: Price)
+  | remove_offer(offer: Int)
 
 // The plan with one change made. It fails with a Refusal if that wouldn't pass the plan's checks.
 pub fn apply(before: Plan, change: Edit) -> Plan {
@@ -62,6 +67,25 @@ pub fn apply(before: Plan, change: Edit) -> Plan {
     result.service == before.service
   }
 
+  // An offer never passes to another part.
+  claim if succeeds {
+    every offer in result.offers { is_expected_offer(offer, before, change) }
+  }
+
+  // An offer only goes when the edit is meant to take it, or when its part goes.
+  claim if succeeds {
+    every was in before.offers {
+      change == :remove_offer(was.id)
+        or (every part in result.parts { part.id != was.part })
+        or any offer in result.offers { offer.id == was.id }
+    }
+  }
+
+  // Entering, changing or removing an offer changes nothing that a figure comes from.
+  claim if succeeds and is_about_an_offer(change) {
+    result.service == before.service and every part in result.parts { before.parts.has(part) }
+  }
+
   var draft = before.draft()
   match change {
     :set_promise(promise) => draft.promise = promise
@@ -87,6 +111,18 @@ pub fn apply(before: Plan, change: Edit) -> Plan {
       if moved.groups().any(group => group.id == into) { fail Refusal.inside_itself }
       insert(edit draft, moved, into, next)
     }
+    :add_offer(part, uptime, price) => {
+      check_gain(draft, part, uptime)
+      id = first_free(draft.offers.map(offer => offer.id))
+      draft.offers.push(Offer { id, part, uptime, price })
+    }
+    :set_offer_uptime(id, uptime) => {
+      position = position_of_offer(draft, id)
+      check_gain(draft, draft.offers[position].part, uptime)
+      draft.offers[position].uptime = uptime
+    }
+    :set_offer_price(id, price) => draft.offers[position_of_offer(draft, id)].price = price
+    :remove_offer(id) => _ = draft.offers.remove(position_of_offer(draft, id))
   }
 
   draft.checked()
@@ -106,6 +142,29 @@ spec fn is_expected_part(part: Part, before: Plan, change: Edit) -> Bool {
         and every was in before.parts { was.id != part.id })
     else => before.parts.has(part)
   }
+}
+
+// An offer is as it was, but for what the edit sets. An uptime that's entered is above its part's.
+spec fn is_expected_offer(offer: Offer, before: Plan, change: Edit) -> Bool {
+  match change {
+    :set_offer_uptime(id, uptime) if id == offer.id => offer.improves(before.parts)
+      and any was in before.offers { offer == Offer { ..was, uptime } }
+    :set_offer_price(id, price) if id == offer.id => any was in before.offers {
+      offer == Offer { ..was, price }
+    }
+    :add_offer(part, uptime, price) => before.offers.has(offer)
+      or (offer == Offer { id: offer.id, part, uptime, price }
+        and offer.improves(before.parts)
+        and every was in before.offers { was.id != offer.id })
+    else => before.offers.has(offer)
+  }
+}
+
+spec fn is_about_an_offer(change: Edit) -> Bool {
+  change is :add_offer(_, _, _)
+    | :set_offer_uptime(_, _)
+    | :set_offer_price(_, _)
+    | :remove_offer(_)
 }
 
 // Whether no part but this one has a name that looks like `name`.
@@ -152,6 +211,14 @@ fn first_free(used: [Int]) -> Int {
 
 fn position_of(within: Draft, part: Int) -> Size {
   within.parts.find_where(it => it.id == part) else fail Refusal.gone
+}
+
+fn position_of_offer(within: Draft, offer: Int) -> Size {
+  within.offers.find_where(it => it.id == offer) else fail Refusal.offer_gone
+}
+
+fn check_gain(within: Draft, part: Int, offered: Percent) {
+  if offered <= within.parts[position_of(within, part)].uptime { fail Refusal.no_better }
 }
 
 fn group_at(within: Draft, id: Int) -> Group {
@@ -240,6 +307,7 @@ fn take_out(edit draft: Draft, id: Int) -> Block {
   }
 
   claim draft.promise == old draft.promise and draft.parts == old draft.parts
+  claim draft.offers == old draft.offers
 
   var (group, position) = locate(draft, id)
   block = group.members.remove(position)

@@ -1,6 +1,7 @@
 import ./examples { Example }
 import ./forecast
 import ./minutes { Minutes }
+import ./percent { Steps }
 
 // Its blocks are the service (0), the register (1), the main site (2) with places 3 and 4, and the
 // backup site (5) with places 6 and 7.
@@ -209,10 +210,11 @@ test "no run of edits damages a plan, or loses a place that wasn't removed" (ste
 }
 
 // A plain model of a plan. Its blocks are in one flat list, where each names the group that it's
-// in, and a group's members are in the list's order. A place goes by its part's name.
+// in, and a group's members are in the list's order. A place or an offer goes by its part's name.
 type Content = part(Text) | group(Text, Rule)
 data Node { id: Int, parent: Int?, content: Content }
-data Model { promise: Percent, uptimes: Map<Text, Percent>, nodes: List<Node> }
+data Quote { id: Int, part: Text, uptime: Percent, price: Price }
+data Model { promise: Percent, uptimes: Map<Text, Percent>, nodes: List<Node>, quotes: List<Quote> }
 
 fn nodes_of(within: Plan, block: Block, parent: Int?) -> List<Node> {
   match block {
@@ -227,6 +229,12 @@ fn model_of(within: Plan) -> Model {
     promise: within.promise,
     uptimes: Map.of(within.parts, part => (part.name, part.uptime)),
     nodes: nodes_of(within, within.root(), none),
+    quotes: within.offers.map(it => Quote {
+      id: it.id,
+      part: within.part(it.part).name,
+      uptime: it.uptime,
+      price: it.price,
+    }),
   }
 }
 
@@ -308,6 +316,26 @@ fn Model.rename(edit self, was: Str, typed: Str) {
   for edit node in @nodes {
     if node.content == :part(was) { node.content = :part(typed.trim()) }
   }
+
+  for edit quote in @quotes {
+    if quote.part == was { quote.part = typed.trim() }
+  }
+}
+
+fn Model.quote(self, id: Int) -> Size {
+  @quotes.find_where(it => it.id == id) else fail Refusal.offer_gone
+}
+
+fn Model.is_gain(self, part: Str, uptime: Percent) -> Bool {
+  uptime > (@uptimes.get(part) else panic("the part is listed"))
+}
+
+fn Model.add_quote(edit self, part: Str, uptime: Percent, price: Price) {
+  if not @is_gain(part, uptime) { fail Refusal.no_better }
+  if @quotes.size == 12 { fail Refusal.too_many_offers }
+  var id = 0
+  while @quotes.any(it => it.id == id) { id += 1 }
+  @quotes.push(Quote { id, part, uptime, price })
 }
 
 fn name_in(parts: [Part], id: Int) -> Text {
@@ -336,10 +364,19 @@ fn modeled(before: Plan, change: Edit) -> Model {
     :attach(id, relation, it) => model.attach(id, relation, it)
     :remove(id) => if model.nodes.remove(model.find(id)).parent is none { fail Refusal.gone }
     :move(id, into, next) => model.move(id, into, next)
+    :add_offer(id, uptime, price) => model.add_quote(name_in(before.parts, id), uptime, price)
+    :set_offer_uptime(id, uptime) => {
+      at = model.quote(id)
+      if not model.is_gain(model.quotes[at].part, uptime) { fail Refusal.no_better }
+      model.quotes[at].uptime = uptime
+    }
+    :set_offer_price(id, price) => model.quotes[model.quote(id)].price = price
+    :remove_offer(id) => _ = model.quotes.remove(model.quote(id))
   }
 
   nodes = model.under(model.nodes.first_where(it => it.parent is none) else panic("no service"))
   model.uptimes.retain((name, _) => nodes.any(it => it.content == :part(name)))
+  model.quotes.retain(quote => nodes.any(it => it.content == :part(quote.part)))
   if model.depth(nodes[0]) > 8 { fail Refusal.too_deep }
   Model { ..model, nodes }
 }
@@ -375,6 +412,10 @@ type Move =
   | attach(Id, Relation, Name, Percent)
   | remove(Id)
   | move(Id, Id, Id?)
+  | add_offer(Id, Percent, Price)
+  | set_offer_uptime(Id, Percent)
+  | set_offer_price(Id, Price)
+  | remove_offer(Id)
 
 // These limits keep a plan well under 200 blocks, which the model doesn't count.
 type Moves = List<Move> where it.size <= 40
@@ -393,11 +434,25 @@ fn edit_of(move: Move) -> Edit {
     :attach(id, relation, name, uptime) => :attach(id, relation, Entry { name: name.typed, uptime })
     :remove(id) => :remove(id)
     :move(id, into, next) => :move(id, into, next.map(it => Int(it)))
+    :add_offer(id, uptime, price) => :add_offer(id, uptime, price)
+    :set_offer_uptime(id, uptime) => :set_offer_uptime(id, uptime)
+    :set_offer_price(id, price) => :set_offer_price(id, price)
+    :remove_offer(id) => :remove_offer(id)
   }
 }
 
-test "an edit does what a plain model does, and leaves all else alone" (moves: Moves) {
+// The sample with three offers for each part, so that most edits have some to keep or to drop.
+fn sample_with_offers() -> Plan {
   var current = sample()
+  for at in 0..9 {
+    current = apply(current, :add_offer(at % 3, percent.from_steps(Steps(999_100 + 100 * at)), 50))
+  }
+
+  current
+}
+
+test "an edit does what a plain model does, and leaves all else alone" (moves: Moves) {
+  var current = if each(true, false) { sample_with_offers() } else { sample() }
   for move in moves {
     change = edit_of(move)
     expected = modeled(current, change) catch refusal {
@@ -432,4 +487,29 @@ test "in any place, a backup never adds downtime, and a dependency never saves a
     burdened = apply(current, :attach(place.id, :dependency, added)) catch :too_deep { continue }
     expect downtime_of(burdened) >= downtime_of(current)
   }
+}
+
+test "an offer has to beat its part, and a plan takes 12" {
+  var current = sample()
+  expect apply(current, :add_offer(0, each(Percent(99), 98.9999), 100)) fails Refusal.no_better
+  expect apply(current, :add_offer(9, 100, 100)) fails Refusal.gone
+  for _ in 0..12 { current = apply(current, :add_offer(0, 99.0001, 100)) }
+  expect apply(current, :add_offer(1, 100, 100)) fails Refusal.too_many_offers
+  expect apply(current, :set_offer_uptime(3, 99)) fails Refusal.no_better
+}
+
+test "an offer that its part has passed stays, and can still be given a new price" {
+  passed = apply(apply(sample(), :add_offer(0, 99.5, 100)), :set_uptime(0, 99.9))
+  expect apply(passed, :set_offer_price(0, 7)).offers
+    == [Offer { id: 0, part: 0, uptime: 99.5, price: 7 }]
+}
+
+test "an offer goes with its part's last place, and not to a new part that gets the same id" {
+  offered = apply(sample(), :add_offer(1, 99.99, 100))
+  once = apply(offered, :remove(4))
+  expect once.offers == offered.offers
+
+  gone = apply(once, each(Edit.remove(7), :remove(5), :attach(7, :replacement, entry("Cloud"))))
+  again = apply(gone, :add_part(0, entry("Data center")))
+  expect again.part(1).name == "Data center" and again.offers.is_empty()
 }

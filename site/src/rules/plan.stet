@@ -69,6 +69,8 @@ pub table Refusal | advice: Str {
   no_name         | "Give the part a name."
   long_name       | "A name can have up to 60 characters."
   name_taken      | "Another part has that name."
+  no_better       | "An offer's uptime must be above the part's own."
+  offer_gone      | "That offer is no longer in the plan."
   inside_itself   | "A group can't go inside itself."
   gone            | "That block is no longer in the plan."
   damaged         | "That isn't a plan that this page can read."
