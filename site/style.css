@@ -94,7 +94,7 @@ aside {
   /* In one column, the selected block comes straight after the diagram. */
   .results, aside { display: contents; }
   .outline { order: 1; }
-  .ranking { order: 2; }
+  .ranking, .buying { order: 2; }
 }
 .toolbar { --gap: 0.25rem; }
 .page > .alert { margin-bottom: 1rem; }

@@ -7,6 +7,7 @@ import widgets/toasts
 import widgets/tooltips
 import ./state
 import ./transfer
+import ./views/buying { Buying }
 import ./views/diagram { Diagram }
 import ./views/inspector { Inspector }
 import ./views/outline { Outline }
@@ -63,6 +64,7 @@ view Page() {
         <Verdict/>
         <Diagram/>
         if state.outlook is :ready(report) { <Ranking report={report}/> }
+        <Buying/>
       </div>
       <aside>
         <Outline/>

@@ -17,6 +17,12 @@ pub fn add_part(tab: BrowserTab, button: Str, name: Str, uptime: Str? = none) {
   tab.click(button)
 }
 
+pub fn add_offer(tab: BrowserTab, part: Str, uptime: Str, price: Str) {
+  tab.type("New offer's part", part)
+  tab.type("New offer's uptime", uptime)
+  enter(tab, "New offer's price", price)
+}
+
 pub fn start_from(tab: BrowserTab, title: Str) {
   tab.click("Start from")
   tab.click(title)

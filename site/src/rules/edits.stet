@@ -1,9 +1,10 @@
 // Every change that can be made to a plan.
 import unicode
 import ./blocks { Block, Group, Part, Place, Rule, blocks_in, works }
-import ./offers { Offer, Price }
+import ./offers { Offer }
 import ./percent { Percent }
 import ./plan { Draft, Plan, Refusal, have_own_ids, likeness }
+import ./price { Price }
 
 part edits_proof
 

@@ -1,8 +1,9 @@
 // Plans to start from. The agencies are real, but the uptimes, hosting and offers are made up.
 import ./blocks { Block, Group, Part, Place, Rule }
-import ./offers { Offer, Price }
+import ./offers { Offer }
 import ./percent { Percent }
 import ./plan { Draft, Plan }
+import ./price { Price }
 
 pub table Example | title: Str {
   benefit         | "Parental benefit application"

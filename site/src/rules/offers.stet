@@ -1,11 +1,7 @@
 // What suppliers quote: a better uptime for one part, at a price.
 import ./blocks { Part }
 import ./percent { Percent }
-
-pub const max_price = 1_000_000
-
-// Whole euros a month.
-pub type Price = Int where 0 <= it <= max_price, "must be from 0 to 1,000,000"
+import ./price { Price }
 
 pub data Offer { key id: Int, part: Int, uptime: Percent, price: Price }
 

@@ -1,0 +1,7 @@
+.offers :global(tr) { --row-background: var(--card); }
+.offers :global(th) { background: var(--card); }
+.offers :global(td) { padding-block: 0.3rem; }
+
+.offered-part { display: flex; flex-wrap: wrap; align-items: center; gap: 0.1rem 0.4rem; }
+.offered-part b { font-weight: 550; white-space: normal; overflow-wrap: anywhere; }
+.entry { display: inline-block; width: 6.75rem; white-space: normal; }
