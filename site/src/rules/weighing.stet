@@ -5,6 +5,7 @@ import ./decisions { Decisions, Fork, depth, follow, is_joined_up, most_forks, n
 import ./meaning { outage_weight, whole_weight, with_uptime }
 import ./percent { Steps, all_steps }
 
+part scales
 part weighing_proof
 
 // How an outage depends on one part: the weight of the other parts' combinations that take the
@@ -62,14 +63,20 @@ pub fn weigh(
     weighs_every_combination(service, parts, with_uptime(uptimes, position, uptime), diagram, 0, [])
   }
 
+  Weights { outage: outages[0], whole: whole_of(parts.size), dependences }
+}
+
+pub fn whole_of(part_count: Size) -> Integer {
+  claim result.value() == whole_weight(part_count)
+
   var whole = Integer.from_int(1)
-  for count in 0..parts.size {
+  for count in 0..part_count {
     invariant whole.value() == whole_weight(count)
 
     whole = whole.mul_int(all_steps)
   }
 
-  Weights { outage: outages[0], whole, dependences }
+  whole
 }
 
 data Sweep { outages: List<Integer>, dependences: List<Dependence> }

@@ -29,3 +29,18 @@ test "the weight is that of a list of every combination" (shape: Shape, uptimes:
   weights = weigh(block_of(shape), few_parts, uptimes)
   expect weights.outage.to_i128() == listed_outage(shape, uptimes)
 }
+
+type Cut = Int where 0 <= it <= 5
+
+test "scales give that weight too, wherever they're cut, and whatever they've weighed before" (
+  shape: Shape,
+  low: [Steps; 5],
+  high: [Steps; 5],
+  cut: Cut,
+) {
+  var scales = Scales(block_of(shape), few_parts, cut, decisions.max_forks)
+  for high_bits in 0..32 {
+    uptimes = List.filled_by(5, id => if (high_bits >> id) & 1 == 1 { high[id] } else { low[id] })
+    expect scales.outage(uptimes).to_i128() == listed_outage(shape, uptimes)
+  }
+}
