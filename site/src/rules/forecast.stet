@@ -7,7 +7,7 @@ import ./meaning { is_share, keeps, outage_weight, saved_weight, whole_weight, w
 import ./minutes { Minutes, month }
 import ./monotony
 import ./percent { Percent, Steps, all_steps }
-import ./weighing { Dependence, Weights, blend }
+import ./weighing { Dependence, blend }
 
 // Whatever their blocks, this many parts are never too tangled.
 pub const always_untangled = 14
@@ -112,7 +112,7 @@ pub fn of(service: Block, parts: [Int], uptimes: [Steps], promise: Steps) -> For
     })
   }
 
-  availability = availability_of(weights)
+  availability = availability_of(weights.outage, weights.whole)
   Forecast {
     downtime: share(weights.outage, weights.whole),
     availability,
@@ -129,7 +129,8 @@ pub fn availability_alone(block: Block, parts: [Int], uptimes: [Steps], fork_lim
   }
 
   proof meaning.is_a_chance(block, parts, uptimes, [])
-  availability_of(weighing.weigh(block, parts, uptimes, fork_limit: fork_limit))
+  weights = weighing.weigh(block, parts, uptimes, fork_limit: fork_limit)
+  availability_of(weights.outage, weights.whole)
 }
 
 // The figures for the part at `position`. Its rank is one more than the number that would save
@@ -202,17 +203,16 @@ fn solve(part: Dependence, whole: Integer, promise: Steps) -> Steps? {
   Steps(divide_up(excess, slope))
 }
 
-fn availability_of(weights: Weights) -> Steps {
-  proved require weights.whole.value() > 0 and 0 <= weights.outage.value() <= weights.whole.value()
+pub fn availability_of(outage: Integer, whole: Integer) -> Steps {
+  proved require whole.value() > 0 and 0 <= outage.value() <= whole.value()
   claim every promise: Steps {
-    (weights.outage.value() * all_steps <= (all_steps - promise) * weights.whole.value())
-      == (promise <= result)
+    (outage.value() * all_steps <= (all_steps - promise) * whole.value()) == (promise <= result)
   }
 
-  Steps(all_steps - divide_up(weights.outage.mul_int(all_steps), weights.whole))
+  Steps(all_steps - divide_up(outage.mul_int(all_steps), whole))
 }
 
-fn share(weight: Integer, whole: Integer) -> Minutes {
+pub fn share(weight: Integer, whole: Integer) -> Minutes {
   proved require whole.value() > 0 and 0 <= weight.value() <= whole.value()
   claim is_share(result, weight.value(), whole.value())
 

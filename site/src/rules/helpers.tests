@@ -1,7 +1,9 @@
 // Short ways to write blocks in tests. The rules that they're for don't look at a block's own id.
 import ./blocks { Block, Group, Part, Place, Rule }
+import ./offers { Offer }
 import ./percent { Percent, Steps }
 import ./plan { Draft, Plan }
+import ./price { Price }
 
 pub fn part(id: Int) -> Block { :place(Place { id: 0, part: id }) }
 
@@ -104,4 +106,25 @@ pub fn listed_outage(shape: Shape, uptimes: [Steps]) -> i128 {
   }
 
   total
+}
+
+// The plan with these offers added, each as a part's id, an uptime and a price.
+pub fn with_offers(plan: Plan, quotes: [(Int, Percent, Int)]) -> Plan {
+  var draft = plan.draft()
+  for (id, uptime, price) in quotes {
+    draft.offers.push(Offer { id: draft.offers.size, part: id, uptime, price: Price(price) })
+  }
+
+  draft.checked()
+}
+
+// Each registry has a main and a backup, in the data centers that `hosts` gives for its position.
+// Those are the first parts, at 99.9%. Then come each main, at 99.5%, and its backup, at 99%.
+pub fn registries(count: Int, centers: Int, hosts: fn(Int) -> (Int, Int), promise: Percent) -> Plan {
+  members = List.filled_by(count, at => group(:one, [
+    group(:all, [part(centers + 2 * at), part(hosts(at).0)]),
+    group(:all, [part(centers + 2 * at + 1), part(hosts(at).1)]),
+  ]))
+  servers = List<Percent>.filled_by(2 * count, at => if at % 2 == 0 { 99.5 } else { 99 })
+  plan_of(members, List<Percent>.filled(centers, 99.9) + servers, promise: promise)
 }

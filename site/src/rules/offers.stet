@@ -1,6 +1,6 @@
 // What suppliers quote: a better uptime for one part, at a price.
 import ./blocks { Part }
-import ./percent { Percent }
+import ./percent { Percent, Steps }
 import ./price { Price }
 
 pub data Offer { key id: Int, part: Int, uptime: Percent, price: Price }
@@ -8,4 +8,55 @@ pub data Offer { key id: Int, part: Int, uptime: Percent, price: Price }
 // An offer starts out better than its part, but the part can catch up with it.
 pub fn Offer.improves(self, parts: [Part]) -> Bool {
   parts.any(part => part.id == @part and part.uptime < @uptime)
+}
+
+// The offers with these ids, in the order that they were entered. Every set is of this form.
+pub spec fn picked(offers: [Offer], ids: [Int]) -> [Offer] {
+  offers.filter(offer => ids.has(offer.id))
+}
+
+// Each offer is better than its part is now, and no two are for one part.
+pub spec fn can_be_bought(set: [Offer], parts: [Part]) -> Bool {
+  (every offer in set {
+    any part in parts { part.id == offer.part and part.uptime < offer.uptime }
+  }) and every first, a in set {
+    every second, b in set { first == second or a.part != b.part }
+  }
+}
+
+// The parts' uptimes once the set is bought.
+pub spec fn uptimes_with(set: [Offer], parts: [Part]) -> [Steps] {
+  parts.map(part => match set.first_where(offer => offer.part == part.id) {
+    some(offer) => Steps(offer.uptime.units)
+    none => Steps(part.uptime.units)
+  })
+}
+
+pub fn uptime_of(part: Part, bought: [Offer]) -> Percent {
+  bought.first_where(offer => offer.part == part.id)?.uptime else part.uptime
+}
+
+pub fn total_price(set: [Offer]) -> Int { set.sum(offer => Int(offer.price)) }
+
+// Whether one more offer can be bought along with these.
+pub fn Offer.can_join(self, set: [Offer], parts: [Part]) -> Bool {
+  @improves(parts) and set.all(other => other.part != @part)
+}
+
+// Every set that can be bought, beginning with the empty one.
+pub fn sets_of(offers: [Offer], parts: [Part]) -> List<List<Offer>> {
+  claim every set in result {
+    can_be_bought(set, parts) and every offer in set { offers.has(offer) }
+  }
+
+  claim every ids: List<Int> {
+    if can_be_bought(picked(offers, ids), parts) { result.has(picked(offers, ids)) }
+  }
+
+  var sets: List<List<Offer>> = [[]]
+  for offer in offers {
+    sets.append(sets.filter(set => offer.can_join(set, parts)).map(set => set + [offer]))
+  }
+
+  sets
 }
