@@ -42,11 +42,11 @@ spec fn are_outages(weights: [Integer], diagram: Decisions, uptimes: [Steps]) ->
 }
 
 // Where the cut is changes the time that's taken, and no weight.
-pub fn Scales.new(service: Block, parts: [Int], cut: Size, fork_limit: Int) -> Scales {
+pub fn Scales.new(service: Block, parts: [Int], cut: Size) -> Scales {
   require cut <= parts.size
   claim if succeeds { result.service == service and result.parts == parts }
 
-  diagram = decisions.of(service, parts, fork_limit: fork_limit)
+  diagram = decisions.of(service, parts)
   Scales { service, parts, lower_half: below(diagram, cut), diagram, cut }
 }
 

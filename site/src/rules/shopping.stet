@@ -21,14 +21,24 @@ pub type Answer =
 pub data Appraisal { savings: Map<Int, Minutes>, answer: Answer }
 
 // As with the report, a plan that's too tangled gets a second try.
-pub fn in_either_order(plan: Plan, fork_limit: Int = decisions.max_forks) -> Appraisal? {
-  appraise(plan, fork_limit) catch _ {
-    appraise(ordering.untangled(plan), fork_limit) catch _ { return none }
+pub fn in_either_order(plan: Plan) -> Appraisal? {
+  appraise(plan) catch _ {
+    appraise(ordering.untangled(plan)) catch _ { return none }
   }
 }
 
-fn appraise(plan: Plan, fork_limit: Int) -> Appraisal {
-  var scales = Scales(plan.root(), plan.parts.map(part => part.id), cut_for(plan), fork_limit)
+// Whether the plan is so small that 12 offers take a few tenths of a second at most.
+pub fn is_quick(plan: Plan) -> Bool {
+  if plan.parts.size > 20 { return false }
+  _ = decisions.of(plan.root(), plan.parts.map(part => part.id), fork_limit: 500) catch _ {
+    return false
+  }
+
+  true
+}
+
+fn appraise(plan: Plan) -> Appraisal {
+  var scales = Scales(plan.root(), plan.parts.map(part => part.id), cut_for(plan))
   whole = weighing.whole_of(plan.parts.size)
   now = outage_of([], plan.parts, edit scales)
   var savings = Map<Int, Minutes>()

@@ -163,3 +163,16 @@ test "the answer and the savings are those of a list of every set and every comb
     expect appraisal_of(promising(plan, promise)).answer == expected
   }
 }
+
+type Center = Int where 0 <= it < 3
+
+test "8 registries in 3 data centers don't wait for their answer, wherever each is hosted" (
+  hosts: [(Center, Center); 8],
+) {
+  expect is_quick(helpers.registries(8, 3, at => (Int(hosts[at].0), Int(hosts[at].1)), 99.9))
+}
+
+test "a plan with many parts, or with few that are tangled, does" {
+  expect not is_quick(helpers.registries(9, 3, at => (at % 3, (at + 1) % 3), 99.9))
+  expect not is_quick(plan_of([helpers.tangle(10)], List<Percent>.filled(20, 99)))
+}

@@ -38,7 +38,7 @@ test "scales give that weight too, wherever they're cut, and whatever they've we
   high: [Steps; 5],
   cut: Cut,
 ) {
-  var scales = Scales(block_of(shape), few_parts, cut, decisions.max_forks)
+  var scales = Scales(block_of(shape), few_parts, cut)
   for high_bits in 0..32 {
     uptimes = List.filled_by(5, id => if (high_bits >> id) & 1 == 1 { high[id] } else { low[id] })
     expect scales.outage(uptimes).to_i128() == listed_outage(shape, uptimes)

@@ -1,4 +1,10 @@
 // The suppliers' offers, and which of them to buy.
+import ../purchase
+import ../rules/minutes
+import ../rules/offers
+import ../rules/percent { Percent }
+import ../rules/price
+import ../rules/shopping { Answer }
 import ../state
 import ./add_offer { AddOffer }
 import ./offer_list { OfferList }
@@ -11,5 +17,47 @@ pub view Buying() {
     </p>
     if not state.plan.offers.is_empty() { <OfferList/> }
     <AddOffer/>
+    if purchase.has_figures {
+      <div class="sets"><Cheapest/></div>
+    } else if not state.plan.offers.is_empty() {
+      <p class="no-figures muted">
+        if state.outlook is :too_tangled {
+          "The plan is too tangled to work out what these offers would do."
+        } else {
+          "These offers will get their figures when the plan is finished."
+        }
+      </p>
+    }
   </section>
+}
+
+view Cheapest() {
+  <div class="cheapest">
+    <header><h3 class="eyebrow">"The cheapest set"</h3></header>
+    <p role="status"><BestBuy/></p>
+    if purchase.appraisal?.answer is some(:cheapest(set, _)) {
+      <ul>
+        for offer in set {
+          part = state.plan.parts.first_where(it => it.id == offer.part) else continue
+          <li>"{part.name} at {percent.show(offer.uptime)}, for {price.show(offer.price)}"</li>
+        }
+      </ul>
+    }
+  </div>
+}
+
+// The answer in a sentence, which is also shown under the headline.
+pub view BestBuy() {
+  match purchase.appraisal {
+    some(found) => "{wording(found.answer, state.plan.promise)}"
+    none => "Working out the cheapest set of offers…"
+  }
+}
+
+fn wording(answer: Answer, promise: Percent) -> Text {
+  match answer {
+    :kept_already => "The promise is kept without any offer."
+    :cheapest(set, downtime) => "The cheapest way to keep {percent.show(promise)} costs {price.show(offers.total_price(set))} a month, and leaves {minutes.show(downtime)} of downtime."
+    :out_of_reach(downtime, availability) => "No set of these offers keeps {percent.show(promise)}. At best they leave {minutes.show(downtime)} of downtime, and we could promise {percent.show(availability)}."
+  }
 }

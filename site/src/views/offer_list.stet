@@ -2,6 +2,8 @@
 import fields { Fields }
 import icons { Icon }
 import extra/data_table
+import ../purchase
+import ../rules/minutes
 import ../rules/percent { Percent }
 import ../rules/plan { Plan }
 import ../rules/price { Price }
@@ -88,7 +90,13 @@ view Cell(row: Row, field: Str) {
       />
     </span>
     "saving" => <span class="saves">
-      if not row.is_better { <span class="muted">"No better than now"</span> }
+      if not row.is_better {
+        <span class="muted">"No better than now"</span>
+      } else if purchase.appraisal?.savings.get(row.id) is some(saving) {
+        {minutes.show(saving)}
+      } else {
+        <span class="muted">if purchase.has_figures { "…" } else { "–" }</span>
+      }
     </span>
     else => <button
       class="ghost icon small"

@@ -89,7 +89,23 @@
 .insights li { display: flex; gap: 0.5rem; max-width: none; margin: 0; overflow-wrap: anywhere; }
 h2, p { margin: 0; }
 .usual [aria-pressed="true"] { background: var(--primary); color: var(--primary-foreground); }
-.insights :global(svg) { flex: none; margin-top: 0.2em; color: var(--muted-foreground); }
+
+.best-buy {
+  display: flex;
+  grid-column: 1 / -1;
+  align-items: start;
+  gap: 0.5rem;
+  max-width: none;
+  padding: 0.6rem 1.25rem;
+  border-top: 1px solid var(--border);
+  font-size: 0.85rem;
+}
+
+.best-buy span { flex: 1; font-weight: 550; }
+.best-buy button { flex: none; font-size: inherit; }
+.best-buy + .insights { margin-top: -0.4rem; padding-top: 0; border-top: 0; }
+
+.insights :global(svg), .best-buy :global(svg) { flex: none; margin-top: 0.2em; color: var(--muted-foreground); }
 
 @media (max-width: 44rem) {
   .verdict { grid-template-columns: minmax(0, 1fr); }

@@ -1,11 +1,13 @@
 // The answer to the page's question: can this promise be made?
 import icons { Icon }
+import ../purchase
 import ../rules/advice { Advice }
 import ../rules/blocks { Group }
 import ../rules/minutes { Minutes }
 import ../rules/percent { Percent }
 import ../rules/report { Finding, Report }
 import ../state
+import ./buying { BestBuy }
 import ./entry { PercentField }
 
 const usual_promises: List<Percent> = [99, 99.5, 99.9, 99.95, 99.99]
@@ -73,6 +75,13 @@ view Answer(report: Report) {
     </dl>
     <Budget downtime={report.downtime} allowed={report.allowed()}/>
   </div>
+  if purchase.has_figures {
+    <p class="best-buy">
+      <Icon name={icons.shopping_cart}/>
+      <span><BestBuy/></span>
+      <button class="link" on.click={Window.focus("buying")}>"Offers"</button>
+    </p>
+  }
   <ul class="insights">
     <li><Icon name={icons.wrench}/><span>{wording(report.advice)}</span></li>
     if cost_of_sharing(report) is some(sentence) {

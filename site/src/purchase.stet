@@ -1,0 +1,34 @@
+// The figures for the open plan's offers. A small plan gets them at once. A larger one gets them
+// from a worker, and they're kept with the plan that they're for, so that no other plan shows them.
+import worker
+import ./rules/plan { Plan }
+import ./rules/shopping { Appraisal }
+import ./state
+
+pub live has_figures = not state.plan.offers.is_empty() and state.outlook is :ready(_)
+
+live is_small = @has_figures and shopping.is_quick(state.plan)
+
+var late_appraisal: (Plan, Appraisal?)? = none
+
+// It's none while it's being worked out.
+pub live appraisal: Appraisal? = if @is_small {
+  shopping.in_either_order(state.plan)
+} else {
+  found_for(state.plan, @late_appraisal)
+}
+
+// If the worker can't be loaded, a late answer from this thread is better than none.
+task appraise_large_plan {
+  run while @has_figures and not @is_small
+  restart on state.plan
+
+  asked = copy state.plan
+  found = await worker.run(() => shopping.in_either_order(asked)) else shopping.in_either_order(asked)
+  @late_appraisal = (asked, found)
+}
+
+fn found_for<T: Copy>(wanted: Plan, late: (Plan, T?)?) -> T? {
+  (asked, found) = try late
+  if asked == wanted { found } else { none }
+}
