@@ -1,7 +1,7 @@
 // Every change that can be made to a plan.
 import unicode
 import ./blocks { Block, Group, Part, Place, Rule, blocks_in, works }
-import ./offers { Offer }
+import ./offers { Offer, can_be_bought, picked }
 import ./percent { Percent }
 import ./plan { Draft, Plan, Refusal, have_own_ids, likeness }
 import ./price { Price }
@@ -34,6 +34,7 @@ pub type Edit =
   | set_offer_uptime(offer: Int, uptime: Percent)
   | set_offer_price(offer: Int, price: Price)
   | remove_offer(offer: Int)
+  | buy(offers: List<Int>)
 
 // The plan with one change made. It fails with a Refusal if that wouldn't pass the plan's checks.
 pub fn apply(before: Plan, change: Edit) -> Plan {
@@ -64,7 +65,8 @@ pub fn apply(before: Plan, change: Edit) -> Plan {
   }
 
   // Changing a figure or a part's name leaves every block alone.
-  claim if succeeds and change is :set_promise(_) | :set_uptime(_, _) | :rename_part(_, _) {
+  claim if succeeds
+      and change is :set_promise(_) | :set_uptime(_, _) | :rename_part(_, _) | :buy(_) {
     result.service == before.service
   }
 
@@ -77,6 +79,7 @@ pub fn apply(before: Plan, change: Edit) -> Plan {
   claim if succeeds {
     every was in before.offers {
       change == :remove_offer(was.id)
+        or (change is :buy(ids) and ids.has(was.id))
         or (every part in result.parts { part.id != was.part })
         or any offer in result.offers { offer.id == was.id }
     }
@@ -85,6 +88,10 @@ pub fn apply(before: Plan, change: Edit) -> Plan {
   // Entering, changing or removing an offer changes nothing that a figure comes from.
   claim if succeeds and is_about_an_offer(change) {
     result.service == before.service and every part in result.parts { before.parts.has(part) }
+  }
+
+  claim if succeeds and change is :buy(ids) {
+    can_be_bought(picked(before.offers, ids), before.parts)
   }
 
   var draft = before.draft()
@@ -124,6 +131,7 @@ pub fn apply(before: Plan, change: Edit) -> Plan {
     }
     :set_offer_price(id, price) => draft.offers[position_of_offer(draft, id)].price = price
     :remove_offer(id) => _ = draft.offers.remove(position_of_offer(draft, id))
+    :buy(ids) => buy(edit draft, ids)
   }
 
   draft.checked()
@@ -141,6 +149,9 @@ spec fn is_expected_part(part: Part, before: Plan, change: Edit) -> Bool {
       or (part.uptime == entry.uptime
         and is_unused(entry.name, before, part.id)
         and every was in before.parts { was.id != part.id })
+    :buy(ids) => any was in before.parts {
+      part == Part { ..was, uptime: offers.uptime_with(picked(before.offers, ids), was) }
+    }
     else => before.parts.has(part)
   }
 }
@@ -157,6 +168,7 @@ spec fn is_expected_offer(offer: Offer, before: Plan, change: Edit) -> Bool {
       or (offer == Offer { id: offer.id, part, uptime, price }
         and offer.improves(before.parts)
         and every was in before.offers { was.id != offer.id })
+    :buy(ids) => before.offers.has(offer) and not ids.has(offer.id)
     else => before.offers.has(offer)
   }
 }
@@ -220,6 +232,19 @@ fn position_of_offer(within: Draft, offer: Int) -> Size {
 
 fn check_gain(within: Draft, part: Int, offered: Percent) {
   if offered <= within.parts[position_of(within, part)].uptime { fail Refusal.no_better }
+}
+
+// Gives the parts their offered uptimes, and removes those offers.
+fn buy(edit draft: Draft, ids: [Int]) {
+  if not ids.all(id => draft.offers.any(offer => offer.id == id)) { fail Refusal.offer_gone }
+  set = draft.offers.filter(offer => ids.has(offer.id))
+  for at, offer in set {
+    if not offer.improves(draft.parts) { fail Refusal.no_better }
+    if set[..at].any(earlier => earlier.part == offer.part) { fail Refusal.same_part }
+  }
+
+  draft.parts = draft.parts.map(part => Part { ..part, uptime: offers.uptime_of(part, set) })
+  draft.offers = draft.offers.filter(offer => not ids.has(offer.id))
 }
 
 fn group_at(within: Draft, id: Int) -> Group {

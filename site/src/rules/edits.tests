@@ -338,6 +338,20 @@ fn Model.add_quote(edit self, part: Str, uptime: Percent, price: Price) {
   @quotes.push(Quote { id, part, uptime, price })
 }
 
+fn Model.buy(edit self, ids: [Int]) {
+  for id in ids { _ = @quote(id) }
+  var raised = Map<Text, Percent>()
+  for quote in @quotes {
+    if not ids.has(quote.id) { continue }
+    if not @is_gain(quote.part, quote.uptime) { fail Refusal.no_better }
+    if raised.has(quote.part) { fail Refusal.same_part }
+    raised[quote.part] = quote.uptime
+  }
+
+  for name, uptime in raised { @uptimes[name] = uptime }
+  @quotes.retain(quote => not ids.has(quote.id))
+}
+
 fn name_in(parts: [Part], id: Int) -> Text {
   parts.first_where(it => it.id == id)?.name else fail Refusal.gone
 }
@@ -372,6 +386,7 @@ fn modeled(before: Plan, change: Edit) -> Model {
     }
     :set_offer_price(id, price) => model.quotes[model.quote(id)].price = price
     :remove_offer(id) => _ = model.quotes.remove(model.quote(id))
+    :buy(ids) => model.buy(ids)
   }
 
   nodes = model.under(model.nodes.first_where(it => it.parent is none) else panic("no service"))
@@ -416,6 +431,7 @@ type Move =
   | set_offer_uptime(Id, Percent)
   | set_offer_price(Id, Price)
   | remove_offer(Id)
+  | buy(Id, Id?, Id?)
 
 // These limits keep a plan well under 200 blocks, which the model doesn't count.
 type Moves = List<Move> where it.size <= 40
@@ -438,6 +454,8 @@ fn edit_of(move: Move) -> Edit {
     :set_offer_uptime(id, uptime) => :set_offer_uptime(id, uptime)
     :set_offer_price(id, price) => :set_offer_price(id, price)
     :remove_offer(id) => :remove_offer(id)
+    :buy(first, second, third) =>
+      :buy([some(first), second, third].filter_map(id => id.map(it => Int(it))))
   }
 }
 
@@ -512,4 +530,18 @@ test "an offer goes with its part's last place, and not to a new part that gets 
   gone = apply(once, each(Edit.remove(7), :remove(5), :attach(7, :replacement, entry("Cloud"))))
   again = apply(gone, :add_part(0, entry("Data center")))
   expect again.part(1).name == "Data center" and again.offers.is_empty()
+}
+
+test "buying a set raises its parts, and removes just its offers" {
+  before = Example.benefit.plan()
+  after = apply(before, :buy([4, 0]))
+  expect after.offers.map(offer => offer.id) == [1, 2, 3, 5] and after.service == before.service
+  expect after.parts
+      .filter(part => not before.parts.has(part))
+      .map(part => (part.name, part.uptime))
+    == [("Mobile-ID", 99.9), ("Tallinn data center", 99.94)]
+
+  expect apply(before, :buy([0, 1])) fails Refusal.same_part
+  expect apply(after, :buy([0])) fails Refusal.offer_gone
+  expect apply(apply(before, :buy([1])), :buy([0])) fails Refusal.no_better
 }

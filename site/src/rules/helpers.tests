@@ -120,7 +120,12 @@ pub fn with_offers(plan: Plan, quotes: [(Int, Percent, Int)]) -> Plan {
 
 // Each registry has a main and a backup, in the data centers that `hosts` gives for its position.
 // Those are the first parts, at 99.9%. Then come each main, at 99.5%, and its backup, at 99%.
-pub fn registries(count: Int, centers: Int, hosts: fn(Int) -> (Int, Int), promise: Percent) -> Plan {
+pub fn registries(
+  count: Int,
+  centers: Int,
+  hosts: fn(Int) -> (Int, Int),
+  promise: Percent,
+) -> Plan {
   members = List.filled_by(count, at => group(:one, [
     group(:all, [part(centers + 2 * at), part(hosts(at).0)]),
     group(:all, [part(centers + 2 * at + 1), part(hosts(at).1)]),

@@ -19,17 +19,23 @@ pub spec fn picked(offers: [Offer], ids: [Int]) -> [Offer] {
 pub spec fn can_be_bought(set: [Offer], parts: [Part]) -> Bool {
   (every offer in set {
     any part in parts { part.id == offer.part and part.uptime < offer.uptime }
-  }) and every first, a in set {
-    every second, b in set { first == second or a.part != b.part }
+  })
+    and every first, a in set {
+      every second, b in set { first == second or a.part != b.part }
+    }
+}
+
+// A part's uptime once the set is bought.
+pub spec fn uptime_with(set: [Offer], part: Part) -> Percent {
+  if set.first_where(offer => offer.part == part.id) is some(offer) {
+    offer.uptime
+  } else {
+    part.uptime
   }
 }
 
-// The parts' uptimes once the set is bought.
 pub spec fn uptimes_with(set: [Offer], parts: [Part]) -> [Steps] {
-  parts.map(part => match set.first_where(offer => offer.part == part.id) {
-    some(offer) => Steps(offer.uptime.units)
-    none => Steps(part.uptime.units)
-  })
+  parts.map(part => Steps(uptime_with(set, part).units))
 }
 
 pub fn uptime_of(part: Part, bought: [Offer]) -> Percent {

@@ -71,6 +71,7 @@ pub table Refusal | advice: Str {
   name_taken      | "Another part has that name."
   no_better       | "An offer's uptime must be above the part's own."
   offer_gone      | "That offer is no longer in the plan."
+  same_part       | "One offer at most can be bought for a part."
   inside_itself   | "A group can't go inside itself."
   gone            | "That block is no longer in the plan."
   damaged         | "That isn't a plan that this page can read."

@@ -161,6 +161,10 @@ test "the answer and the savings are those of a list of every set and every comb
 
     promise = percent.from_steps(Steps(all_steps - allowed))
     expect appraisal_of(promising(plan, promise)).answer == expected
+    if expected is :cheapest(set, downtime) {
+      bought = edits.apply(promising(plan, promise), :buy(set.map(offer => offer.id)))
+      expect report.of(bought) is :ready(found) and found.is_kept and found.downtime == downtime
+    }
   }
 }
 
