@@ -1,7 +1,9 @@
 // The figures for the open plan's offers. A small plan gets them at once. A larger one gets them
 // from a worker, and they're kept with the plan that they're for, so that no other plan shows them.
 import worker
+import ./rules/edits
 import ./rules/plan { Plan }
+import ./rules/report { Outlook }
 import ./rules/shopping { Appraisal }
 import ./state
 
@@ -26,6 +28,31 @@ task appraise_large_plan {
   asked = copy state.plan
   found = await worker.run(() => shopping.in_either_order(asked)) else shopping.in_either_order(asked)
   @late_appraisal = (asked, found)
+}
+
+// The ticked offers' figures are the report on the very plan that "Apply" would make.
+live upgraded: Plan? = if @has_figures and not state.ticked.is_empty() {
+  edits.apply(state.plan, :buy(state.ticked)) catch _ { panic("the ticked offers can be bought") }
+} else {
+  none
+}
+
+var late_trial: (Plan, Outlook?)? = none
+
+// It's none while nothing is ticked, and while it's being worked out.
+pub live trial: Outlook? = match @upgraded {
+  none => none
+  some(tried) if @is_small => report.in_either_order(tried)
+  some(tried) => found_for(tried, @late_trial)
+}
+
+task try_on_large_plan {
+  run while not @is_small
+  restart on @upgraded
+
+  asked = copy (@upgraded else return)
+  found = await worker.run(() => report.in_either_order(asked)) else report.in_either_order(asked)
+  @late_trial = (asked, found)
 }
 
 fn found_for<T: Copy>(wanted: Plan, late: (Plan, T?)?) -> T? {

@@ -6,6 +6,7 @@ import widgets/toasts
 import ./rules/blocks { Block }
 import ./rules/edits { Edit }
 import ./rules/examples { Example }
+import ./rules/offers { Offer }
 import ./rules/plan as plans { Draft, Plan }
 import ./rules/report
 
@@ -15,6 +16,7 @@ live saved_earlier = storage.slot(
   Example.benefit.plan().draft(),
   from_text: read_saved,
   to_text: Draft.write,
+  on.outside_change: @ticked = [],
 )
 
 // A browser that's killed can lose a minute of saves in any area but `:unsent`. Undo would erase
@@ -25,11 +27,18 @@ live saved = storage.slot(
   area: :unsent,
   from_text: read_saved,
   to_text: Draft.write,
-  on.outside_change: @history.clear(),
+  on.outside_change: forget_own_steps(),
 )
 
-var history = History<Plan>.new(max_steps: 200)
+// Each plan that's opened gets the next number, so that Undo knows when it goes back to another.
+data Version { plan: Plan, opening: Int }
+
+var history = History<Version>.new(max_steps: 200)
+var opening = 0
 var selected_id: Int? = none
+
+// The ids of the offers that are being tried. They're always a set that can be bought.
+pub var ticked = List<Int>()
 
 pub live plan = @saved.value.checked() catch _ { panic("only checked plans are saved or read") }
 
@@ -56,6 +65,19 @@ pub fn select(block: Int) { @selected_id = block }
 
 pub fn select_part(part: Int) { select((@plan.places_of(part).first() else return).id) }
 
+// Ticking an offer unticks any other for its part.
+pub fn tick(id: Int, is_ticked: Bool) {
+  offer = @plan.offers.first_where(it => it.id == id) else return
+  rivals = @plan.offers.filter(it => it.id == id or (is_ticked and it.part == offer.part))
+  @ticked.retain(other => rivals.all(it => it.id != other))
+  if is_ticked and offer.improves(@plan.parts) { @ticked.push(id) }
+}
+
+pub fn tick_only(set: [Offer]) {
+  @ticked = []
+  for offer in set { tick(offer.id, true) }
+}
+
 // Makes an edit as one step to undo. If it's refused, this says why and returns false.
 pub fn change(edit_to_make: Edit) -> ignorable Bool {
   after = edits.apply(@plan, edit_to_make) catch refusal {
@@ -74,25 +96,37 @@ pub fn problem_with(within: Plan, edit_to_make: Edit) -> Text? {
 
 // Takes up another plan, as one step to undo.
 pub fn open(other: Plan) {
-  if keep(other) { @selected_id = none }
+  if not keep(other) { return }
+  @opening += 1
+  (@selected_id, @ticked) = (none, [])
 }
 
 fn keep(next: Plan) -> Bool {
   before = copy @plan
   if next == before { return true }
   if not save(next) { return false }
-  @history.record(before)
+  @history.record(Version { plan: before, opening: @opening })
   true
 }
 
 pub fn undo() {
-  var earlier = copy @plan
-  if @history.undo(edit earlier) { save(earlier) }
+  var earlier = Version { plan: @plan, opening: @opening }
+  if @history.undo(edit earlier) { restore(earlier) }
 }
 
 pub fn redo() {
-  var later = copy @plan
-  if @history.redo(edit later) { save(later) }
+  var later = Version { plan: @plan, opening: @opening }
+  if @history.redo(edit later) { restore(later) }
+}
+
+fn restore(version: Version) {
+  if save(version.plan) and version.opening != @opening { (@opening, @ticked) = (version.opening, []) }
+}
+
+// For all that this tab knows, the other one has opened a different plan.
+fn forget_own_steps() {
+  @history.clear()
+  @ticked = []
 }
 
 // A tab may not have heard of another's save yet. It then catches up, and leaves that work alone.
@@ -105,6 +139,9 @@ fn save(next: Plan) -> ignorable Bool {
   }
 
   @saved.set(next.draft())
+
+  // A tick goes at once, since its offer's id can pass to a new one.
+  @ticked.retain(id => next.offers.any(offer => offer.id == id and offer.improves(next.parts)))
   true
 }
 

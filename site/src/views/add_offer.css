@@ -1,6 +1,6 @@
 .add-offer {
   display: grid;
-  grid-template-columns: minmax(0, 1fr) 6.75rem 6.75rem auto;
+  grid-template-columns: minmax(0, 1fr) 7rem 7rem auto;
   gap: 0.4rem;
   max-width: none;
 }
@@ -10,6 +10,6 @@
 .add-offer > small { grid-column: 1 / -1; overflow-wrap: anywhere; }
 
 @media (max-width: 44rem) {
-  .add-offer { grid-template-columns: minmax(0, 1fr) minmax(0, 1fr) auto; }
-  .for-part { grid-column: 1 / -1; }
+  .add-offer { grid-template-columns: minmax(0, 1fr) minmax(0, 1fr); }
+  .for-part, .add-offer > button { grid-column: 1 / -1; }
 }

@@ -1,9 +1,10 @@
 // The suppliers' offers, and which of them to buy.
 import ../purchase
 import ../rules/minutes
-import ../rules/offers
+import ../rules/offers { Offer }
 import ../rules/percent { Percent }
 import ../rules/price
+import ../rules/report { Report }
 import ../rules/shopping { Answer }
 import ../state
 import ./add_offer { AddOffer }
@@ -18,7 +19,10 @@ pub view Buying() {
     if not state.plan.offers.is_empty() { <OfferList/> }
     <AddOffer/>
     if purchase.has_figures {
-      <div class="sets"><Cheapest/></div>
+      <div class="sets">
+        <Cheapest/>
+        if state.outlook is :ready(today) { <Trial today={today}/> }
+      </div>
     } else if not state.plan.offers.is_empty() {
       <p class="no-figures muted">
         if state.outlook is :too_tangled {
@@ -32,16 +36,71 @@ pub view Buying() {
 }
 
 view Cheapest() {
+  live set: List<Offer> = if purchase.appraisal?.answer is some(:cheapest(found, _)) {
+    found
+  } else {
+    []
+  }
+
   <div class="cheapest">
-    <header><h3 class="eyebrow">"The cheapest set"</h3></header>
+    <header>
+      <h3 class="eyebrow">"The cheapest set"</h3>
+      <button class="small" disabled={@set.is_empty()} on.click={state.tick_only(@set)}>
+        "Tick the cheapest"
+      </button>
+    </header>
     <p role="status"><BestBuy/></p>
-    if purchase.appraisal?.answer is some(:cheapest(set, _)) {
+    if not @set.is_empty() {
       <ul>
-        for offer in set {
+        for offer in @set {
           part = state.plan.parts.first_where(it => it.id == offer.part) else continue
           <li>"{part.name} at {percent.show(offer.uptime)}, for {price.show(offer.price)}"</li>
         }
       </ul>
+    }
+  </div>
+}
+
+view Trial(today: Report) {
+  live set = state.plan.offers.filter(offer => state.ticked.has(offer.id))
+  live tried: Report? = if purchase.trial is some(:ready(found)) { found } else { none }
+
+  <div class="trial">
+    <header>
+      <h3 class="eyebrow">"The ticked set"</h3>
+      <button
+        class="small primary"
+        disabled={@set.is_empty()}
+        on.click={state.change(:buy(state.ticked))}
+      >
+        "Apply"
+      </button>
+    </header>
+    <p
+      role="status"
+      class.success={@tried?.is_kept == true}
+      class.danger={@tried?.is_kept == false}
+    >
+      match @tried {
+        some(it) if it.is_kept => "This set would keep {percent.show(it.promise)}."
+        some(it) => "This set wouldn't keep {percent.show(it.promise)}."
+        none if @set.is_empty() => <span class="hint muted">
+          "Tick offers to try them together. The plan only changes when you apply them."
+        </span>
+        none => "Working out this set's downtime…"
+      }
+    </p>
+    if not @set.is_empty() {
+      <dl>
+        <div><dt>"Price a month"</dt><dd>{price.show(offers.total_price(@set))}</dd></div>
+        <div>
+          <dt>"Downtime with it"</dt>
+          <dd>
+            if @tried is some(it) { {minutes.show(it.downtime)} } else { "…" }
+          </dd>
+        </div>
+        <div><dt>"Downtime today"</dt><dd>{minutes.show(today.downtime)}</dd></div>
+      </dl>
     }
   </div>
 }

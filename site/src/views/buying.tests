@@ -1,5 +1,7 @@
 import test_tabs { BrowserTab, becomes_true, css, open_tab, wait }
-import ../helpers { add_offer, enter, open_plan, start_from, verdict }
+import ../helpers { add_offer, enter, open_plan, open_text, start_from, verdict }
+import ../rules/edits
+import ../rules/examples { Example }
 import ../rules/helpers as shapes { group, part, plan_of, with_offers }
 import ../rules/plan { Plan }
 
@@ -145,4 +147,128 @@ test "a large plan's answer comes later, and an earlier plan's is never shown" {
   expect answer(tab) == [
     "No set of these offers keeps 99.9%. At best they leave 77.69 min of downtime, and we could promise 99.8201%.",
   ]
+}
+
+fn tick(tab: BrowserTab, numbers: [Int]) {
+  for number in numbers {
+    tab.click(css(".offers tbody tr:nth-child({number}) .tick input"))
+  }
+}
+
+fn ticks(tab: BrowserTab) -> List<Int> {
+  List
+    .filled_by(tab.count(css(".tick")), at => at + 1)
+    .filter(number => tab.is_checked(css(".offers tbody tr:nth-child({number}) .tick input")))
+}
+
+fn trial(tab: BrowserTab) -> List<Text> { tab.texts(css(".trial p, .trial dd")) }
+
+test "ticked offers show their figures, and change the plan's only when they're applied" {
+  set_time_limit(120s)
+  tab = open_tab("/")
+  others = css(".verdict, .tile, .frame, .ranking, .saves, .cheapest")
+  before = tab.texts(others)
+  expect tab.is_disabled("Apply")
+  tick(tab, [3, 4, 5])
+  expect trial(tab) == ["This set wouldn't keep 99.9%.", "€1,150", "44.05 min", "53.39 min"]
+  expect tab.texts(css(".trial dt")) == ["Price a month", "Downtime with it", "Downtime today"]
+  expect tab.texts(others) == before and tab.is_disabled("Undo")
+
+  tab.click("Tick the cheapest")
+  expect ticks(tab) == [1, 5]
+  expect trial(tab) == ["This set would keep 99.9%.", "€1,050", "42.82 min", "53.39 min"]
+  tab.click("Apply")
+  expect verdict(tab)[..2] == ["We can promise 99.9%", "42.82 min"]
+  expect tab.count(css(".tile small", text: "99.94%")) == 3
+  expect tab.texts(css(".offered-part b"))
+    == ["Tallinn data center", "X-Road gateway", "Unemployment Fund", "Business backup"]
+  expect tab.value("Price of offer 1, for Tallinn data center") == "4000"
+  expect ticks(tab).is_empty() and tab.is_disabled("Tick the cheapest")
+
+  tab.click("Undo")
+  expect tab.texts(others) == before and tab.is_disabled("Undo") and ticks(tab).is_empty()
+}
+
+test "a part has one tick at most, and a set's figures follow the edits that it outlasts" {
+  set_time_limit(120s)
+  tab = open_tab("/")
+  tick(tab, [1, 5, 3, 2, 3])
+  expect ticks(tab) == [2, 5] and trial(tab)[1..3] == ["€4,150", "21.22 min"]
+  enter(tab, "Price of offer 5, for Mobile-ID", "151")
+  tab.click("Promise 99.99%")
+  expect trial(tab)[..2] == ["This set wouldn't keep 99.99%.", "€4,151"]
+  tab.click("Undo")
+  expect trial(tab)[..2] == ["This set would keep 99.9%.", "€4,151"]
+}
+
+test "an offer that its part reaches loses its tick for good" {
+  tab = open_tab("/")
+  tick(tab, [1, 5])
+  enter(tab, "Uptime of Tallinn data center", "99.94")
+  expect ticks(tab) == [5] and tab.is_disabled("Tick offer 1, for Tallinn data center")
+  enter(tab, "Uptime of Tallinn data center", "99.93")
+  expect ticks(tab) == [5] and tab.is_enabled("Tick offer 1, for Tallinn data center")
+}
+
+test "a new offer doesn't get the tick of one that has gone" {
+  tab = open_tab("/")
+  tick(tab, [3])
+  tab.click("Remove offer 3, for X-Road gateway")
+  add_offer(tab, "Smart-ID", "99.9", "1")
+  expect tab.count(css(".tick")) == 6 and ticks(tab).is_empty()
+}
+
+type Arrival = file | undo | redo | other_tab | reload
+
+test "no tick outlasts the arrival of another plan, even one with the same offers" {
+  set_time_limit(120s)
+  arrival = each(Arrival.file, :undo, :redo, :other_tab, :reload)
+  other = edits.apply(Example.benefit.plan(), :set_promise(99.95)).write()
+  tab = open_tab("/")
+  if arrival is :undo | :redo { open_text(tab, other) }
+  if arrival == :redo { tab.click("Undo") }
+  tick(tab, [1])
+  expect ticks(tab) == [1]
+  match arrival {
+    :file => open_text(tab, other)
+    :undo => tab.click("Undo")
+    :redo => tab.click("Redo")
+    :other_tab => tab.store(:unsent, "uptime-plan", other)
+    :reload => tab.reload()
+  }
+
+  expect tab.count(css(".tick")) == 6 and ticks(tab).is_empty()
+}
+
+test "a set isn't applied over work that this tab hasn't heard of yet" {
+  tab = open_tab("/")
+  tab.click("Tick the cheapest")
+  newer = long_line().write()
+  tab.store(:unsent, "uptime-plan", newer, is_heard: false)
+  tab.click("Apply")
+  expect tab.stored(:unsent, "uptime-plan") == newer and ticks(tab).is_empty()
+}
+
+test "on a large plan, a set's figures come later too, and are never an earlier set's" {
+  set_time_limit(120s)
+  tab = open_plan(long_line())
+  tick(tab, [12])
+  expect becomes_true(30s, () => trial(tab)[2] != "…")
+  expect trial(tab) == ["This set wouldn't keep 99.8%.", "€12", "125.10 min", "129.41 min"]
+  tick(tab, [1])
+  expect trial(tab) == ["Working out this set's downtime…", "€13", "…", "129.41 min"]
+  expect becomes_true(30s, () => trial(tab)[2] == "120.80 min")
+  tab.click("Apply")
+  expect verdict(tab)[..2] == ["We can't promise 99.8%", "120.80 min"]
+}
+
+test "the cheapest of 4,096 sets is there as soon as an edit is made, on 8 registries" {
+  set_time_limit(120s)
+  hosted = shapes.registries(8, 3, at => (at % 3, (at + 1) % 3), 99.9)
+  tab = open_plan(with_offers(hosted, List.filled_by(12, id => (id, Percent(99.99), 100 + 7 * id))))
+  enter(tab, "Monthly promise", "99.98")
+  expect answer(tab)[0]
+    == "The cheapest way to keep 99.98% costs €866 a month, and leaves 8.62 min of downtime."
+  tab.click("Tick the cheapest")
+  expect ticks(tab) == [2, 5, 6, 8, 11, 12] and trial(tab)[1..3] == ["€866", "8.62 min"]
 }

@@ -2,6 +2,8 @@
 .offers :global(th) { background: var(--card); }
 .offers :global(td) { padding-block: 0.3rem; }
 
+.tick { display: flex; align-items: center; gap: 0.6rem; margin: 0; font-weight: 400; }
+.tick input { flex: none; margin: 0; }
 .offered-part { display: flex; flex-wrap: wrap; align-items: center; gap: 0.1rem 0.4rem; }
 .offered-part b { font-weight: 550; white-space: normal; overflow-wrap: anywhere; }
-.entry { display: inline-block; width: 6.75rem; white-space: normal; }
+.entry { display: inline-block; width: 7rem; white-space: normal; }

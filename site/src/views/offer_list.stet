@@ -64,11 +64,20 @@ pub view OfferList() {
 
 view Cell(row: Row, field: Str) {
   match field {
-    "name" => <span class="offered-part">
-      <b>{row.name}</b>
-      <SharedMark part={row.part}/>
-      <small class="muted">"now {percent.show(row.now)}"</small>
-    </span>
+    "name" => <label class="tick">
+      <input
+        type="checkbox"
+        aria-label="Tick {row.label()}"
+        checked={state.ticked.has(row.id)}
+        disabled={not row.is_better or not purchase.has_figures}
+        on.change={state.tick(row.id, checked)}
+      />
+      <span class="offered-part">
+        <b>{row.name}</b>
+        <SharedMark part={row.part}/>
+        <small class="muted">"now {percent.show(row.now)}"</small>
+      </span>
+    </label>
     "uptime" => <span class="entry">
       <Field
         text={percent.digits(row.uptime)}
