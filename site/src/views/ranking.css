@@ -30,3 +30,19 @@ p { max-width: none; margin: 0 0 0.4rem; font-size: 0.85rem; }
 .track span { background: var(--saving); transition: width 0.3s; }
 .needed { font-size: 0.9rem; }
 .amount { min-width: 4.5rem; }
+
+/* Here the table draws a card for each part. Its name and uptime share a line, over its figures. */
+@media screen and (max-width: 48rem) {
+  .ranking :global(tbody tr) { gap: 0.1rem 0.4rem; padding-block: 0.45rem; }
+  .ranking :global(td) { padding: 0; }
+  .ranking :global(td[data-label="Reach"]) { flex: 0 0 3.7rem; }
+  .ranking :global(td[data-label="Saved if perfect"]) { flex: none; min-width: 33%; }
+  .ranking :global(td[data-label="Uptime needed"]) { flex: 1 1 5.5rem; min-width: min-content; }
+  .rank { flex: none; }
+  .about { min-width: 0; }
+  .part button { flex: 0 1 auto; min-width: 0; height: auto; }
+  .saving { gap: 0.3rem; }
+  .track { width: 1.5rem; }
+  .amount { min-width: 0; white-space: nowrap; }
+  .needed { font-size: 0.8rem; }
+}

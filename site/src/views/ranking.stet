@@ -47,7 +47,7 @@ pub view Ranking(report: Report) {
   live rows = report.ranking.map(row_of)
   live columns = [
     data_table.column("name", "Part"),
-    data_table.column("uptime", "Uptime"),
+    data_table.column("uptime", "Uptime", cell_class: "card-top"),
     data_table.column("reach", "Reach", numeric: true),
     data_table.column("saving", "Saved if perfect", numeric: true),
     data_table.column("needed", "Uptime needed", numeric: true),

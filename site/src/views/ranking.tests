@@ -1,5 +1,5 @@
 import test_tabs { css, open_tab, role }
-import ../helpers { enter, open_blocks, verdict }
+import ../helpers { add_offer, enter, open_blocks, verdict }
 import ../rules/helpers as shapes { group, part }
 
 with test_tabs
@@ -133,4 +133,38 @@ test "while a press holds the rows in place, their figures are already the new o
   tab.point_at(css("h1"), 5.0, 5.0)
   tab.pointer_up()
   expect tab.texts(css(".part button")) == ["P1", "P0"]
+}
+
+test "on a phone a part's name and uptime share a line, and its figures share the next" {
+  tab = open_tab("/")
+  tab.resize(390, 800)
+  expect tab.texts(css(".ranking tbody tr:nth-child(3) td"))
+    == ["3 Unemployment Fund", "%", "0.79%", "3.43 min", "Even 100% isn't enough"]
+  cells = tab.bounding_boxes(css(".ranking tbody tr:nth-child(3) td"))
+  expect cells[1].y < cells[0].y + cells[0].height and cells[2..].all(it => it.y == cells[2].y)
+  expect tab.bounding_boxes(css(".ranking tbody tr")).all(row => row.height < 120.0)
+}
+
+test "on a narrow phone, no figure or name is cut off or covered, however long it is" {
+  set_time_limit(120s)
+  tab = open_blocks([part(0), part(1)], [0.0001, 100], promise: 12.3456)
+  tab.click(css("#place-1"))
+  enter(tab, "Part's name", "W".repeat(60))
+  add_offer(tab, "W".repeat(60), "99.9999", "1000000")
+  tab.click("Tick the cheapest")
+  for width in [320, 360, 390] {
+    tab.resize(width, 800)
+    expect not tab.overflows_horizontally(css("html"))
+    for selector in [
+      ".ranking :is(.part button, .uptime, .reach, .amount, .needed)",
+      ".buying :is(.offered-part b, .entry, .saves, button, li, dd)",
+    ] {
+      boxes = tab.bounding_boxes(css(selector))
+      expect boxes.size >= 10
+      for at, box in boxes {
+        expect box.width > 0.0 and box.x + box.width <= F64(width) - 20.0
+        expect not boxes[..at].any(other => other.overlaps(box))
+      }
+    }
+  }
 }
