@@ -28,7 +28,11 @@ aside {
   top: 0.5rem;
   display: grid;
   grid-template-columns: minmax(0, 1fr);
+  grid-template-rows: 1fr max-content;
   gap: 1rem;
+
+  /* The outline takes the room that's left in the window, below the masthead. */
+  min-height: calc(100dvh - 5.5rem);
   max-height: calc(100dvh - 1rem);
   overflow-y: auto;
 }

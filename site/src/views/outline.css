@@ -2,7 +2,8 @@
   display: flex;
   flex-direction: column;
   gap: 0.25rem;
-  height: 14.85rem;
+  min-height: 14.85rem;
+  contain: size;  /* Its rows scroll, and never make it taller. */
   padding: 0.75rem 0.5rem 0.5rem;
 }
 

@@ -1,5 +1,7 @@
 import test_tabs { css, open_tab, role }
-import ../helpers { verdict }
+import ../helpers { open_blocks, verdict }
+import ../rules/helpers as shapes { part }
+import ../rules/percent { Percent }
 
 with test_tabs
 
@@ -45,4 +47,22 @@ test "a group's members are listed in order, each with its own uptime" {
   tab = open_tab("/")
   tab.click(css("#place-3"))
   expect tab.texts(role(:treeitem))[1..4] == ["Sign-in One of 2", "Smart-ID 99.5%", "Mobile-ID 99%"]
+}
+
+test "on a wide screen the outline has the room that the selected block's panel leaves" {
+  set_time_limit(120s)
+  tab = open_blocks(List.filled_by(40, id => part(id)), List<Percent>.filled(40, 99.99))
+  for (height, block, least_rows) in [(1000, 0, 15), (1000, 1, 9), (1400, 1, 22)] {
+    tab.resize(1440, height)
+    if block > 0 { tab.click(css("#place-{block}")) }
+    (tree, panel) = (tab.bounding_box(css(".outline .rows")), tab.bounding_box(css(".inspector")))
+    expect tree.height >= F64(least_rows) * tab.bounding_boxes(role(:treeitem))[0].height
+    expect F64(height) - 100.0 < panel.y + panel.height <= F64(height)
+  }
+
+  // In a low window, and in one column, it keeps its six rows.
+  for (width, height) in [(1440, 600), (390, 1400)] {
+    tab.resize(width, height)
+    expect tab.bounding_box(css(".outline")).height.round() == 238.0
+  }
 }
