@@ -40,18 +40,34 @@ fn scale_for(finding: Finding, allowed: Minutes) -> Scale {
   Scale { lowest, most: 1.2 * max(max(downtime_at(finding, lowest), as_float(allowed)), 1.0) }
 }
 
+// The allowed minutes go at an end of their line, in a corner that the downtime's line keeps out
+// of. That line only falls, so its middle says which corner is free.
+data Spot { x: F64, y: F64, is_at_right: Bool }
+
+fn spot_for_limit(finding: Finding, scale: Scale, limit: F64) -> Spot {
+  middle = scale.y(downtime_at(finding, (scale.lowest + all_steps) / 2))
+  if middle >= limit { return Spot { x: right, y: limit - 6.0, is_at_right: true } }
+  has_room_below = limit < bottom - 32.0
+  Spot {
+    x: left + 5.0,
+    y: if has_room_below { limit + 14.0 } else { limit - 3.0 },
+    is_at_right: false,
+  }
+}
+
 pub view WhatIf(finding: Finding) {
   live allowed = minutes.down_at(state.plan.promise)
   live scale = scale_for(finding, @allowed)
 
   limit = @scale.y(as_float(@allowed))
+  spot = spot_for_limit(finding, @scale, limit)
   uptime = percent.steps(finding.part.uptime)
 
   <figure class="what-if">
     <svg
       viewBox="0 0 280 126"
       role="img"
-      aria-label="The service's downtime against this part's uptime"
+      aria-label="The service's downtime against this part's uptime, with {minutes.show(@allowed)} allowed"
     >
       <rect class="kept" x={left} y={limit} width={right - left} height={bottom - limit}/>
       <line class="limit" x1={left} y1={limit} x2={right} y2={limit}/>
@@ -75,6 +91,14 @@ pub view WhatIf(finding: Finding) {
         cy={@scale.y(downtime_at(finding, uptime))}
         r="4.5"
       />
+      <text
+        class="limit-label"
+        x={spot.x}
+        y={spot.y}
+        text-anchor={if spot.is_at_right { "end" } else { "start" }}
+      >
+        "{minutes.show(@allowed)} allowed"
+      </text>
       <text class="lowest" x={left} y="122">{percent.show(percent.from_steps(@scale.lowest))}</text>
       <text x={(left + right) / 2.0} y="122" text-anchor="middle">"Part's uptime (● now)"</text>
       <text x={right} y="122" text-anchor="end">"100%"</text>

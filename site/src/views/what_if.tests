@@ -116,3 +116,21 @@ test "a part that needs very little still needs something" {
   expect tab.texts(css("figcaption"))
     == ["The promise holds as long as it stays at 0.0002% or more."]
 }
+
+test "the promise's line gives the allowed minutes, clear of the chart's other words and dots" {
+  set_time_limit(120s)
+  tab = open_tab("/")
+  tab.click(css(".part button", text: "Tallinn data center"))
+  for (promise, allowed) in [
+    ("99.9", "43.20 min"), ("99.94", "25.92 min"), ("99.95", "21.60 min"), ("99.97", "12.96 min"),
+    ("99.99", "4.32 min"), ("100", "0 min"), ("99.5", "216.00 min"), ("0", "43,200.00 min"),
+  ] {
+    enter(tab, "Monthly promise", promise)
+    expect tab.texts(css(".limit-label")) == ["{allowed} allowed"]
+    label = tab.bounding_box(css(".limit-label"))
+    line = tab.bounding_box(css(".what-if .limit"))
+    expect label.y - 8.0 < line.y < label.y + label.height + 8.0
+    others = tab.bounding_boxes(css(".what-if :is(circle, text:not(.limit-label))"))
+    expect not others.any(other => other.overlaps(label))
+  }
+}
