@@ -26,7 +26,8 @@ task appraise_large_plan {
   restart on state.plan
 
   asked = copy state.plan
-  found = await worker.run(() => shopping.in_either_order(asked)) else shopping.in_either_order(asked)
+  found =
+    await worker.run(() => shopping.in_either_order(asked)) else shopping.in_either_order(asked)
   @late_appraisal = (asked, found)
 }
 

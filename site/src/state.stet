@@ -120,7 +120,9 @@ pub fn redo() {
 }
 
 fn restore(version: Version) {
-  if save(version.plan) and version.opening != @opening { (@opening, @ticked) = (version.opening, []) }
+  if save(version.plan) and version.opening != @opening {
+    (@opening, @ticked) = (version.opening, [])
+  }
 }
 
 // For all that this tab knows, the other one has opened a different plan.

@@ -44,7 +44,7 @@ proof fn still_works(block: Block, parts: [Int], fewer: [Bool], more: [Bool]) {
   }
 }
 
-proof fn less_outage(
+pub proof fn less_outage(
   service: Block,
   parts: [Int],
   worse: [Steps],

@@ -60,7 +60,15 @@ pub fn sets_of(offers: [Offer], parts: [Part]) -> List<List<Offer>> {
   }
 
   var sets: List<List<Offer>> = [[]]
-  for offer in offers {
+  for at, offer in offers {
+    invariant every set in sets {
+      can_be_bought(set, parts) and every it in set { offers.has(it) }
+    }
+
+    invariant every ids: List<Int> {
+      if can_be_bought(picked(offers[..at], ids), parts) { sets.has(picked(offers[..at], ids)) }
+    }
+
     sets.append(sets.filter(set => offer.can_join(set, parts)).map(set => set + [offer]))
   }
 

@@ -6,7 +6,9 @@ import ./plan { Plan }
 
 // The same plan, with its parts listed in such an order.
 pub fn untangled(plan: Plan) -> Plan {
-  claim result.promise == plan.promise and result.service == plan.service
+  claim result.promise == plan.promise
+    and result.service == plan.service
+    and result.offers == plan.offers
   claim is_permutation(result.parts, plan.parts)
 
   var visited = List<Int>()

@@ -31,8 +31,10 @@ spec fn is_diagram_of(diagram: Decisions, service: Block, parts: [Int]) -> Bool 
 // Whether these are the weights of the paths through the top layers, at those layers' uptimes.
 spec fn are_arrivals(weights: [Integer], diagram: Decisions, uptimes: [Steps]) -> Bool {
   weights.size == below(diagram, uptimes.size).width() and every others: List<Steps> {
-    outage_after(below(diagram, uptimes.size), weights, others)
-      == outage_from(diagram, 0, uptimes + others)
+    if uptimes.size + others.size <= Size.max_items() {
+      outage_after(below(diagram, uptimes.size), weights, others)
+        == outage_from(diagram, 0, uptimes + others)
+    }
   }
 }
 
@@ -44,6 +46,7 @@ spec fn are_outages(weights: [Integer], diagram: Decisions, uptimes: [Steps]) ->
 // Where the cut is changes the time that's taken, and no weight.
 pub fn Scales.new(service: Block, parts: [Int], cut: Size) -> Scales {
   require cut <= parts.size
+  claim if most_forks(parts.size) <= decisions.max_forks { succeeds }
   claim if succeeds { result.service == service and result.parts == parts }
 
   diagram = decisions.of(service, parts)
@@ -80,23 +83,28 @@ fn descend(diagram: Decisions, arrivals: [Integer], uptimes: [Steps]) -> List<In
   proved require is_joined_up(diagram) and arrivals.size == diagram.width()
   claim result.size == below(diagram, uptimes.size).width()
   claim every others: List<Steps> {
-    outage_after(below(diagram, uptimes.size), result, others)
-      == outage_after(diagram, arrivals, uptimes + others)
+    if uptimes.size + others.size <= Size.max_items() {
+      outage_after(below(diagram, uptimes.size), result, others)
+        == outage_after(diagram, arrivals, uptimes + others)
+    }
   }
 
   uptime = uptimes.first() else return arrivals
   :layer(forks, rest) = diagram else panic("there's a layer for each uptime")
+  next = pass_down(forks, rest, arrivals, uptime)
+  reached = descend(rest, next, uptimes[1..])
+  prove below(diagram, uptimes.size) == below(rest, uptimes.size - 1)
   prove every others: List<Steps> {
-    outage_after(diagram, arrivals, uptimes + others) == blend(
-      uptime,
-      outage_through(forks, rest, true, arrivals, uptimes[1..] + others),
-      outage_through(forks, rest, false, arrivals, uptimes[1..] + others),
-    )
+    if uptimes.size + others.size <= Size.max_items() {
+      outage_after(below(diagram, uptimes.size), reached, others)
+        == outage_after(diagram, arrivals, uptimes + others)
+    }
   } by {
     splits_at_top(forks, rest, arrivals, uptimes + others)
+    prove (uptimes + others)[1..] == uptimes[1..] + others
   }
 
-  descend(rest, pass_down(forks, rest, arrivals, uptime), uptimes[1..])
+  reached
 }
 
 // The weight of an outage from each node of the top layer.

@@ -104,7 +104,9 @@ view Cell(row: Row, field: Str) {
       } else if purchase.appraisal?.savings.get(row.id) is some(saving) {
         {minutes.show(saving)}
       } else {
-        <span class="muted">if purchase.has_figures { "…" } else { "–" }</span>
+        <span class="muted">
+          if purchase.has_figures { "…" } else { "–" }
+        </span>
       }
     </span>
     else => <button
