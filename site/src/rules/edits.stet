@@ -2,7 +2,7 @@
 import unicode
 import ./blocks { Block, Group, Part, Place, Rule, blocks_in, works }
 import ./offers { Offer, can_be_bought, picked }
-import ./percent { Percent }
+import ./percent { Percent, Steps }
 import ./plan { Draft, Plan, Refusal, have_own_ids, likeness }
 import ./price { Price }
 
@@ -92,6 +92,13 @@ pub fn apply(before: Plan, change: Edit) -> Plan {
 
   claim if succeeds and change is :buy(ids) {
     can_be_bought(picked(before.offers, ids), before.parts)
+  }
+
+  // Buying a set makes the very plan that the set was weighed as.
+  claim if succeeds and change is :buy(ids) and before.is_in_reading_order() {
+    result.parts.map(part => part.id) == before.parts.map(part => part.id)
+      and result.parts.map(part => Steps(part.uptime.units))
+        == offers.uptimes_with(picked(before.offers, ids), before.parts)
   }
 
   var draft = before.draft()

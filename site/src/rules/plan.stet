@@ -79,6 +79,11 @@ pub table Refusal | advice: Str {
 
 pub fn Plan.root(self) -> Block { :group(@service) }
 
+// Whether the parts are listed by where they first appear, as they are but for a second try.
+pub spec fn Plan.is_in_reading_order(self) -> Bool {
+  @parts.map(part => part.id) == @root().part_ids()
+}
+
 pub fn Draft.root(self) -> Block { :group(@service) }
 
 pub fn Plan.draft(self) -> Draft {
@@ -192,6 +197,8 @@ pub fn Draft.checked(self) -> Plan {
   claim if succeeds {
     result.offers == @offers.filter(offer => result.parts.any(part => part.id == offer.part))
   }
+
+  claim if succeeds { result.is_in_reading_order() }
 
   check_blocks(@root())
   check_parts(@parts)

@@ -1,6 +1,7 @@
 // What a plan's offers would save, and the cheapest set of them that keeps the promise.
 import big { Integer }
 import ./decisions
+import ./edits
 import ./forecast
 import ./meaning { is_share, keeps, outage_weight, whole_weight }
 import ./minutes { Minutes }
@@ -29,7 +30,7 @@ spec fn keeps_with(set: [Offer], plan: Plan, promise: Steps) -> Bool {
 }
 
 spec fn is_on_offer(set: [Offer], plan: Plan) -> Bool {
-  can_be_bought(set, plan.parts) and every offer in set { plan.offers.has(offer) }
+  can_be_bought(set, plan.parts) and offers.is_drawn_from(set, plan.offers)
 }
 
 // The price comes first, then the exact downtime, and then the number of offers.
@@ -93,6 +94,15 @@ spec fn is_appraisal_of(plan: Plan, found: Appraisal) -> Bool {
     and (found.answer == :kept_already)
       == keeps(plan.root(), ids(plan), uptimes(plan), plan.promise.units)
     and every offer in plan.offers { is_saving_of(offer, found.savings.get(offer.id), plan) }
+}
+
+// Rule 5: once the cheapest set is applied, the headline has the downtime that was shown for it.
+pub proof fn cheapest_set_delivers(before: Plan, set: List<Offer>, downtime: Minutes) {
+  require before.is_in_reading_order()
+  require is_right(:cheapest(set, downtime), before)
+  claim if edits.apply(before, :buy(set.map(offer => offer.id))) returns after {
+    if report.of(after) is :ready(found) { found.is_kept and found.downtime == downtime }
+  }
 }
 
 // As with the report, a plan that's too tangled gets a second try.
