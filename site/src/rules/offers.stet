@@ -91,8 +91,6 @@ proof fn one_more_offer(set: [Offer], offers: [Offer], at: Int) {
   claim is_drawn_from(set, offers[..at + 1]) and is_drawn_from(set + [offers[at]], offers[..at + 1])
 
   ids = set.map(offer => offer.id)
-  prove every offer in set { offers[..at].has(offer) }
   prove not ids.has(offers[at].id)
-  prove (set + [offers[at]]).map(offer => offer.id) == ids + [offers[at].id]
   prove picked(offers[..at], ids + [offers[at].id]) == picked(offers[..at], ids)
 }

@@ -93,7 +93,6 @@ fn descend(diagram: Decisions, arrivals: [Integer], uptimes: [Steps]) -> List<In
   :layer(forks, rest) = diagram else panic("there's a layer for each uptime")
   next = pass_down(forks, rest, arrivals, uptime)
   reached = descend(rest, next, uptimes[1..])
-  prove below(diagram, uptimes.size) == below(rest, uptimes.size - 1)
   prove every others: List<Steps> {
     if uptimes.size + others.size <= Size.max_items() {
       outage_after(below(diagram, uptimes.size), reached, others)
@@ -101,7 +100,6 @@ fn descend(diagram: Decisions, arrivals: [Integer], uptimes: [Steps]) -> List<In
     }
   } by {
     splits_at_top(forks, rest, arrivals, uptimes + others)
-    prove (uptimes + others)[1..] == uptimes[1..] + others
   }
 
   reached

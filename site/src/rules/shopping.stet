@@ -194,7 +194,6 @@ fn savings_of(
 
   var savings = Map<Int, Minutes>()
   for at, offer in plan.offers {
-    invariant are_for(scales, plan)
     invariant every position, it in plan.offers {
       if position < at {
         is_saving_of(it, savings.get(it.id), plan)
