@@ -240,6 +240,22 @@ test "no tick outlasts the arrival of another plan, even one with the same offer
   expect tab.count(css(".tick")) == 6 and ticks(tab).is_empty()
 }
 
+test "another tab can take away a ticked offer" {
+  tab = open_tab("/")
+  tick(tab, [1, 5])
+  tab.store(:unsent, "uptime-plan", edits.apply(Example.benefit.plan(), :remove_offer(0)).write())
+  expect tab.count(css(".tick")) == 5 and ticks(tab).is_empty() and tab.is_disabled("Apply")
+  expect answer(tab)[0].contains("€1,400")
+}
+
+test "the line under the headline leads to the offers" {
+  tab = open_tab("/")
+  tab.resize(390, 800)
+  tab.click("Offers")
+  expect becomes_true(2s, () => 0.0 <= tab.bounding_box(css(".buying h2")).y < 760.0)
+  expect tab.is_focused(css(".buying"))
+}
+
 test "a set isn't applied over work that this tab hasn't heard of yet" {
   tab = open_tab("/")
   tab.click("Tick the cheapest")

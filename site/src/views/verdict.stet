@@ -79,7 +79,7 @@ view Answer(report: Report) {
     <p class="best-buy">
       <Icon name={icons.shopping_cart}/>
       <span><BestBuy/></span>
-      <button class="link" on.click={Window.focus("buying")}>"Offers"</button>
+      <button class="link" on.click={go_to_offers()}>"Offers"</button>
     </p>
   }
   <ul class="insights">
@@ -88,6 +88,11 @@ view Answer(report: Report) {
       <li><Icon name={icons.link}/><span>{sentence}</span></li>
     }
   </ul>
+}
+
+fn go_to_offers() {
+  Window.focus("buying")
+  Window.scroll_to("buying")
 }
 
 // A bar as long as the expected downtime, with a mark where the promise runs out.
