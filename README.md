@@ -48,6 +48,7 @@ The brief left these open, so they were decided here:
 - If the calculation needs over 20,000 forks, it's tried once more, with the parts in an order that keeps shared ones together. If that needs as many, the page says that the plan is too tangled, and doesn't estimate. That happens to 56 parts that vote in each row and each column of a grid. A group that needs over 1,000 forks by itself has no uptime on its label, and the figure for counting every place separately is left out if it needs over 20,000.
 - An offer's uptime and price can be changed, but not its part. Its price can be changed even while it's no better than now.
 - A price can have a euro sign, and commas or spaces between its thousands. Any other comma or point is refused, so "12,5" is never read as 125.
+- A plan of up to 20 parts and 500 forks gets its offers' figures with the edit. For 12 offers on 8 registries in 3 data centers, that takes under half a second. A larger plan gets them from a worker, and says that it's working them out, which took up to 11 seconds at the limits. If the worker can't be loaded, the page does that work itself, and editing waits for it.
 - A promise that's kept already needs no offer, even a free one.
 - A tick outlasts other edits, but one that's lost doesn't come back, even by Undo. Undoing or redoing the opening of a plan clears the ticks, and so does a change from another tab.
 
@@ -58,6 +59,7 @@ The brief left these open, so they were decided here:
 **Every [plan](site/src/rules/plan.stet),** whether it comes from an edit, an example, a file or the browser's storage:
 
 - Each place names a listed part, and each listed part has a place. No two parts have the same id or name, and no two blocks have the same id. That's checked at run time whenever a plan is made, and the proof is that no plan gets around the check.
+- Each offer is for a listed part, and no two offers have the same id. That's checked in the same way.
 - Looking up a part's own name finds that part, even if another's looks like it.
 
 **The [report](site/src/rules/report.stet)** that the page draws, for every plan:
@@ -69,12 +71,22 @@ The brief left these open, so they were decided here:
 - A part keeps the promise at its needed uptime and at every higher one, and at no lower one. Its row says that no uptime will do exactly when 100% won't.
 - The part that the [advice](site/src/rules/advice.stet) names would save at least as much as any other, and an uptime that it suggests is the least that keeps the promise. It only says that even a perfect part can't meet the promise if none of the parts can. Whenever the promise is broken and none can, it says that, or that no part would save anything.
 
+**The [figures for offers](site/src/rules/shopping.stet),** for any plan that gets them, as every finished one of up to 14 parts does. A set that can be bought has only offers that are better than now, and one at most for a part. On a second try, all this holds with the parts in that try's order.
+
+- The promise is called kept without any offer exactly when it is.
+- The set that's called cheapest can be bought, keeps the promise, and has the downtime that's given for it. No set that keeps the promise costs less. None at the same price has less exact downtime, or as little with fewer offers. That the earliest offer breaks a last tie is only tested.
+- When no set is said to do, none that can be bought keeps the promise. The downtime and the promise "at best" are those of a set that no other beats.
+- An offer has a saving exactly when it's better than now, and that's the exact fall in downtime from buying it alone, rounded as the others are.
+- If applying the cheapest set is accepted, the report on the new plan says that the promise is kept, with the downtime that was given for the set. That's only tested for a plan that needs a second try.
+
 **[Minutes](site/src/rules/minutes.stet)** are rounded twice, and the text for a downtime, a saving or the margin is still the nearest hundredth to the exact figure.
 
 **An [edit](site/src/rules/edits.stet)** that's accepted:
 
 - The parts that remain keep their names and uptimes, the groups that remain keep their rules, and the promise stays, but for the one that the edit sets. Sharing a part doesn't change its uptime.
 - Entering a name that's in use never makes a second part, and never renames another part. Which names count as the same is only tested.
+- An offer that remains keeps its part, and its uptime and price too, but for the one that the edit sets. An uptime that's entered for an offer is above its part's. An offer only goes when it's removed or applied, or when its part goes.
+- Adding, changing or removing an offer changes no block, uptime or promise. Applying a set gives its parts their offered uptimes, removes just its offers, and changes no block. Only a set that can be bought is applied.
 - A backup never causes an outage. Whichever parts are down, a service that worked without it works with it.
 
 It's also proved that "all", "one" and "at least" mean what they say, and that raising a part's uptime never adds downtime.
@@ -88,18 +100,21 @@ The proofs take Stet's own libraries as given, such as its big integers and its 
 - **That a good plan or edit is accepted, and where an edit puts its blocks.** Generated runs of every kind of edit are compared with a plain model, refusals included. That a backup never raises the figure for downtime is tested on those plans too.
 - **Reach, each group's uptime, and the figure for counting every place separately.** They're compared with plain calculations on generated plans.
 - **All that the views do with the report:** the words, which figure goes where, the bars, the chart, and sorting the table by a column. The page tests read these back, and compare them with answers that were worked out separately. The sentence in a part's panel is also tried on generated plans.
+- **The whole rule for the cheapest set,** ties included, is compared with a list of every set on generated plans. That a plan of over 14 parts gets figures for its offers is tried on a few.
+- **Ticks, and figures that come late.** A ticked set's figures are the report on the very plan that "Apply" would make. Page tests check that they match the headline afterwards, when ticks are lost, and that an earlier plan's figures aren't shown. Those tests have a stand-in for the worker. The real one, its failure to load and the times above were only tried by hand.
 - **That a zoomed diagram follows Tab.** Chromium measures every stop, forward and back, at each zoom, in three plans and two sizes of window, though not in every combination.
-- Reading and writing percentages, the diagram's layout, the outage drill, undo, saving, files and links. That a save outlasts a killed browser, and that links work when the page is served from a folder, were only tried by hand.
+- Reading and writing percentages and prices, the diagram's layout, the outage drill, undo, saving, files and links. That a save outlasts a killed browser, and that links work when the page is served from a folder, were only tried by hand.
 
 A plan's limits are checked at run time, after every edit and on every load.
 
 ## The code
 
-site/src/rules has no vars or views. What's saved or being edited is a `Draft`, and only its `checked` turns that into a `Plan`. A plan's `blocks` become a `condition`, then `decisions`, which `weighing` turns into exact weights for the `forecast`, the `report` and its `advice`. `ordering` chooses the parts' order for a second try. `layout` places the diagram's blocks, and `framing` moves a zoomed view to one. state.stet holds the open plan, and site/src/views draws it.
+site/src/rules has no vars or views. What's saved or being edited is a `Draft`, and only its `checked` turns that into a `Plan`. A plan's `blocks` become a `condition`, then `decisions`, which `weighing` turns into exact weights for the `forecast`, the `report` and its `advice`. `ordering` chooses the parts' order for a second try. `layout` places the diagram's blocks, and `framing` moves a zoomed view to one. `offers` lists the sets that can be bought, `scales` weighs them on one diagram, and `shopping` picks the cheapest. state.stet holds the open plan and its ticks, purchase.stet has the offers' figures, and site/src/views draws them.
 
 The page uses Stet's look, data table, tree view, zoomable frame, combobox, menus, dialog, toasts, tooltips, shortcuts, file button, icons and undo. It leaves these parts:
 
 - extra/sortable orders flat lists, and blocks are nested, so the tree view moves them.
 - extra/panes is for panes that fill the window, and this page scrolls as a whole.
 - widgets/tabs switches between panels. The rows of buttons here set a value or a mode.
+- The data table's own selection can't disable a row, or untick a part's other offer, so the offers have plain checkboxes.
 - The combobox's MultiSelect picks several options, and parts are added one at a time, each with its uptime.
