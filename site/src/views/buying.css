@@ -16,7 +16,7 @@ h3 { margin: 0; }
 .sets [role="status"] { font-size: 0.95rem; font-weight: 550; }
 ul { margin: 0; padding-inline-start: 1.1rem; font-size: 0.85rem; overflow-wrap: anywhere; }
 li { margin: 0; }
-.hint { font-size: 0.85rem; font-weight: 400; }
+.invitation { font-size: 0.85rem; font-weight: 400; }
 dl { display: flex; flex-wrap: wrap; gap: 0.25rem 1.5rem; margin: 0; }
 dt { color: var(--muted-foreground); font-size: 0.8rem; font-weight: 400; }
 dd { margin: 0; font-size: 1.1rem; font-weight: 650; font-variant-numeric: tabular-nums; }

@@ -84,7 +84,7 @@ view Trial(today: Report) {
       match @tried {
         some(it) if it.is_kept => "This set would keep {percent.show(it.promise)}."
         some(it) => "This set wouldn't keep {percent.show(it.promise)}."
-        none if @set.is_empty() => <span class="hint muted">
+        none if @set.is_empty() => <span class="invitation muted">
           "Tick offers to try them together. The plan only changes when you apply them."
         </span>
         none => "Working out this set's downtime…"
