@@ -66,3 +66,12 @@ test "on a wide screen the outline has the room that the selected block's panel 
     expect tab.bounding_box(css(".outline")).height.round() == 238.0
   }
 }
+
+test "a row that's picked stays in sight as the part's panel takes some of the outline's room" {
+  tab = open_blocks(List.filled_by(40, id => part(id)), List<Percent>.filled(40, 99.99))
+  tab.resize(1440, 1000)
+  last_in_sight = css("[role=treeitem]", text: "P16 99.99%")
+  tab.click(last_in_sight)
+  (tree, row) = (tab.bounding_box(css(".outline .rows")), tab.bounding_box(last_in_sight))
+  expect tab.value("Part's name") == "P16" and row.y + row.height <= tree.y + tree.height + 1.0
+}
