@@ -13,6 +13,7 @@ It's written in Stet, whose pages are experimental. It has only been tried in Ch
 
 - **Select a block** in the diagram or the outline to change it. A group needs all, one or at least some number of its members. A part can be given a backup, or another part that it needs. Drag in the outline to regroup.
 - **To share a part,** add it under a name that's in the plan already. Case doesn't matter, and nor do extra spaces, invisible characters or the kind of dash. If a file, a link or an older plan has two names that differ only in those, the page warns that they're counted separately, and each can still be picked by its own spelling.
+- **Add another team's plan** with "Add from a file", in the panel of a group or of the service. Its parts that you have already are shared, and keep your uptimes.
 - **Read the table** to see what each part costs, and what it would need to keep the promise by itself.
 - **Enter suppliers' offers** under "What should we buy?", and the page finds the cheapest set that keeps the promise. Tick any set to see what it would give, and apply it to make those uptimes the plan's own.
 - **Zoom the diagram,** and it follows Tab: it moves, at the same zoom, to show the part or the group's label that gets the focus, or the middle of one that's too large. The rest of the group is shown too if it fits. It doesn't move for one that's wholly in view, or for a click or a tap.
@@ -27,6 +28,8 @@ It's written in Stet, whose pages are experimental. It has only been tried in Ch
 4. The set of offers that's called cheapest keeps the promise, and no cheaper set does. The page says that no set will do only when none will.
 5. Applying a set gives exactly the downtime and the verdict that were shown for it.
 6. An offer never passes to another part, and changes no figure of the plan until it's applied.
+7. Adding a file removes nothing from the plan, and changes none of its names, rules, uptimes or offers, nor its promise.
+8. A file is added whole, or refused with a reason and nothing changed.
 
 For offers:
 
@@ -36,10 +39,19 @@ For offers:
 - Ticks aren't saved, and are cleared when another plan is opened.
 - An unfinished or too tangled plan keeps its offers, and has no figures for them. On a large plan the figures may come later, and an earlier plan's are never shown.
 
+For a file that's added:
+
+- Its service becomes the group's last member, with its name, its rule and its blocks, and is selected. The group keeps its own rule. That's one step to undo, and the new blocks have no tie to the file.
+- Its offers are listed after the plan's, unticked, and the plan's ticks stay. Its promise is ignored, and it may be unfinished.
+- It's refused if "Open" would refuse it, or if it would take the plan past a limit.
+
 The brief left these open, so they were decided here:
 
 - Two names are the same part if they differ only in case, extra spaces, invisible characters, the kind of dash, or the spaces beside a dash. The hyphens, the dashes and the minus sign (U+002D, U+2010 to U+2015, and U+2212) are one character, which still differs from a space and from no dash. A part keeps the spelling that it was given.
 - The page doesn't guess at near matches. A misspelling, or a letter from another alphabet that looks alike, makes a second part with no warning, and the figures can then be too hopeful.
+- A part in an added file whose name is in the plan already is that part, by rule 1, and counts once toward the limit. By rule 7 it keeps the plan's spelling and uptime, even if the file has another. A notice names such parts, with both uptimes where they differ. The file's offers for one are all listed, even one that's no better than now or that repeats one of the plan's.
+- Two names in an added file that look alike stay two parts, with the warning that "Open" gives, unless the plan has that name already.
+- A file isn't added if its group changes while the file is being read, since it might then be another plan's group.
 - A month has 30 days. A promise is kept if the *expected* availability is at least the promise, so any one month can still be worse.
 - Percentages have up to four decimals. Availability is rounded down, and a needed uptime is rounded up. Minutes are shown to the nearest hundredth, or as "<0.01" if that would be 0. "0 min" means none at all, or less than a ten-thousandth of a minute to spare.
 - A part's influence is the downtime that would be saved if it never failed. The table also has its Birnbaum importance, as "Reach".
