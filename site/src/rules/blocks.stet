@@ -94,6 +94,8 @@ pub fn Block.flattened(self) -> List<Block> {
   found
 }
 
+pub fn Block.block_ids(self) -> List<Int> { @flattened().map(block => block.id()) }
+
 pub fn Block.groups(self) -> List<Group> {
   claim every group in result { blocks_in(self).has(:group(group)) }
   claim every block in blocks_in(self) {

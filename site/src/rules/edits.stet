@@ -1,6 +1,7 @@
 // Every change that can be made to a plan.
 import unicode
 import ./blocks { Block, Group, Part, Place, Rule, blocks_in, works }
+import ./joining
 import ./offers { Offer, can_be_bought, picked }
 import ./percent { Percent, Steps }
 import ./plan { Draft, Plan, Refusal, have_own_ids, likeness }
@@ -27,6 +28,7 @@ pub type Edit =
   | set_rule(group: Int, rule: Rule)
   | add_part(group: Int, entry: Entry)
   | add_group(group: Int)
+  | add_plan(group: Int, theirs: Plan)
   | attach(place: Int, relation: Relation, entry: Entry)
   | remove(block: Int)
   | move(block: Int, into: Int, before: Int?)
@@ -119,6 +121,12 @@ pub fn apply(before: Plan, change: Edit) -> Plan {
       id,
       none,
     )
+    :add_plan(id, theirs) => {
+      added = joining.addition(theirs, before)
+      insert(edit draft, added.service, id, none)
+      draft.parts += added.parts
+      draft.offers += added.offers
+    }
     :attach(id, relation, entry) => attach(edit draft, id, relation, entry)
     :remove(id) => _ = take_out(edit draft, id)
     :move(id, into, next) => {
@@ -217,9 +225,7 @@ spec fn is_no_worse(after: Block, before: Block) -> Bool {
 }
 
 // The id that the next new block will get.
-pub fn free_block_id(within: Plan) -> Int { first_free(block_ids(within.root())) }
-
-fn block_ids(root: Block) -> List<Int> { root.flattened().map(block => block.id()) }
+pub fn free_block_id(within: Plan) -> Int { first_free(within.root().block_ids()) }
 
 fn first_free(used: [Int]) -> Int {
   claim not used.has(result)
@@ -358,14 +364,14 @@ fn attach(edit draft: Draft, id: Int, relation: Relation, entry: Entry) {
   spec was = group
   if group.members[position] is not :place(_) { fail Refusal.gone }
   part = part_for(edit draft, entry)
-  added = Block.place(Place { id: first_free(block_ids(draft.root())), part })
+  added = Block.place(Place { id: first_free(draft.root().block_ids()), part })
   rule: Rule = if relation == :backup { :one } else { :all }
   if relation == :replacement {
     group.members[position] = :place(Place { id, part })
   } else if group.rule == rule {
     group.members.insert(position + 1, added)
   } else {
-    pair_id = first_free(block_ids(draft.root()) + [added.id()])
+    pair_id = first_free(draft.root().block_ids() + [added.id()])
     group.members[position] =
       :group(Group { id: pair_id, name: "", rule, members: [copy group.members[position], added] })
     prove if relation == :backup { is_no_worse(:group(group), :group(was)) }

@@ -333,6 +333,10 @@ fn Model.is_gain(self, part: Str, uptime: Percent) -> Bool {
 fn Model.add_quote(edit self, part: Str, uptime: Percent, price: Price) {
   if not @is_gain(part, uptime) { fail Refusal.no_better }
   if @quotes.size == 12 { fail Refusal.too_many_offers }
+  @list_quote(part, uptime, price)
+}
+
+fn Model.list_quote(edit self, part: Str, uptime: Percent, price: Price) {
   var id = 0
   while @quotes.any(it => it.id == id) { id += 1 }
   @quotes.push(Quote { id, part, uptime, price })
@@ -350,6 +354,26 @@ fn Model.buy(edit self, ids: [Int]) {
 
   for name, uptime in raised { @uptimes[name] = uptime }
   @quotes.retain(quote => not ids.has(quote.id))
+}
+
+// Does what someone would do by hand, who typed the other plan in block by block.
+fn Model.add_plan(edit self, into: Int, theirs: Model) {
+  _ = @group(into)
+  var new_ids = Map<Int?, Int>()
+  new_ids[none] = into
+  for node in theirs.nodes {
+    content = match node.content {
+      :part(name) => @enter(Entry { name, uptime: theirs.uptimes.get(name) else panic("unlisted") })
+      else => node.content
+    }
+
+    parent = new_ids.get(node.parent) else panic("a group comes before its members")
+    new_ids[node.id] = @add(@nodes.size, parent, content)
+  }
+
+  for quote in theirs.quotes {
+    @list_quote(@named(quote.part) else panic("it was entered"), quote.uptime, quote.price)
+  }
 }
 
 fn name_in(parts: [Part], id: Int) -> Text {
@@ -375,6 +399,7 @@ fn modeled(before: Plan, change: Edit) -> Model {
       _ = model.group(id)
       model.add(model.nodes.size, id, :group("", :one))
     }
+    :add_plan(id, theirs) => model.add_plan(id, model_of(theirs))
     :attach(id, relation, it) => model.attach(id, relation, it)
     :remove(id) => if model.nodes.remove(model.find(id)).parent is none { fail Refusal.gone }
     :move(id, into, next) => model.move(id, into, next)
@@ -393,6 +418,8 @@ fn modeled(before: Plan, change: Edit) -> Model {
   model.uptimes.retain((name, _) => nodes.any(it => it.content == :part(name)))
   model.quotes.retain(quote => nodes.any(it => it.content == :part(quote.part)))
   if model.depth(nodes[0]) > 8 { fail Refusal.too_deep }
+  if nodes.size > 200 { fail Refusal.too_many_blocks }
+  if model.quotes.size > 12 { fail Refusal.too_many_offers }
   Model { ..model, nodes }
 }
 
@@ -424,6 +451,7 @@ type Move =
   | need_some(Id, Needed)
   | add_part(Id, Name, Percent)
   | add_group(Id)
+  | add_plan(Id, Example)
   | attach(Id, Relation, Name, Percent)
   | remove(Id)
   | move(Id, Id, Id?)
@@ -433,7 +461,7 @@ type Move =
   | remove_offer(Id)
   | buy(Id, Id?, Id?)
 
-// These limits keep a plan well under 200 blocks, which the model doesn't count.
+// With so few names, a plan stays well under 60 parts, which the model doesn't count.
 type Moves = List<Move> where it.size <= 40
 
 fn edit_of(move: Move) -> Edit {
@@ -447,6 +475,7 @@ fn edit_of(move: Move) -> Edit {
     :need_some(id, count) => :set_rule(id, :at_least(count))
     :add_part(id, name, uptime) => :add_part(id, Entry { name: name.typed, uptime })
     :add_group(id) => :add_group(id)
+    :add_plan(id, example) => :add_plan(id, example.plan())
     :attach(id, relation, name, uptime) => :attach(id, relation, Entry { name: name.typed, uptime })
     :remove(id) => :remove(id)
     :move(id, into, next) => :move(id, into, next.map(it => Int(it)))
@@ -483,6 +512,29 @@ test "an edit does what a plain model does, and leaves all else alone" (moves: M
   }
 }
 
+fn after_moves(start: Plan, moves: [Move]) -> Plan {
+  var current = copy start
+  for move in moves {
+    current = apply(current, edit_of(move)) catch _ { continue }
+  }
+
+  current
+}
+
+test "any plan is added to any group as the model adds it" (my_moves: Moves, their_moves: Moves) {
+  mine = after_moves(sample(), my_moves)
+  theirs = after_moves(if each(true, false) { sample_with_offers() } else { sample() }, their_moves)
+  for block in mine.root().flattened().filter(it => it.id() <= 10) {
+    change = Edit.add_plan(block.id(), theirs)
+    expected = modeled(mine, change) catch refusal {
+      expect apply(mine, change) fails (refusal)
+      continue
+    }
+
+    expect model_of(apply(mine, change)) == expected
+  }
+}
+
 fn downtime_of(within: Plan) -> Minutes {
   uptimes = within.parts.map(part => percent.steps(part.uptime))
   forecast.of(within.root(), within.parts.map(part => part.id), uptimes, 0).downtime
@@ -493,11 +545,7 @@ test "in any place, a backup never adds downtime, and a dependency never saves a
   name: Name,
   uptime: Percent,
 ) {
-  var current = sample()
-  for move in moves {
-    current = apply(current, edit_of(move)) catch _ { continue }
-  }
-
+  current = after_moves(sample(), moves)
   added = Entry { name: if name == :blank { "Spare" } else { name.typed }, uptime }
   for place in current.root().places() {
     backed_up = apply(current, :attach(place.id, :backup, added)) catch :too_deep { continue }
