@@ -11,6 +11,22 @@ pub fn enter(tab: BrowserTab, field: Str, text: Str) {
 
 pub fn verdict(tab: BrowserTab) -> List<Text> { tab.texts(css(".answer h2, .figures dd")) }
 
+// The sentence about the cheapest set, which the line under the headline has to repeat, and the set's offers.
+pub fn answer(tab: BrowserTab) -> List<Text> {
+  expect tab.texts(css(".best-buy span")) == tab.texts(css(".cheapest p"))
+  tab.texts(css(".cheapest p, .cheapest li"))
+}
+
+pub fn savings(tab: BrowserTab) -> Text { tab.texts(css(".saves")).join(" | ") }
+
+pub fn ticks(tab: BrowserTab) -> List<Int> {
+  List
+    .filled_by(tab.count(css(".tick")), at => at + 1)
+    .filter(number => tab.is_checked(css(".offers tbody tr:nth-child({number}) .tick input")))
+}
+
+pub fn trial(tab: BrowserTab) -> List<Text> { tab.texts(css(".trial p, .trial dd")) }
+
 pub fn add_part(tab: BrowserTab, button: Str, name: Str, uptime: Str? = none) {
   tab.type("Part to add", name)
   if uptime is some(typed) { tab.type("Its uptime", typed) }
@@ -30,7 +46,13 @@ pub fn start_from(tab: BrowserTab, title: Str) {
 
 pub fn open_text(tab: BrowserTab, text: Str) {
   tab.add_file("plan.json", "application/json", text.bytes)
-  tab.type(css("input[type=file]"), "plan.json")
+  tab.type(css(".toolbar input[type=file]"), "plan.json")
+}
+
+// Adds a file to the group that's selected.
+pub fn add_text(tab: BrowserTab, text: Str) {
+  tab.add_file("theirs.json", "application/json", text.bytes)
+  tab.type(css(".inspector input[type=file]"), "theirs.json")
 }
 
 pub fn open_plan(plan: Plan) -> BrowserTab {

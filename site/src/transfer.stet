@@ -5,6 +5,7 @@ import json
 import router
 import widgets/dialog
 import widgets/toasts
+import ./rules/edits { Edit }
 import ./rules/examples { Example }
 import ./rules/plan { Plan }
 import ./state
@@ -47,8 +48,32 @@ pub fn open_example(example: Example) { offer(example.plan()) }
 pub action open_file(file: File) {
   queue if running
 
-  text: Text? = if Files.size(file) > max_bytes { none } else { await Files.read_text(file) }
-  offer_text(text, "file")
+  offer_text(await text_of(file), "file")
+}
+
+// Makes the file's service the last member of a group, and selects it.
+pub action add_file(file: File, group: Int) {
+  queue if running
+
+  // A file can be slow to read, and the group's id could pass to another group meanwhile.
+  chosen = state.plan.block(group)
+  text = await text_of(file)
+  theirs = plan.read(text else "") catch refusal { return refuse_addition(refusal.advice) }
+  if state.plan.block(group) != chosen {
+    return refuse_addition("The group changed while the file was being read.")
+  }
+
+  (change, added) = (Edit.add_plan(group, theirs), edits.free_block_id(state.plan))
+  if state.problem_with(state.plan, change) is some(reason) { return refuse_addition(reason) }
+  if state.change(change) { state.select(added) }
+}
+
+fn refuse_addition(reason: Str) {
+  toasts.show("The file couldn't be added. {reason}", kind: :error)
+}
+
+fn text_of(file: File) -> Text? {
+  if Files.size(file) > max_bytes { none } else { await Files.read_text(file) }
 }
 
 pub fn download() {

@@ -1,5 +1,8 @@
-import test_tabs { css, open_tab }
-import ./helpers { enter, open_text, start_from, verdict }
+import test_tabs { BrowserTab, css, open_tab }
+import ./helpers { add_text, answer, enter, open_text, savings, start_from, ticks, trial, verdict }
+import ./rules/blocks { Rule }
+import ./rules/helpers as shapes { group, part, plan_of, with_offers }
+import ./rules/percent { Percent }
 
 with test_tabs
 
@@ -59,4 +62,184 @@ test "opening a link leaves the page at its own address" {
   expect verdict(tab)[1] == "47.52 min" and tab.address() == "/index.html?from=mail"
   tab.click("Copy link")
   expect (tab.copied() else "").ends_with("/index.html?from=mail{link}")
+}
+
+// Another team's plan, whose service has just these parts.
+fn team(name: Str, rule: Rule, parts: [(Text, Percent)], promise: Percent = 99.9) -> Plan {
+  places = List.filled_by(parts.size, id => part(id))
+  var draft = plan_of(places, parts.map(it => it.1), promise: promise).draft()
+  (draft.service.name, draft.service.rule) = (name, rule)
+  for at, (part_name, _) in parts { draft.parts[at].name = part_name }
+  draft.checked()
+}
+
+fn payments(offer_count: Size = 1) -> Text {
+  bare = team("Payments", :one, [("Bank link", 99.5), ("Card gateway", 99)], promise: 99.99)
+  with_offers(bare, List.filled(offer_count, (1, Percent(99.9), 80))).write()
+}
+
+fn id_card() -> Text {
+  team("ID card", :all, [("Card software", 99.9), ("Certificate check", 99.8)], promise: 99).write()
+}
+
+fn part_count(tab: BrowserTab) -> Int { tab.count(css(".ranking tbody tr")) }
+
+fn offered(tab: BrowserTab) -> List<Text> { tab.texts(css(".offered-part b")) }
+
+fn is_selected(tab: BrowserTab, label: Str) -> Bool {
+  tab.attribute(label, "aria-current") == "true"
+}
+
+fn expect_refused(tab: BrowserTab, reason: Str) {
+  expect tab.has_text(css(".toasts"), "The file couldn't be added. {reason}")
+  expect verdict(tab)[1] == "53.39 min" and offered(tab).size == 6 and tab.is_disabled("Undo")
+}
+
+test "an added file's service is the last member, and is selected, and its offers count" {
+  set_time_limit(120s)
+  tab = open_tab("/")
+  tab.focus("Add from a file")
+  add_text(tab, payments())
+  expect tab.is_focused(css(".inspector"))
+  expect is_selected(tab, "Payments: One of 2") and tab.value("Group's name") == "Payments"
+  expect tab.texts(css(".frame[aria-current=true] small")) == ["One of 2 · 99.995%"]
+  expect verdict(tab)[..2] == ["We can't promise 99.9%", "55.55 min"] and part_count(tab) == 14
+  expect offered(tab)[6..] == ["Card gateway"] and savings(tab).ends_with("| 1.94 min")
+  expect answer(tab) == [
+    "The cheapest way to keep 99.9% costs €1,130 a month, and leaves 43.03 min of downtime.",
+    "Tallinn data center at 99.94%, for €900",
+    "Mobile-ID at 99.9%, for €150",
+    "Card gateway at 99.9%, for €80",
+  ]
+
+  saved = plan.read(tab.stored(:unsent, "uptime-plan") else "")
+  expect saved.service.members[5..].map(member => saved.name_of(member)) == ["Payments"]
+}
+
+test "adding a file asks nothing, keeps the ticks, and is one saved step" {
+  set_time_limit(120s)
+  tab = open_tab("/")
+  tab.click("Tick the cheapest")
+  add_text(tab, payments())
+  expect ticks(tab) == [1, 5]
+  expect trial(tab) == ["This set wouldn't keep 99.9%.", "€1,050", "44.97 min", "55.55 min"]
+  tab.click("Undo")
+  expect verdict(tab)[1] == "53.39 min" and part_count(tab) == 12 and offered(tab).size == 6
+  expect ticks(tab) == [1, 5] and tab.is_disabled("Undo")
+  tab.click("Redo")
+  expect verdict(tab)[1] == "55.55 min" and ticks(tab) == [1, 5]
+  tab.reload()
+  expect verdict(tab)[1] == "55.55 min"
+}
+
+test "a file is added to the selected group, and its promise is ignored" {
+  set_time_limit(120s)
+  tab = open_tab("/")
+  tab.press_in("Sign-in: One of 2", "enter")
+  add_text(tab, id_card())
+  expect tab.is_visible("Sign-in: One of 3") and is_selected(tab, "ID card: All of 2")
+  expect verdict(tab)[..2] == ["We can't promise 99.9%", "51.24 min"]
+  expect answer(tab) == [
+    "The cheapest way to keep 99.9% costs €900 a month, and leaves 42.61 min of downtime.",
+    "Tallinn data center at 99.94%, for €900",
+  ]
+}
+
+test "the group keeps its rule, and what was added can be removed with its offers" {
+  set_time_limit(120s)
+  tab = open_tab("/")
+  tab.press_in("Income checks: At least 2 of 3", "enter")
+  add_text(tab, payments())
+  expect tab.is_visible("Income checks: At least 2 of 4") and verdict(tab)[1] == "48.64 min"
+  expect answer(tab) == [
+    "The cheapest way to keep 99.9% costs €850 a month, and leaves 42.38 min of downtime.",
+    "X-Road gateway at 99.99%, for €700",
+    "Mobile-ID at 99.9%, for €150",
+  ]
+  tab.click("Remove from here")
+  expect verdict(tab)[1] == "53.39 min" and offered(tab).size == 6
+}
+
+test "a plan is built from files alone" {
+  set_time_limit(120s)
+  tab = open_tab("/")
+  start_from(tab, "An empty plan")
+  add_text(tab, payments())
+  expect verdict(tab)[..2] == ["We can promise 99.9%", "2.16 min"]
+  tab.click("in My service")
+  add_text(tab, id_card())
+  expect verdict(tab)[..2] == ["We can't promise 99.9%", "131.67 min"]
+  expect answer(tab) == [
+    "No set of these offers keeps 99.9%. At best they leave 129.73 min of downtime, and we could promise 99.6997%.",
+  ]
+}
+
+test "an unfinished plan can be added, and then completed" {
+  set_time_limit(120s)
+  (tab, other) = (open_tab("/"), open_tab("/", browser: "other"))
+  start_from(other, "An empty plan")
+  other.click("Download")
+  add_text(tab, other.downloads()[0].text())
+  expect is_selected(tab, "My service: All of 0") and verdict(tab) == ["The plan isn't finished"]
+  add_text(tab, payments())
+  expect tab.is_visible("My service: All of 1") and verdict(tab)[1] == "55.55 min"
+}
+
+test "a file that can't be opened can't be added, for the same reason" {
+  set_time_limit(120s)
+  (text, reason): (Text, Text) = each(
+    ("hello", "That isn't a plan that this page can read."),
+    (payments() + " ".repeat(500_000), "That isn't a plan that this page can read."),
+    (payments().replace("Bank link", "CARD GATEWAY"), "Another part has that name."),
+  )
+  tab = open_tab("/")
+  add_text(tab, text)
+  expect_refused(tab, reason)
+  open_text(tab, text)
+  expect tab.has_text(css(".toasts"), "The file couldn't be opened. {reason}")
+}
+
+fn line_of(count: Size) -> Text {
+  team("Line", :all, List.filled_by(count, at => ("Q{at + 1}", Percent(99.99)))).write()
+}
+
+test "a file is added up to the limit on parts" {
+  set_time_limit(120s)
+  tab = open_tab("/")
+  add_text(tab, line_of(49))
+  expect_refused(tab, "A plan can have up to 60 parts.")
+  add_text(tab, line_of(48))
+  expect part_count(tab) == 60
+}
+
+test "a file is added up to the limit on offers" {
+  set_time_limit(120s)
+  tab = open_tab("/")
+  add_text(tab, payments(offer_count: 7))
+  expect_refused(tab, "A plan can have up to 12 offers.")
+  add_text(tab, payments(offer_count: 6))
+  expect offered(tab).size == 12
+}
+
+test "a file is added up to the limit on depth" {
+  set_time_limit(120s)
+  var nest = part(0)
+  for _ in 0..6 { nest = group(:all, [nest]) }
+  seven_deep = plan_of([nest], [100]).write()
+  tab = open_tab("/")
+  tab.press_in("Sign-in: One of 2", "enter")
+  add_text(tab, seven_deep)
+  expect_refused(tab, "Groups can be nested up to 8 deep.")
+  tab.click("in Parental benefit application")
+  add_text(tab, seven_deep)
+  expect part_count(tab) == 13
+}
+
+test "a file isn't added over work that this tab hasn't heard of yet" {
+  tab = open_tab("/")
+  newer = Example.false_backup.plan().write()
+  tab.store(:unsent, "uptime-plan", newer, is_heard: false)
+  add_text(tab, payments())
+  expect tab.has_text(css(".toasts"), "The plan was changed in another tab")
+  expect tab.stored(:unsent, "uptime-plan") == newer
 }

@@ -1,19 +1,13 @@
 import test_tabs { BrowserTab, becomes_true, css, open_tab, wait }
-import ../helpers { add_offer, enter, open_plan, open_text, start_from, verdict }
+import ../helpers {
+  add_offer, answer, enter, open_plan, open_text, savings, start_from, ticks, trial, verdict,
+}
 import ../rules/edits
 import ../rules/examples { Example }
 import ../rules/helpers as shapes { group, part, plan_of, with_offers }
 import ../rules/plan { Plan }
 
 with test_tabs
-
-// The section's sentence, which the line under the headline has to repeat, and the set's offers.
-fn answer(tab: BrowserTab) -> List<Text> {
-  expect tab.texts(css(".best-buy span")) == tab.texts(css(".cheapest p"))
-  tab.texts(css(".cheapest p, .cheapest li"))
-}
-
-fn savings(tab: BrowserTab) -> Text { tab.texts(css(".saves")).join(" | ") }
 
 test "the first example says what each offer saves, and what to buy for each promise" {
   set_time_limit(120s)
@@ -154,14 +148,6 @@ fn tick(tab: BrowserTab, numbers: [Int]) {
     tab.click(css(".offers tbody tr:nth-child({number}) .tick input"))
   }
 }
-
-fn ticks(tab: BrowserTab) -> List<Int> {
-  List
-    .filled_by(tab.count(css(".tick")), at => at + 1)
-    .filter(number => tab.is_checked(css(".offers tbody tr:nth-child({number}) .tick input")))
-}
-
-fn trial(tab: BrowserTab) -> List<Text> { tab.texts(css(".trial p, .trial dd")) }
 
 test "ticked offers show their figures, and change the plan's only when they're applied" {
   set_time_limit(120s)

@@ -33,3 +33,4 @@ h2, p { margin: 0; }
 .segmented { display: flex; flex: 1; width: 100%; }
 .segmented button { flex: 1; padding-inline: 0.4rem; white-space: nowrap; }
 .adding { display: grid; gap: 0.4rem; padding-top: 0.75rem; border-top: 1px solid var(--border); }
+.whole-groups { display: grid; grid-template-columns: 1fr 1fr; gap: 0.4rem; }

@@ -1,10 +1,12 @@
 // The panel for changing whichever block is selected.
 import icons { Icon }
+import uploads
 import ../rules/blocks { Group, Place, Rule }
 import ../rules/edits { Edit, Entry, Relation }
 import ../rules/minutes
 import ../rules/plan { Plan }
 import ../state
+import ../transfer
 import ./add_part { AddPart }
 import ./entry { Field, PercentField }
 import ./what_if { WhatIf }
@@ -104,7 +106,16 @@ view GroupEditor(group: Group) {
   <div class="adding">
     <p class="note">"To share a part, pick one that's in the plan already."</p>
     <AddPart button="Add a part" edit_for={addition(group.id, _)}/>
-    <button on.click={add_group()}>"Add a group"</button>
+    <div class="whole-groups">
+      <button on.click={add_group()}>"Add a group"</button>
+      <uploads.FileButton
+        accept=".json"
+        multiple={false}
+        on.files={for file in value { transfer.add_file(file, group.id) }}
+      >
+        "Add from a file"
+      </uploads.FileButton>
+    </div>
   </div>
 }
 
