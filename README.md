@@ -49,7 +49,7 @@ The brief left these open, so they were decided here:
 
 - Two names are the same part if they differ only in case, extra spaces, invisible characters, the kind of dash, or the spaces beside a dash. The hyphens, the dashes and the minus sign (U+002D, U+2010 to U+2015, and U+2212) are one character, which still differs from a space and from no dash. A part keeps the spelling that it was given.
 - The page doesn't guess at near matches. A misspelling, or a letter from another alphabet that looks alike, makes a second part with no warning, and the figures can then be too hopeful.
-- A part in an added file whose name is in the plan already is that part, by rule 1, and counts once toward the limit. By rule 7 it keeps the plan's spelling and uptime, even if the file has another. A notice names such parts, with both uptimes where they differ. The file's offers for one are all listed, even one that's no better than now or that repeats one of the plan's.
+- A part in an added file whose name is in the plan already is that part, by rule 1, and counts once toward the limit. By rule 7 it keeps the plan's spelling and uptime, even if the file has another. A notice names up to five such parts and counts the rest. Those whose uptimes differ come first, with both figures. The file's offers for one are all listed, even one that's no better than now or that repeats one of the plan's.
 - Two names in an added file that look alike stay two parts, with the warning that "Open" gives, unless the plan has that name already.
 - A file isn't added if its group changes while the file is being read, since it might then be another plan's group.
 - A month has 30 days. A promise is kept if the *expected* availability is at least the promise, so any one month can still be worse.

@@ -7,6 +7,8 @@ import widgets/dialog
 import widgets/toasts
 import ./rules/edits { Edit }
 import ./rules/examples { Example }
+import ./rules/joining { Overlap }
+import ./rules/percent
 import ./rules/plan { Plan }
 import ./state
 
@@ -15,6 +17,9 @@ const max_bytes = 500_000
 
 // A link has the plan after its "#", which a browser never sends to a server.
 const link_prefix = "plan="
+
+// A notice that named every part of a large plan would fill the window.
+const max_parts_named = 5
 
 // The page can be served from any folder, so this isn't always "/".
 live own_address: Text = router.url.cut('#').0
@@ -65,7 +70,27 @@ pub action add_file(file: File, group: Int) {
 
   (change, added) = (Edit.add_plan(group, theirs), edits.free_block_id(state.plan))
   if state.problem_with(state.plan, change) is some(reason) { return refuse_addition(reason) }
-  if state.change(change) { state.select(added) }
+  shared = joining.overlaps(theirs, state.plan)
+  if not state.change(change) { return }
+  state.select(added)
+  if not shared.is_empty() { announce(shared) }
+}
+
+// Sharing a part changes the figures, and can set aside the file's uptime for it.
+fn announce(shared: [Overlap]) {
+  var names = shared[..min(shared.size, max_parts_named)].map(describe)
+  if shared.size > names.size { names.push("and {shared.size - names.size} more") }
+  toasts.show(
+    "Already in your plan, and counted once: {names.join(", ")}.",
+    kind: if shared.any(overlap => overlap.is_disputed()) { :warning } else { :info },
+    duration: 15s,
+  )
+}
+
+fn describe(overlap: Overlap) -> Text {
+  if not overlap.is_disputed() { return overlap.part.name }
+  (mine, theirs) = (percent.show(overlap.part.uptime), percent.show(overlap.their_uptime))
+  "{overlap.part.name} (at your {mine}, not the file's {theirs})"
 }
 
 fn refuse_addition(reason: Str) {

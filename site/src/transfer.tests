@@ -100,7 +100,7 @@ test "an added file's service is the last member, and is selected, and its offer
   tab = open_tab("/")
   tab.focus("Add from a file")
   add_text(tab, payments())
-  expect tab.is_focused(css(".inspector"))
+  expect tab.is_focused(css(".inspector")) and not tab.has_text(css(".toasts"), "Already in")
   expect is_selected(tab, "Payments: One of 2") and tab.value("Group's name") == "Payments"
   expect tab.texts(css(".frame[aria-current=true] small")) == ["One of 2 · 99.995%"]
   expect verdict(tab)[..2] == ["We can't promise 99.9%", "55.55 min"] and part_count(tab) == 14
@@ -242,4 +242,36 @@ test "a file isn't added over work that this tab hasn't heard of yet" {
   add_text(tab, payments())
   expect tab.has_text(css(".toasts"), "The plan was changed in another tab")
   expect tab.stored(:unsent, "uptime-plan") == newer
+}
+
+test "a part that both plans have is counted once, at my uptime, and the page says so" {
+  set_time_limit(120s)
+  theirs = team("Hosted", :all, [("X-Road gateway", 99.98), ("tallinn  DATA center", 99.5)])
+  tab = open_tab("/")
+  add_text(tab, with_offers(theirs, [(1, 99.9, 10), (1, 99.95, 20)]).write())
+  expect tab.is_visible(
+    "Already in your plan, and counted once: Tallinn data center (at your 99.92%, not the file's 99.5%), X-Road gateway."
+  )
+
+  // The service needed both of them already.
+  expect verdict(tab)[1] == "53.39 min" and part_count(tab) == 12
+  expect offered(tab)[6..] == ["Tallinn data center", "Tallinn data center"]
+  expect savings(tab).ends_with("| No better than now | 12.95 min")
+}
+
+test "a plan can be added to itself, and the notice stays short" {
+  set_time_limit(120s)
+  tab = open_tab("/")
+  add_text(tab, Example.benefit.plan().write())
+  expect verdict(tab)[1] == "53.39 min" and part_count(tab) == 12 and offered(tab).size == 12
+  expect tab.is_visible(
+    "Already in your plan, and counted once: X-Road gateway, Smart-ID, Mobile-ID, Population main, Tallinn data center, and 7 more."
+  )
+}
+
+// A test can't press the chooser's Cancel.
+test "nothing happens until a file is chosen" {
+  tab = open_tab("/")
+  tab.click("Add from a file")
+  expect tab.is_disabled("Undo") and not tab.has_text(css(".toasts"), "file")
 }

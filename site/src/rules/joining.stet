@@ -2,6 +2,7 @@
 // so theirs get new ids, and a part is known only by its name.
 import ./blocks { Block, Group, Part, Place }
 import ./offers { Offer }
+import ./percent { Percent }
 import ./plan { Plan }
 
 // `parts` has only those that my plan lacks.
@@ -34,6 +35,18 @@ pub fn addition(theirs: Plan, mine: Plan) -> Addition {
       Offer { ..offer, id: offer_ids[at], part: new_parts.of(offer.part) }
     }),
   }
+}
+
+// A part of mine that their plan has too, and the uptime that they give it.
+pub data Overlap { part: Part, their_uptime: Percent }
+
+pub fn Overlap.is_disputed(self) -> Bool { @part.uptime != @their_uptime }
+
+// Those that we disagree on come first.
+pub fn overlaps(theirs: Plan, mine: Plan) -> List<Overlap> {
+  theirs.parts
+    .filter_map(it => some(Overlap { part: try mine.part_named(it.name), their_uptime: it.uptime }))
+    .sorted_by(overlap => not overlap.is_disputed())
 }
 
 // Each id in `from` becomes the one at the same position in `to`.
