@@ -11,7 +11,8 @@ pub fn enter(tab: BrowserTab, field: Str, text: Str) {
 
 pub fn verdict(tab: BrowserTab) -> List<Text> { tab.texts(css(".answer h2, .figures dd")) }
 
-// The sentence about the cheapest set, which the line under the headline has to repeat, and the set's offers.
+// The sentence about the cheapest set, which the line under the headline has to repeat, and the
+// set's offers.
 pub fn answer(tab: BrowserTab) -> List<Text> {
   expect tab.texts(css(".best-buy span")) == tab.texts(css(".cheapest p"))
   tab.texts(css(".cheapest p, .cheapest li"))

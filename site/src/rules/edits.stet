@@ -1,10 +1,10 @@
 // Every change that can be made to a plan.
 import unicode
-import ./blocks { Block, Group, Part, Place, Rule, blocks_in, works }
-import ./joining
+import ./blocks { Block, Group, Part, Place, Rule, blocks_in, places_in, works }
+import ./joining { Addition }
 import ./offers { Offer, can_be_bought, picked }
 import ./percent { Percent, Steps }
-import ./plan { Draft, Plan, Refusal, have_own_ids, likeness }
+import ./plan { Draft, Plan, Refusal, are_distinct, have_own_ids, likeness }
 import ./price { Price }
 
 part edits_proof
@@ -103,6 +103,9 @@ pub fn apply(before: Plan, change: Edit) -> Plan {
         == offers.uptimes_with(picked(before.offers, ids), before.parts)
   }
 
+  // Another plan is added whole, as the group's last member, and all of mine stays as it was.
+  claim if succeeds and change is :add_plan(id, theirs) { is_added(result, before, id, theirs) }
+
   var draft = before.draft()
   match change {
     :set_promise(promise) => draft.promise = promise
@@ -121,12 +124,7 @@ pub fn apply(before: Plan, change: Edit) -> Plan {
       id,
       none,
     )
-    :add_plan(id, theirs) => {
-      added = joining.addition(theirs, before)
-      insert(edit draft, added.service, id, none)
-      draft.parts += added.parts
-      draft.offers += added.offers
-    }
+    :add_plan(id, theirs) => return with_plan(before, id, theirs)
     :attach(id, relation, entry) => attach(edit draft, id, relation, entry)
     :remove(id) => _ = take_out(edit draft, id)
     :move(id, into, next) => {
@@ -164,6 +162,7 @@ spec fn is_expected_part(part: Part, before: Plan, change: Edit) -> Bool {
       or (part.uptime == entry.uptime
         and is_unused(entry.name, before, part.id)
         and every was in before.parts { was.id != part.id })
+    :add_plan(_, theirs) => before.parts.has(part) or is_brought(part, before, theirs)
     :buy(ids) => any was in before.parts {
       part == Part { ..was, uptime: offers.uptime_with(picked(before.offers, ids), was) }
     }
@@ -183,6 +182,7 @@ spec fn is_expected_offer(offer: Offer, before: Plan, change: Edit) -> Bool {
       or (offer == Offer { id: offer.id, part, uptime, price }
         and offer.improves(before.parts)
         and every was in before.offers { was.id != offer.id })
+    :add_plan(_, _) => before.offers.has(offer) or every was in before.offers { was.id != offer.id }
     :buy(ids) => before.offers.has(offer) and not ids.has(offer.id)
     else => before.offers.has(offer)
   }
@@ -208,7 +208,7 @@ spec fn has_rule(block: Block, id: Int, rule: Rule) -> Bool {
 }
 
 spec fn is_new(id: Int, before: Plan, change: Edit) -> Bool {
-  change is :add_group(_) | :attach(_, _, _) and is_free(id, before.root())
+  change is :add_group(_) | :add_plan(_, _) | :attach(_, _, _) and is_free(id, before.root())
 }
 
 spec fn is_free(id: Int, root: Block) -> Bool {
@@ -224,8 +224,54 @@ spec fn is_no_worse(after: Block, before: Block) -> Bool {
   }
 }
 
+// Whether the part is one of theirs, under a name and an id that weren't in use.
+spec fn is_brought(part: Part, before: Plan, theirs: Plan) -> Bool {
+  opaque
+  is_unused(part.name, before, part.id)
+    and (every was in before.parts { was.id != part.id })
+    and any their in theirs.parts { part == Part { ..their, id: part.id } }
+}
+
+// Whether `after` is `before` with a whole copy of their plan in the group with this id.
+spec fn is_added(after: Plan, before: Plan, id: Int, theirs: Plan) -> Bool {
+  opaque
+  any added: Addition {
+    joining.is_whole(added, theirs, before) and is_joined(after, before, id, added)
+  }
+}
+
+// Whether `after` has all that's in `before` and in the addition, and nothing else.
+spec fn is_joined(after: Plan, before: Plan, id: Int, added: Addition) -> Bool {
+  has_group(before.root(), id)
+    and has_gained(after.root(), before.root(), id, added.service)
+    and (every part in before.parts + added.parts { after.parts.has(part) })
+    and (every part in after.parts { before.parts.has(part) or added.parts.has(part) })
+    and after.offers == before.offers + added.offers
+}
+
+spec fn has_group(root: Block, id: Int) -> Bool {
+  any block in blocks_in(root) { block is :group(group) and group.id == id }
+}
+
+// Whether two blocks are the same, but that in `after` the group with this id ends with `member`.
+spec fn has_gained(after: Block, before: Block, id: Int, member: Block) -> Bool {
+  :group(was) = before else return after == before
+  :group(group) = after else return false
+  (group.id, group.name, group.rule) == (was.id, was.name, was.rule)
+    and if was.id == id {
+      group.members == was.members + [member]
+    } else {
+      group.members.size == was.members.size
+        and every at, inner in was.members { has_gained(group.members[at], inner, id, member) }
+    }
+}
+
 // The id that the next new block will get.
-pub fn free_block_id(within: Plan) -> Int { first_free(within.root().block_ids()) }
+pub fn free_block_id(within: Plan) -> Int {
+  claim is_free(result, within.root())
+
+  first_free(within.root().block_ids())
+}
 
 fn first_free(used: [Int]) -> Int {
   claim not used.has(result)
@@ -265,6 +311,8 @@ fn group_at(within: Draft, id: Int) -> Group {
     result.id == id and has_rules_from(:group(result), within.root())
   }
 
+  claim if succeeds { blocks_in(within.root()).has(:group(result)) }
+
   found = within.root().groups().first_where(group => group.id == id) else fail Refusal.gone
   proof holds_rules_of_its_blocks(within.root(), :group(found))
   found
@@ -301,6 +349,8 @@ fn replaced(group: Group, changed: Group) -> Group {
     }
   }
 
+  claim is_replaced(:group(result), :group(group), changed)
+
   if group.id == changed.id { return copy changed }
   members = group.members.map(member => if member is :group(inner) {
     Block.group(replaced(inner, changed))
@@ -320,12 +370,90 @@ fn replaced(group: Group, changed: Group) -> Group {
 
 // Puts the block just before the member `next`, or else last.
 fn insert(edit draft: Draft, block: Block, into: Int, next: Int?) {
+  claim if succeeds and next is none and have_own_ids(blocks_in(old draft.root())) {
+    has_group(old draft.root(), into) and has_gained(draft.root(), old draft.root(), into, block)
+  }
+
+  spec root = draft.root()
   var group = group_at(draft, into)
+  spec was = group
   group.members.insert(
     group.members.find_where(member => member.id() == next) else group.members.size,
     block,
   )
   put_group(edit draft, group)
+  prove if next is none and have_own_ids(blocks_in(root)) {
+    has_gained(draft.root(), root, into, block)
+  } by {
+    if next is none and have_own_ids(blocks_in(root)) {
+      prove blocks_in(root).has(:group(was))
+      prove group.members == was.members + [block]
+      gains_by_replacing(draft.root(), root, group, block)
+    }
+  }
+}
+
+// The claims after the first are what `apply` says of every edit, for this one.
+fn with_plan(before: Plan, id: Int, theirs: Plan) -> Plan {
+  claim if succeeds { is_added(result, before, id, theirs) }
+  claim if succeeds { result.promise == before.promise }
+  claim if succeeds {
+    every part in result.parts { before.parts.has(part) or is_brought(part, before, theirs) }
+  }
+
+  claim if succeeds {
+    every offer in result.offers {
+      before.offers.has(offer) or every was in before.offers { was.id != offer.id }
+    }
+  }
+
+  claim if succeeds {
+    every was in before.offers { result.offers.has(was) }
+  }
+
+  claim if succeeds {
+    every group: Int {
+      every rule: Rule {
+        if has_rule(result.root(), group, rule) {
+          has_rule(before.root(), group, rule) or is_free(group, before.root())
+        }
+      }
+    }
+  }
+
+  added = joining.addition(theirs, before)
+  after = joined(before, id, added)
+  proof has_rules_only_for_its_blocks(added.service)
+  prove joining.is_whole(added, theirs, before) and is_joined(after, before, id, added)
+  after
+}
+
+fn joined(before: Plan, id: Int, added: Addition) -> Plan {
+  proved require every part in added.parts {
+    any place in places_in(added.service) { place.part == part.id }
+  }
+
+  claim if succeeds { is_joined(result, before, id, added) }
+
+  var draft = before.draft()
+  insert(edit draft, added.service, id, none)
+  prove has_gained(draft.root(), before.root(), id, added.service)
+  prove has_group(before.root(), id)
+  proof keeps_every_place(draft.root(), before.root(), id, added.service)
+  draft.parts += added.parts.filter(part => not before.parts.has(part))
+  draft.offers += added.offers
+  after = draft.checked()
+  prove are_distinct(draft.parts)
+  prove every part in draft.parts {
+    any place in places_in(after.root()) { place.part == part.id }
+  }
+
+  prove every part in draft.parts { after.parts.has(part) }
+  prove every offer in draft.offers {
+    any part in after.parts { part.id == offer.part }
+  }
+
+  after
 }
 
 fn locate(within: Draft, id: Int) -> (Group, Size) {

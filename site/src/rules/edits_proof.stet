@@ -33,3 +33,73 @@ proof fn holds_rules_of_its_blocks(root: Block, inner: Block) {
     }
   }
 }
+
+// Whether `changed` is any group in `root` that it would replace, with `member` added last.
+spec fn only_appends(changed: Group, member: Block, root: Block) -> Bool {
+  every block in blocks_in(root) {
+    if block.id() == changed.id { has_gained(:group(changed), block, changed.id, member) }
+  }
+}
+
+proof fn has_rules_only_for_its_blocks(root: Block) {
+  claim has_own_rules(root)
+
+  if root is :group(group) {
+    prove every member in group.members { has_own_rules(member) } by {
+      has_rules_only_for_its_blocks(member)
+    }
+  }
+}
+
+spec fn has_own_rules(root: Block) -> Bool {
+  every id: Int {
+    every rule: Rule {
+      if has_rule(root, id, rule) {
+        any block in blocks_in(root) { block.id() == id }
+      }
+    }
+  }
+}
+
+// Whether every place in `source` is in `block` too.
+spec fn has_places_of(block: Block, source: Block) -> Bool {
+  every place in places_in(source) { places_in(block).has(place) }
+}
+
+proof fn keeps_every_place(after: Block, before: Block, id: Int, added: Block) {
+  require has_gained(after, before, id, added)
+  claim has_places_of(after, before) and if has_group(before, id) { has_places_of(after, added) }
+
+  if before is :group(was) and after is :group(group) and was.id != id {
+    prove every at, member in was.members {
+      has_places_of(group.members[at], member)
+        and if has_group(member, id) { has_places_of(group.members[at], added) }
+    } by {
+      keeps_every_place(group.members[at], member, id, added)
+    }
+  }
+}
+
+// Whether `after` is `before`, with `changed` in place of the group that has its id.
+spec fn is_replaced(after: Block, before: Block, changed: Group) -> Bool {
+  :group(was) = before else return after == before
+  :group(group) = after else return false
+  if was.id == changed.id { return group == changed }
+  (group.id, group.name, group.rule, group.members.size)
+      == (was.id, was.name, was.rule, was.members.size)
+    and every at, member in was.members { is_replaced(group.members[at], member, changed) }
+}
+
+proof fn gains_by_replacing(after: Block, before: Block, changed: Group, added: Block) {
+  require is_replaced(after, before, changed) and only_appends(changed, added, before)
+  claim has_gained(after, before, changed.id, added)
+
+  if before is :group(was) and after is :group(group) and was.id != changed.id {
+    prove every member in was.members { only_appends(changed, added, member) }
+    prove every at, member in was.members {
+      has_gained(group.members[at], member, changed.id, added)
+    } by {
+      gains_by_replacing(group.members[at], member, changed, added)
+    }
+  }
+}

@@ -242,6 +242,11 @@ fn check_parts(parts: [Part]) {
 
 fn check_offers(offers: [Offer], parts: [Part]) {
   claim if succeeds { are_told_apart(offers) }
+  claim if succeeds {
+    every offer in offers {
+      any part in parts { part.id == offer.part }
+    }
+  }
 
   if offers.size > max_offers { fail Refusal.too_many_offers }
   var ids = Set<Int>()
