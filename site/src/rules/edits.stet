@@ -4,7 +4,7 @@ import ./blocks { Block, Group, Part, Place, Rule, blocks_in, places_in, works }
 import ./joining { Addition }
 import ./offers { Offer, can_be_bought, picked }
 import ./percent { Percent, Steps }
-import ./plan { Draft, Plan, Refusal, are_distinct, have_own_ids, likeness }
+import ./plan { Draft, Plan, Refusal, have_own_ids, likeness }
 import ./price { Price }
 
 part edits_proof
@@ -376,7 +376,6 @@ fn insert(edit draft: Draft, block: Block, into: Int, next: Int?) {
 
   spec root = draft.root()
   var group = group_at(draft, into)
-  spec was = group
   group.members.insert(
     group.members.find_where(member => member.id() == next) else group.members.size,
     block,
@@ -386,8 +385,6 @@ fn insert(edit draft: Draft, block: Block, into: Int, next: Int?) {
     has_gained(draft.root(), root, into, block)
   } by {
     if next is none and have_own_ids(blocks_in(root)) {
-      prove blocks_in(root).has(:group(was))
-      prove group.members == was.members + [block]
       gains_by_replacing(draft.root(), root, group, block)
     }
   }
@@ -437,13 +434,11 @@ fn joined(before: Plan, id: Int, added: Addition) -> Plan {
 
   var draft = before.draft()
   insert(edit draft, added.service, id, none)
-  prove has_gained(draft.root(), before.root(), id, added.service)
   prove has_group(before.root(), id)
   proof keeps_every_place(draft.root(), before.root(), id, added.service)
   draft.parts += added.parts.filter(part => not before.parts.has(part))
   draft.offers += added.offers
   after = draft.checked()
-  prove are_distinct(draft.parts)
   prove every part in draft.parts {
     any place in places_in(after.root()) { place.part == part.id }
   }

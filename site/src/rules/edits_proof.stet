@@ -95,7 +95,6 @@ proof fn gains_by_replacing(after: Block, before: Block, changed: Group, added: 
   claim has_gained(after, before, changed.id, added)
 
   if before is :group(was) and after is :group(group) and was.id != changed.id {
-    prove every member in was.members { only_appends(changed, added, member) }
     prove every at, member in was.members {
       has_gained(group.members[at], member, changed.id, added)
     } by {
