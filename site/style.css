@@ -91,6 +91,11 @@ aside {
 /* The page scrolls to a block as soon as Tab has moved the diagram, so that move can't take time. */
 .zoomable-picture:has(:focus-visible) { transition: none; }
 
+/* In their usual corner, notices about a file would cover the button that adds the next one. */
+@media (min-width: 1101px) {
+  .toasts { --toasts-inset: auto calc(max(0px, 50vw - 750px) + 23.25rem) 1rem auto; }
+}
+
 @media (max-width: 1100px) {
   .page { padding-inline: 0.75rem; }
   main { grid-template-columns: minmax(0, 1fr); }

@@ -275,3 +275,11 @@ test "nothing happens until a file is chosen" {
   tab.click("Add from a file")
   expect tab.is_disabled("Undo") and not tab.has_text(css(".toasts"), "file")
 }
+
+test "a notice about a file leaves the group's panel clear for the next one" {
+  tab = open_tab("/")
+  tab.resize(each(1101, 1400, 2200), 900)
+  add_text(tab, "hello")
+  notice = tab.bounding_box(css(".toasts [data-kind=error]"))
+  expect notice.x > 0.0 and not notice.overlaps(tab.bounding_box(css(".inspector")))
+}
