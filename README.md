@@ -99,6 +99,8 @@ The brief left these open, so they were decided here:
 - Entering a name that's in use never makes a second part, and never renames another part. Which names count as the same is only tested.
 - An offer that remains keeps its part, and its uptime and price too, but for the one that the edit sets. An uptime that's entered for an offer is above its part's. An offer only goes when it's removed or applied, or when its part goes.
 - Adding, changing or removing an offer changes no block, uptime or promise. Applying a set gives its parts their offered uptimes, removes just its offers, and changes no block. Only a set that can be bought is applied.
+- Adding another plan keeps every block, part and offer of mine as it was, and my promise. The only change to my blocks is that the chosen group gains a last member.
+- That member has all of the other plan's groups and places, in their order, with their names and rules. Each of its parts is my part of that name, or else a new one with the name and uptime that it had. All of its offers follow mine, in their order, for those same parts and at the same uptimes and prices.
 - A backup never causes an outage. Whichever parts are down, a service that worked without it works with it.
 
 It's also proved that "all", "one" and "at least" mean what they say, and that raising a part's uptime never adds downtime.
@@ -115,13 +117,14 @@ The proofs take Stet's own libraries as given, such as its big integers and its 
 - **The whole rule for the cheapest set,** ties included, is compared with a list of every set on generated plans. That a plan of over 14 parts gets figures for its offers is tried on a few.
 - **Ticks, and figures that come late.** A ticked set's figures are the report on the very plan that "Apply" would make. Page tests check that they match the headline afterwards, when ticks are lost, and that an earlier plan's figures aren't shown. Those tests have a stand-in for the worker. The real one, its failure to load and the times above were only tried by hand.
 - **That a zoomed diagram follows Tab.** Chromium measures every stop, forward and back, at each zoom, in three plans and two sizes of window, though not in every combination.
+- **The page's part in adding a file:** the reason for a refusal and that it changes nothing, the selection, the ticks, and the notice of shared parts. Cancelling the choice, and a change while a file is being read, were only tried by hand. So was a file that takes the plan to its limits on parts, blocks and offers at once, which took a quarter of a second.
 - Reading and writing percentages and prices, the diagram's layout, the outage drill, undo, saving, files and links. That a save outlasts a killed browser, and that links work when the page is served from a folder, were only tried by hand.
 
 A plan's limits are checked at run time, after every edit and on every load.
 
 ## The code
 
-site/src/rules has no vars or views. What's saved or being edited is a `Draft`, and only its `checked` turns that into a `Plan`. A plan's `blocks` become a `condition`, then `decisions`, which `weighing` turns into exact weights for the `forecast`, the `report` and its `advice`. `ordering` chooses the parts' order for a second try. `layout` places the diagram's blocks, and `framing` moves a zoomed view to one. `offers` lists the sets that can be bought, `scales` weighs them on one diagram, and `shopping` picks the cheapest. state.stet holds the open plan and its ticks, purchase.stet has the offers' figures, and site/src/views draws them.
+site/src/rules has no vars or views. What's saved or being edited is a `Draft`, and only its `checked` turns that into a `Plan`. A plan's `blocks` become a `condition`, then `decisions`, which `weighing` turns into exact weights for the `forecast`, the `report` and its `advice`. `joining` gives an added plan its new ids and finds the parts that it shares. `ordering` chooses the parts' order for a second try. `layout` places the diagram's blocks, and `framing` moves a zoomed view to one. `offers` lists the sets that can be bought, `scales` weighs them on one diagram, and `shopping` picks the cheapest. state.stet holds the open plan and its ticks, purchase.stet has the offers' figures, and site/src/views draws them.
 
 The page uses Stet's look, data table, tree view, zoomable frame, combobox, menus, dialog, toasts, tooltips, shortcuts, file button, icons and undo. It leaves these parts:
 
