@@ -66,46 +66,52 @@ The brief left these open, so they were decided here:
 
 ## What's proved
 
-[meaning.stet](site/src/rules/meaning.stet) defines the chance of an outage as a sum over every combination of parts being up or down, with one state for each part. The real code uses a decision diagram.
+[meaning.stet](site/src/rules/meaning.stet) defines the chance of an outage as a sum over every combination of parts being up or down, with one state for each part. The page's faster calculation is proved to agree with that sum.
+
+The proofs cover just what's listed here. Reading what you type or open, saving it, and putting each figure on the screen are only tested. So is which spellings count as the same name, wherever a rule below speaks of names.
 
 **Every [plan](site/src/rules/plan.stet),** whether it comes from an edit, an example, a file or the browser's storage:
 
-- Each place names a listed part, and each listed part has a place. No two parts have the same id or name, and no two blocks have the same id. That's checked at run time whenever a plan is made, and the proof is that no plan gets around the check.
-- Each offer is for a listed part, and no two offers have the same id. That's checked in the same way.
+- Each place in the diagram, and each offer, is for a listed part, and each listed part has a place. No two parts, blocks or offers have the same id.
+- No two parts have the same name, ignoring case. A file, a link or an older plan can still have two that differ only in their dashes, inner spaces or invisible characters, and those are counted as two parts.
 - Looking up a part's own name finds that part, even if another's looks like it.
+
+The first two are checked whenever a plan is made, and the proof is that no plan gets around the check.
 
 **The [report](site/src/rules/report.stet)** that the page draws, for every plan:
 
-- Working it out always ends, and never panics, given enough memory and stack. It calls a plan unfinished exactly when it is. Any other plan of up to 14 parts gets figures, and a larger one gets figures or is called too tangled. A second try is on the same blocks, parts and promise, and all that follows holds for it too.
-- The expected downtime is the chance of an outage, at the plan's own uptimes, as a share of a month that's rounded up to a ten-thousandth of a minute. So are each part's saving, and the downtime if that part were perfect or dead.
+- Working it out always ends, and never panics, given enough memory and stack. It calls a plan unfinished exactly when it is. Any other plan of up to 14 parts gets figures, and a larger one gets figures or is called too tangled.
+- The expected downtime is a month times the chance of an outage, rounded up to a ten-thousandth of a minute. Each part's saving, and the downtime if that part were perfect or dead, are as exact.
 - The plan's promise is called kept exactly when the unrounded availability reaches it, and those minutes never contradict that. "The most we can promise" would be kept, and nothing higher would.
 - Each part has one row, with its own figures, and the rows are in rank order. A rank is one more than the number of parts that would save more. A part is a single point of failure exactly when the service is down with only that part down.
 - A part keeps the promise at its needed uptime and at every higher one, and at no lower one. Its row says that no uptime will do exactly when 100% won't.
 - The part that the [advice](site/src/rules/advice.stet) names would save at least as much as any other, and an uptime that it suggests is the least that keeps the promise. It only says that even a perfect part can't meet the promise if none of the parts can. Whenever the promise is broken and none can, it says that, or that no part would save anything.
 
-**The [figures for offers](site/src/rules/shopping.stet),** for any plan that gets them, as every finished one of up to 14 parts does. A set that can be bought has only offers that are better than now, and one at most for a part. On a second try, all this holds with the parts in that try's order.
+**The [figures for offers](site/src/rules/shopping.stet),** for any plan that gets them. A plan of up to 14 parts is never too tangled for them, but that working them out ends without a panic is only tested. A set can be bought if each of its offers is better than now, and no two are for one part.
 
 - The promise is called kept without any offer exactly when it is.
 - The set that's called cheapest can be bought, keeps the promise, and has the downtime that's given for it. No set that keeps the promise costs less. None at the same price has less exact downtime, or as little with fewer offers. That the earliest offer breaks a last tie is only tested.
 - When no set is said to do, none that can be bought keeps the promise. The downtime and the promise "at best" are those of a set that no other beats.
 - An offer has a saving exactly when it's better than now, and that's the exact fall in downtime from buying it alone, rounded as the others are.
-- If applying the cheapest set is accepted, the report on the new plan says that the promise is kept, with the downtime that was given for the set. That's only tested for a plan that needs a second try.
+- Once the cheapest set is applied, the new verdict is that the promise is kept, with the downtime that was given for the set. That's only tested for any other ticked set, and for a plan so tangled that it needs a second try.
 
-**[Minutes](site/src/rules/minutes.stet)** are rounded twice, and the text for a downtime, a saving or the margin is still the nearest hundredth to the exact figure.
+A second try uses the same plan, with its parts in another order. Apart from that last rule, all that's said above of the report and the offers holds for it too.
+
+**The [minutes](site/src/rules/minutes.stet)** that are written for a downtime, a saving or the margin are the nearest hundredth to the exact figure, or else "<0.01" or "0 min", as described above.
 
 **An [edit](site/src/rules/edits.stet)** that's accepted:
 
-- The parts that remain keep their names and uptimes, the groups that remain keep their rules, and the promise stays, but for the one that the edit sets. Sharing a part doesn't change its uptime.
-- Entering a name that's in use never makes a second part, and never renames another part. Which names count as the same is only tested.
-- An offer that remains keeps its part, and its uptime and price too, but for the one that the edit sets. An uptime that's entered for an offer is above its part's. An offer only goes when it's removed or applied, or when its part goes.
+- It changes no part's name or uptime, no group's rule and no promise, except the one that it sets. Sharing a part doesn't change its uptime. That adding, moving or removing a block loses no other block is only tested, unless what's added is another plan.
+- Entering a name that's in use never makes a second part, and never renames another part.
+- It changes no offer's part, and no offer's uptime or price except the one that it sets. An uptime that's entered for an offer is above its part's. An offer only goes when it's removed or applied, or when its part goes.
 - Adding, changing or removing an offer changes no block, uptime or promise. Applying a set gives its parts their offered uptimes, removes just its offers, and changes no block. Only a set that can be bought is applied.
-- Adding another plan keeps every block, part and offer of mine as it was, and my promise. The only change to my blocks is that the chosen group gains a last member.
-- That member has all of the other plan's groups and places, in their order, with their names and rules. Each of its parts is my part of that name, or else a new one with the name and uptime that it had. All of its offers follow mine, in their order, for those same parts and at the same uptimes and prices.
+- Adding another plan keeps your promise, and every block, part and offer of yours, as they were. The chosen group just gains a last member.
+- That member has all of the other plan's groups and places, in their order, with their names and rules. A part whose name you have already becomes your part, at your uptime. Any other keeps its name and uptime. The other plan's offers follow yours, in their order, for the same parts and at the same uptimes and prices.
 - A backup never causes an outage. Whichever parts are down, a service that worked without it works with it.
 
 It's also proved that "all", "one" and "at least" mean what they say, and that raising a part's uptime never adds downtime.
 
-The proofs take Stet's own libraries as given, such as its big integers and its rule for when two names are the same.
+The proofs take Stet's own libraries as given, such as its big integers and its handling of upper and lower case.
 
 ## What's only tested
 
