@@ -30,3 +30,44 @@ README.md names the first three as decisions. Each can make a figure too hopeful
 2. **Should names that nearly match get a warning?** A plan that needs one of its members had "State's data center" at 99%, and was given a file with "State’s data center", with a curly apostrophe. The data center became its own backup, with no notice: "We can promise 99.9%", at 4.32 min, where one data center gives 432 min. This is likelier now that other people type the names.
 3. **Should a file's offers go when its group is removed?** One for a part that you share stays. A file offered Tallinn data center at 99.99% for €1, and that was still "the cheapest way" after the file's group was removed.
 4. **Should an added plan wrap in the diagram?** It's drawn in one line, and the whole diagram shrinks to fit. In a window 1,400 pixels wide, a file of eight registries made the labels too small to read without zooming. With the ticket's 48 parts, each was 17 by 7 pixels, in a frame not much taller than one part at full zoom.
+
+## 2027-01-09, at 66e880c
+
+No wrong figure, lost plan or panic was found. There are four bugs in how the page is drawn and used, and a very small one in names. The review above was mostly about adding a file, so this one looked at ordinary editing and at smaller windows.
+
+**Tried,** on the built page in Chromium:
+
+- About 5,000 random clicks, taps and keys, with Undo and Redo among them. After each, the verdict, each row's reach, saving and needed uptime, the groups' labels, the ticked set and the outage drill all matched a separate model in floating point.
+- 18 widths from 320 to 1,920 pixels, with a mouse and with touch, and also dark colors and the print layout.
+- Double clicks, Ctrl+Z from several places, sorting, and leaving a field by a click, a tap, a drag or Tab.
+- Odd percentages, prices and names, 26 files edited by hand, damaged links, and 205 edits undone.
+- Runs of edits and ticks on plans of up to 60 parts, and a worker whose script is missing or is a web page.
+
+### Bugs
+
+1. **In a window up to 1,100 pixels wide, the outline spills over the table, and takes its clicks.**
+   - Input: start from "Parental benefit application", on a phone or in a window 1,024 pixels wide. Open the four groups in the outline. Press "Try 99.9437%" in the table's first row.
+   - Right answer: the outline stays in its panel, as it does at 1,101 pixels, and the press gives "We can promise 99.9%", at 43.16 min.
+   - What it did: the outline's rows were drawn over the table's heading and first rows. The press selected Health Insurance Fund, and the downtime stayed at 53.39 min. On a phone, opening just "Income checks" is enough to overlap the table. A service of 14 parts has no group to close, so the uptimes of its two most important parts can't be tapped in the table. With 60 parts, the outline ran almost 1,500 pixels past its panel.
+2. **The click that leaves a field is lost if the entry moves the page.**
+   - Input: start from the same example, in a window of 1,400 by 900, and scroll to the bottom. Tick Mobile-ID's offer. Type 99.95 as the first offer's uptime, and without pressing Enter, click "Tick the cheapest".
+   - Right answer: the first offer is ticked in place of Mobile-ID's, at €900 and 40.44 min. A click that leaves a field is kept in the table of parts.
+   - What it did: the uptime was taken, the page moved 17 pixels under the mouse, and the click did nothing. Mobile-ID stayed ticked, at €150 and 51.45 min, ready for "Apply". A click on the first offer's own checkbox is lost in the same way. Both happen at 1,280 and 1,920 pixels too. At 1,150, so does a click on Mobile-ID in the diagram after typing a promise of 99.99.
+3. **An uptime with four decimals can't be read in its field.**
+   - Input: start from the same example, press "Try 99.9437%", and select Tallinn data center.
+   - Right answer: its uptime reads 99.9437, which is the figure that the page has just suggested.
+   - What it did: the part's panel showed "99.9…", and the figure didn't fit at any width. On a touch screen the table showed "99.9…" too.
+4. **The table cuts off parts' names.**
+   - Input: in a window 1,180 pixels wide, rename "Population main" and "Population backup" to "Population Register main" and "Population Register backup".
+   - Right answer: each name can be read, as it can on a phone, since it says whose uptime the field beside it changes.
+   - What it did: the rows read "Population Register ma" and "Population Register ba", with no ellipsis or tooltip. The example's own names are cut at 769 to 820 pixels, at 1,101 to 1,180, and in the print layout. A name of 44 characters was cut at 1,280.
+5. **A name made only of an invisible character is accepted.**
+   - Input: paste a zero-width space (U+200B) under "Part to add", and press Enter.
+   - Right answer: "Give the part a name.", since README.md says that invisible characters don't count.
+   - What it did: it added a part with a blank name. An empty field then counted as that name, so "Add a part" with nothing typed added it again.
+
+### For the owner to decide
+
+1. **Should the table keep its order while you Tab through it?** It's ranked again after each entry, so Tab skips rows. Typing 99.99 in each new field that Tab reached, from the example's first row down, reached 6 of the 12 parts before leaving the table.
+2. **Should "Try an outage" answer for an unfinished plan?** The headline gives no verdict, but the drill does. Add an empty group to the example's service, and switch off Smart-ID. It says "The service is down with 1 part off", though Mobile-ID covers for Smart-ID. Set the empty group to "All", and it says that the service still works.
+3. **Should a saved plan that can't be read be kept?** With the browser's saved text cut short, the page warns and shows the example. The next edit, even pressing a promise, overwrites that text without asking, and the page has no way to download it.
