@@ -1,7 +1,6 @@
 import test_tabs { BrowserTab, css, open_tab }
 import ./helpers { add_text, answer, enter, open_text, savings, start_from, ticks, trial, verdict }
-import ./rules/blocks { Rule }
-import ./rules/helpers as shapes { group, part, plan_of, with_offers }
+import ./rules/helpers as shapes { group, part, plan_of, team, with_offers }
 import ./rules/percent { Percent }
 
 with test_tabs
@@ -62,15 +61,6 @@ test "opening a link leaves the page at its own address" {
   expect verdict(tab)[1] == "47.52 min" and tab.address() == "/index.html?from=mail"
   tab.click("Copy link")
   expect (tab.copied() else "").ends_with("/index.html?from=mail{link}")
-}
-
-// Another team's plan, whose service has just these parts.
-fn team(name: Str, rule: Rule, parts: [(Text, Percent)], promise: Percent = 99.9) -> Plan {
-  places = List.filled_by(parts.size, id => part(id))
-  var draft = plan_of(places, parts.map(it => it.1), promise: promise).draft()
-  (draft.service.name, draft.service.rule) = (name, rule)
-  for at, (part_name, _) in parts { draft.parts[at].name = part_name }
-  draft.checked()
 }
 
 fn payments(offer_count: Size = 1) -> Text {

@@ -24,6 +24,15 @@ pub fn plan_of(members: [Block], uptimes: [Percent], promise: Percent = 99.9) ->
   }.checked()
 }
 
+// Another team's plan, whose service has just these parts.
+pub fn team(name: Str, rule: Rule, parts: [(Text, Percent)], promise: Percent = 99.9) -> Plan {
+  places = List.filled_by(parts.size, id => part(id))
+  var draft = plan_of(places, parts.map(it => it.1), promise: promise).draft()
+  (draft.service.name, draft.service.rule) = (name, rule)
+  for at, (part_name, _) in parts { draft.parts[at].name = part_name }
+  draft.checked()
+}
+
 fn numbered(block: Block, edit last_id: Int) -> Block {
   last_id += 1
   id = last_id

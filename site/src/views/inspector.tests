@@ -1,6 +1,7 @@
 import test_tabs { BrowserTab, css, open_tab, role }
-import ../helpers { add_part, enter, open_plan, verdict }
+import ../helpers { add_part, add_text, enter, open_plan, verdict }
 import ../rules/examples { Example }
+import ../rules/helpers as shapes { team }
 import ../rules/plan
 
 with test_tabs
@@ -211,4 +212,22 @@ test "either of two parts that look alike can be swapped for the other, as the w
   swap(tab, place, other)
   expect names_in_diagram(tab) == ["Main server", other, "Backup server", other]
   expect verdict(tab)[1] == "47.52 min" and tab.count(role(:alert)) == 0
+}
+
+test "after an Undo, two parts that are added to the service both join it" {
+  set_time_limit(120s)
+  tab = open_tab("/")
+  if each(true, false) {
+    tab.click("Add a group")
+  } else {
+    add_text(tab, team("Payments", :one, [("Bank link", 99.5), ("Card gateway", 99)]).write())
+  }
+
+  tab.click("Undo")
+  for name in ["DNS", "Firewall"] {
+    enter(tab, "Part to add", name)
+    expect tab.texts(css(".inspector h2")) == ["Service"]
+  }
+
+  expect tab.count(css("[role=treeitem][aria-level='1']")) == 7 and verdict(tab)[1] == "139.64 min"
 }
