@@ -1,0 +1,85 @@
+import test_tabs { BrowserTab, css }
+import ./helpers { add_text, enter, open_plan, start_from }
+import ./rules/edits { Edit }
+import ./rules/examples { Example }
+import ./rules/plan as plans { Plan }
+
+with test_tabs
+
+fn saved_in(tab: BrowserTab) -> Plan { plans.read(tab.stored(:unsent, "uptime-plan") else "") }
+
+fn save_elsewhere(tab: BrowserTab, other: Plan) { tab.store(:unsent, "uptime-plan", other.write()) }
+
+fn edit_elsewhere(tab: BrowserTab, made: Edit) {
+  save_elsewhere(tab, edits.apply(saved_in(tab), made))
+}
+
+fn shows_the_service(tab: BrowserTab) -> Bool { tab.texts(css(".inspector h2")) == ["Service"] }
+
+type Loss =
+  | undo_group
+  | undo_file
+  | undo_part
+  | redo_removal
+  | undo_opening
+  | redo_opening
+  | removal_elsewhere
+  | opening_elsewhere
+
+// Selects a block, and then takes it away.
+fn lose_selected_block(tab: BrowserTab, loss: Loss) {
+  match loss {
+    :undo_group => tab.click("Add a group")
+    :undo_file => add_text(tab, Example.blank.plan().write())
+    :undo_part => {
+      enter(tab, "Part to add", "DNS")
+      tab.click(css("#place-8"))
+    }
+    :redo_removal => for step in [css("#place-3"), "Remove from here", "Undo", css("#place-3")] {
+      tab.click(step)
+    }
+    :undo_opening | :redo_opening => {
+      start_from(tab, "Parental benefit application")
+      if loss == :redo_opening { tab.click("Undo") }
+      tab.click(css("#place-3"))
+    }
+    :removal_elsewhere | :opening_elsewhere => tab.click(css("#place-3"))
+  }
+
+  expect not shows_the_service(tab)
+  match loss {
+    :redo_removal | :redo_opening => tab.click("Redo")
+    :removal_elsewhere => edit_elsewhere(tab, :remove(3))
+    :opening_elsewhere => save_elsewhere(tab, Example.benefit.plan())
+    else => tab.click("Undo")
+  }
+}
+
+test "however the selected block goes, the service's panel shows until another is chosen" {
+  set_time_limit(120s)
+  tab = open_plan(Example.false_backup.plan())
+  lose_selected_block(tab, Loss.all[each(0..Loss.all.size)])
+  expect shows_the_service(tab)
+  if each(true, false) {
+    enter(tab, "Part to add", "DNS")
+  } else {
+    edit_elsewhere(tab, :add_group(0))
+  }
+
+  expect shows_the_service(tab)
+}
+
+test "a group stays selected for as long as it's in the plan" {
+  set_time_limit(120s)
+  tab = open_plan(Example.false_backup.plan())
+  tab.click(css(".frame strong", text: "Land Register"))
+  enter(tab, "Group's name", "Deeds")
+  enter(tab, "Part to add", "DNS")
+  for (step, name) in [("Undo", "Deeds"), ("Undo", "Land Register"), ("Redo", "Deeds")] {
+    tab.click(step)
+    expect tab.value("Group's name") == name
+  }
+
+  edit_elsewhere(tab, :add_group(1))
+  expect tab.value("Group's name") == "Deeds"
+}
