@@ -30,6 +30,7 @@ It's written in Stet, whose pages are experimental. It has only been tried in Ch
 6. An offer never passes to another part, and changes no figure of the plan until it's applied.
 7. Adding a file removes nothing from the plan, and changes none of its names, rules, uptimes or offers, nor its promise.
 8. A file is added whole, or refused with a reason and nothing changed.
+9. A click or an entry acts on the control or block that was chosen, and on no other.
 
 For offers:
 
@@ -62,6 +63,7 @@ The brief left these open, so they were decided here:
 - A price can have a euro sign, and commas or spaces between its thousands. Any other comma or point is refused, so "12,5" is never read as 125.
 - A plan of up to 20 parts and 500 forks gets its offers' figures with the edit. For 12 offers on 8 registries in 3 data centers, that takes under half a second. A larger plan gets them from a worker, and says that it's working them out, which took up to 11 seconds at the limits. If the worker can't be loaded, the page does that work itself, and editing waits for it.
 - A promise that's kept already needs no offer, even a free one.
+- Adding a part to a group leaves that group selected. Once the selected block has gone, the service is selected, even if Redo brings the block back. So it is after undoing or redoing the opening of a plan, or if another tab renames the block.
 - A tick outlasts other edits, but one that's lost doesn't come back, even by Undo. Undoing or redoing the opening of a plan clears the ticks, and so does a change from another tab.
 
 ## What's proved

@@ -16,7 +16,7 @@ live saved_earlier = storage.slot(
   Example.benefit.plan().draft(),
   from_text: read_saved,
   to_text: Draft.write,
-  on.outside_change: @ticked = [],
+  on.outside_change: forget_choices(),
 )
 
 // A browser that's killed can lose a minute of saves in any area but `:unsent`. Undo would erase
@@ -35,7 +35,12 @@ data Version { plan: Plan, opening: Int }
 
 var history = History<Version>.new(max_steps: 200)
 var opening = 0
+
+// A block's id can pass to a new one, so this is only ever of a block that's in the plan.
 var selected_id: Int? = none
+
+// After another tab's change, this tells whether that id is still the same block's.
+var selected_name = ""
 
 // The ids of the offers that are being tried. They're always a set that can be bought.
 pub var ticked = List<Int>()
@@ -61,7 +66,15 @@ task guard_unsaved_plan {
   await router.ask_before_leaving("The plan couldn't be saved. Leave without downloading it?")
 }
 
-pub fn select(block: Int) { @selected_id = block }
+pub fn select(block: Int) {
+  @selected_id = block
+  settle_selection()
+}
+
+// If the selected block has gone, the service takes its place for good.
+fn settle_selection() {
+  (@selected_id, @selected_name) = (@selected.id(), @plan.name_of(@selected))
+}
 
 pub fn select_part(part: Int) { select((@plan.places_of(part).first() else return).id) }
 
@@ -121,14 +134,20 @@ pub fn redo() {
 
 fn restore(version: Version) {
   if save(version.plan) and version.opening != @opening {
-    (@opening, @ticked) = (version.opening, [])
+    (@opening, @selected_id, @ticked) = (version.opening, none, [])
   }
 }
 
-// For all that this tab knows, the other one has opened a different plan.
 fn forget_own_steps() {
   @history.clear()
+  forget_choices()
+}
+
+// For all that this tab knows, the other one has opened a different plan.
+fn forget_choices() {
   @ticked = []
+  if @plan.name_of(@selected) != @selected_name { @selected_id = none }
+  settle_selection()
 }
 
 // A tab may not have heard of another's save yet. It then catches up, and leaves that work alone.
@@ -141,6 +160,7 @@ fn save(next: Plan) -> ignorable Bool {
   }
 
   @saved.set(next.draft())
+  settle_selection()
 
   // A tick goes at once, since its offer's id can pass to a new one.
   @ticked.retain(id => next.offers.any(offer => offer.id == id and offer.improves(next.parts)))
