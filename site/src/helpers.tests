@@ -1,4 +1,4 @@
-import test_tabs { BrowserTab, css, open_tab }
+import test_tabs { BoundingBox, BrowserTab, css, open_blank_tab, open_tab }
 import ./rules/blocks { Block }
 import ./rules/helpers as shapes
 import ./rules/percent { Percent }
@@ -62,7 +62,25 @@ pub fn open_plan(plan: Plan) -> BrowserTab {
   tab
 }
 
+// Opens a plan in a window of this width, with a mouse or a touch screen.
+pub fn open_on(plan: Plan, width: Int, is_touch: Bool = false) -> BrowserTab {
+  tab = open_blank_tab()
+  if is_touch { tab.add_touch_screen() }
+  tab.resize(width, 900)
+  tab.visit("/")
+  tab.store(:unsent, "uptime-plan", plan.write())
+  tab
+}
+
 // Opens a plan that needs all of `members`, whose parts are named "P0", "P1" and so on.
 pub fn open_blocks(members: [Block], uptimes: [Percent], promise: Percent = 99.9) -> BrowserTab {
   open_plan(shapes.plan_of(members, uptimes, promise: promise))
+}
+
+// The browser rounds its measurements, so this allows half a pixel.
+pub fn is_inside(inner: BoundingBox, outer: BoundingBox) -> Bool {
+  inner.x >= outer.x - 0.5
+    and inner.y >= outer.y - 0.5
+    and inner.x + inner.width <= outer.x + outer.width + 0.5
+    and inner.y + inner.height <= outer.y + outer.height + 0.5
 }

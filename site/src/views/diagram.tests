@@ -1,5 +1,5 @@
 import test_tabs { BoundingBox, BrowserTab, css, open_blank_tab, open_tab }
-import ../helpers { open_blocks, open_plan }
+import ../helpers { is_inside, open_blocks, open_plan }
 import ../rules/examples { Example }
 import ../rules/helpers as shapes { group, part }
 import ../rules/plan { Plan }
@@ -59,14 +59,6 @@ test "a service that's a vote has its own frame, with its gate and its uptime" {
 
 fn zoom_in(tab: BrowserTab, times: Int) {
   for _ in 0..times { tab.click("Zoom in") }
-}
-
-// The browser rounds its measurements, so this allows half a pixel.
-fn is_inside(inner: BoundingBox, outer: BoundingBox) -> Bool {
-  inner.x >= outer.x - 0.5
-    and inner.y >= outer.y - 0.5
-    and inner.x + inner.width <= outer.x + outer.width + 0.5
-    and inner.y + inner.height <= outer.y + outer.height + 0.5
 }
 
 fn frame_of(tab: BrowserTab) -> BoundingBox { tab.bounding_box(css(".zoomable-frame")) }

@@ -1,5 +1,5 @@
 import test_tabs { css, open_tab, role }
-import ../helpers { open_blocks, verdict }
+import ../helpers { is_inside, open_blocks, open_on, verdict }
 import ../rules/helpers as shapes { part }
 import ../rules/percent { Percent }
 
@@ -74,4 +74,29 @@ test "a row that's picked stays in sight as the part's panel takes some of the o
   tab.click(last_in_sight)
   (tree, row) = (tab.bounding_box(css(".outline .rows")), tab.bounding_box(last_in_sight))
   expect tab.value("Part's name") == "P16" and row.y + row.height <= tree.y + tree.height + 1.0
+}
+
+test "with its groups open, the outline leaves the table's first button free" {
+  set_time_limit(120s)
+  tab = open_tab("/")
+  tab.resize(each(390, 1024, 1100), 800)
+  for name in ["Income checks", "Business Register", "Population Register", "Sign-in"] {
+    tab.click(css("[role=treeitem][aria-level='1']", showing: name))
+  }
+
+  expect tab.count(css("[role=treeitem][aria-expanded=true]")) == 4
+  expect is_inside(tab.bounding_box(css(".outline .rows")), tab.bounding_box(css(".outline")))
+  tab.click("Raise Tallinn data center to 99.9437%")
+  expect verdict(tab)[..2] == ["We can promise 99.9%", "43.16 min"]
+}
+
+test "on a phone, the last of 60 rows can be selected, and the table's first uptime tapped" {
+  set_time_limit(120s)
+  parts = List.filled_by(60, at => ("Q{at + 1}", Percent(99.99)))
+  tab = open_on(shapes.team("Line", :all, parts), 390, is_touch: true)
+  tab.scroll_by(css(".outline"), 0.0, 5000.0)
+  tab.tap(css("[role=treeitem]", text: "Q60 99.99%"))
+  expect tab.value("Part's name") == "Q60"
+  tab.tap("Uptime of Q1")
+  expect tab.is_focused("Uptime of Q1")
 }
