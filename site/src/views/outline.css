@@ -17,4 +17,12 @@ header {
 header button { font-size: 0.8rem; }
 h2 { margin: 0; }
 p { margin: 0; padding-inline: 0.5rem; color: var(--muted-foreground); font-size: 0.75rem; }
-.rows, .nothing { flex: 1; min-height: 0; font-size: 0.875rem; }
+
+/* A plain `flex: 1` would start from the rows' own height wherever the panel isn't stretched. */
+.rows, .nothing { flex: 1 1 0px; min-height: 0; font-size: 0.875rem; }
+
+/* Paper can't scroll. */
+@media print {
+  .outline { contain: none; }
+  .rows { flex: none; }
+}
