@@ -1,5 +1,6 @@
 import test_tabs { css, open_tab, role }
-import ../helpers { add_offer, enter, open_blocks, verdict }
+import ../helpers { add_offer, enter, open_blocks, open_on, verdict }
+import ../rules/examples { Example }
 import ../rules/helpers as shapes { group, part }
 
 with test_tabs
@@ -165,6 +166,34 @@ test "on a narrow phone, no figure or name is cut off or covered, however long i
         expect box.width > 0.0 and box.x + box.width <= F64(width) - 20.0
         expect not boxes[..at].any(other => other.overlaps(box))
       }
+    }
+  }
+}
+
+test "the uptime that the page suggests can be read in both of its fields" {
+  set_time_limit(120s)
+  tab = open_on(Example.benefit.plan(), 1400, is_touch: each(false, true))
+  tab.click("Raise Tallinn data center to 99.9437%")
+  tab.click(css("#place-8"))
+  for width in [320, 390, 800, 1150, 1400] {
+    tab.resize(width, 900)
+    for field in ["Part's uptime", "Uptime of Tallinn data center"] {
+      expect tab.value(field) == "99.9437" and not tab.overflows_horizontally(field)
+    }
+  }
+}
+
+test "a long name wraps in its cell, on screen and in print" {
+  set_time_limit(120s)
+  tab = open_on(Example.benefit.plan(), 1400, is_touch: each(false, true))
+  tab.click("Raise Tallinn data center to 99.9437%")
+  tab.click(css("#place-7"))
+  enter(tab, "Part's name", "Population Register main server in the Tallinn data center")
+  for is_printing in [false, true] {
+    tab.set_printing(is_printing)
+    for width in [320, 390, 800, 1150, 1400] {
+      tab.resize(width, 900)
+      expect not tab.overflows_horizontally(css("html, .ranking :is(.data-table, td, button)"))
     }
   }
 }
