@@ -31,7 +31,7 @@ It's written in Stet, whose pages are experimental. It has only been tried in Ch
 7. Adding a file removes nothing from the plan, and changes none of its names, rules, uptimes or offers, nor its promise.
 8. A file is added whole, or refused with a reason and nothing changed.
 9. A click or an entry acts on the control or block that was chosen, and on no other.
-10. From 320 to 1,920 pixels wide, no panel's contents cover another's.
+10. From 320 to 1,920 pixels wide, no panel's contents cover another's, and the table's names and all uptimes can be read whole, in print too. A name may wrap.
 
 For offers:
 

@@ -66,6 +66,10 @@ aside {
 .field .input:has([aria-invalid="true"]) { border-color: var(--destructive); }
 .field input { width: 100%; min-width: 0; }
 
+/* A number's field holds "100.0000" and its unit, even in a touch screen's larger type. */
+:root { --number-width: calc(8ch + 3.25rem); }
+.input > [inputmode] { padding-inline-end: 0; }
+
 [data-hue="1"] { --hue-tint: var(--tint-4); --hue-ink: var(--ink-4); }
 [data-hue="2"] { --hue-tint: var(--tint-3); --hue-ink: var(--ink-3); }
 [data-hue="3"] { --hue-tint: var(--tint-5); --hue-ink: var(--ink-5); }
@@ -109,3 +113,16 @@ aside {
 .page > .alert { margin-bottom: 1rem; }
 .small-print { padding: 1rem 0.25rem 0; color: var(--muted-foreground); font-size: 0.8rem; }
 .small-print p { max-width: 58rem; margin: 0.25rem 0; }
+
+@media print {
+  aside { max-height: none; }
+}
+
+/* A table only becomes cards on a screen, so narrow paper needs its own. */
+@media print and (max-width: 44rem) {
+  .data-table :is(table, tbody, td) { display: block; height: auto; border: 0; }
+  .data-table :is(thead, .table-actions) { display: none; }
+  .data-table tr { display: flex; flex-wrap: wrap; border-top: 1px solid var(--border); }
+  .data-table td:first-child { flex-basis: 100%; }
+  .data-table td + td::before { content: attr(data-label); display: block; font-size: 0.75rem; }
+}

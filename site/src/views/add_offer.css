@@ -1,6 +1,6 @@
 .add-offer {
   display: grid;
-  grid-template-columns: minmax(0, 1fr) 7rem 7rem auto;
+  grid-template-columns: minmax(0, 1fr) var(--number-width) var(--number-width) auto;
   gap: 0.4rem;
   max-width: none;
 }

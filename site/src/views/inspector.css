@@ -22,7 +22,7 @@ h2, p { margin: 0; }
 
 .name-and-uptime {
   display: grid;
-  grid-template-columns: minmax(0, 1fr) 6.5rem;
+  grid-template-columns: minmax(0, 1fr) var(--number-width);
   gap: 0.4rem;
   align-items: start;
 }

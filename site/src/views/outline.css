@@ -21,6 +21,9 @@ p { margin: 0; padding-inline: 0.5rem; color: var(--muted-foreground); font-size
 /* A plain `flex: 1` would start from the rows' own height wherever the panel isn't stretched. */
 .rows, .nothing { flex: 1 1 0px; min-height: 0; font-size: 0.875rem; }
 
+/* A row that's short of room cuts its name, and never its uptime. */
+.outline :global(.tree-detail) { flex: none; max-width: none; }
+
 /* Paper can't scroll. */
 @media print {
   .outline { contain: none; }

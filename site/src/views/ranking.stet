@@ -46,7 +46,7 @@ pub view Ranking(report: Report) {
   var held: List<Row>? = none
   live rows = report.ranking.map(row_of)
   live columns = [
-    data_table.column("name", "Part"),
+    data_table.column("name", "Part", cell_class: "wrap"),
     data_table.column("uptime", "Uptime", cell_class: "card-top"),
     data_table.column("reach", "Reach", numeric: true),
     data_table.column("saving", "Saved if perfect", numeric: true),

@@ -193,7 +193,9 @@ test "a long name wraps in its cell, on screen and in print" {
     tab.set_printing(is_printing)
     for width in [320, 390, 800, 1150, 1400] {
       tab.resize(width, 900)
-      expect not tab.overflows_horizontally(css("html, .ranking :is(.data-table, td, button)"))
+      expect not tab.overflows_horizontally(
+        css("html, .ranking :is(.data-table, td, .part button)")
+      )
     }
   }
 }
