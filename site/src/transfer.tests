@@ -1,5 +1,8 @@
-import test_tabs { BrowserTab, css, open_tab }
-import ./helpers { add_text, answer, enter, open_text, savings, start_from, ticks, trial, verdict }
+import test_tabs { BoundingBox, BrowserTab, css, open_tab, wait }
+import ./helpers {
+  add_text, answer, enter, is_inside, open_on, open_text, savings, start_from, ticks, trial,
+  verdict,
+}
 import ./rules/helpers as shapes { group, part, plan_of, team, with_offers }
 import ./rules/percent { Percent }
 
@@ -272,4 +275,64 @@ test "a notice about a file leaves the group's panel clear for the next one" {
   add_text(tab, "hello")
   notice = tab.bounding_box(css(".toasts [data-kind=error]"))
   expect notice.x > 0.0 and not notice.overlaps(tab.bounding_box(css(".inspector")))
+}
+
+test "every part whose uptime differs is named, until the notice is closed" {
+  set_time_limit(120s)
+  mine: List<(Text, Text)> = [
+    ("X-Road gateway", "99.98"), ("Smart-ID", "99.5"), ("Mobile-ID", "99"),
+    ("Population main", "99.7"), ("Population backup", "99"), ("Tallinn data center", "99.92"),
+    ("Health Insurance Fund", "99.5"),
+  ]
+  tab = open_tab("/")
+  add_text(tab, team("Theirs", :all, mine.map(it => (copy it.0, Percent(95)))).write())
+  expect verdict(tab)[1] == "1,452.73 min"
+  wait(1m)
+  named = mine.map(it => "{it.0} (at your {it.1}%, not the file's 95%)")
+  expect tab.texts(css(".toast span"))
+    == ["Already in your plan, and counted once: {named.join(", ")}."]
+  tab.click("Dismiss")
+  expect tab.count(css(".toast")) == 0
+}
+
+test "a part that a file spells in two ways is named once, with each uptime that differs" {
+  (first, figures): (Percent, Str) = each((99, "98%"), (98, "98%"), (97, "97% or 98%"))
+  tab = open_tab("/")
+  add_text(tab, team("Theirs", :all, [("Mobile–ID", first), ("Mobile-ID", 98)]).write())
+  expect verdict(tab)[1] == "482.72 min"
+  expect tab.texts(css(".toast span")) == [
+    "Already in your plan, and counted once: Mobile-ID (at your 99%, not the file's {figures}).",
+  ]
+}
+
+test "on a phone, notices of 60 long names can be read from end to end, and closed" {
+  set_time_limit(120s)
+  names = List.filled_by(60, at => "{at}".pad_end(60, fill: 'W'))
+  mine = team("Mine", :all, names.map(name => (copy name, Percent(99.9999))))
+  theirs = team("Theirs", :all, names.map(name => (copy name, Percent(95))))
+  tab = open_on(mine, 320, is_touch: true)
+  screen = BoundingBox { x: 0.0, y: 0.0, width: 320.0, height: 900.0 }
+  add_text(tab, theirs.write())
+  add_text(tab, theirs.write().replace("95.0000", "96.0000"))
+  for figure in ["95%", "96%"] {
+    words = css(".toast:first-child span")
+    text = tab.texts(words)[0]
+    expect names.all(name => text.contains("{name} (at your 99.9999%, not the file's {figure})"))
+    list = tab.bounding_box(css(".toasts"))
+    expect is_inside(list, screen) and not tab.overflows_horizontally(css(".toasts, .toast"))
+
+    tab.scroll_by(css(".toasts"), 0.0, -50_000.0)
+    start = tab.bounding_box(words)
+    expect is_inside(BoundingBox { ..start, height: 20.0 }, list)
+    tab.scroll_by(css(".toasts"), 0.0, start.height - list.height / 2.0)
+    end = tab.bounding_box(words)
+    expect is_inside(BoundingBox { ..end, y: end.y + end.height - 20.0, height: 20.0 }, list)
+
+    close = css(".toast:first-child button")
+    expect is_inside(tab.bounding_box(close), list)
+    tab.tap(close)
+    wait(1s)
+  }
+
+  expect tab.count(css(".toast")) == 0
 }
