@@ -7,7 +7,7 @@ import widgets/dialog
 import widgets/toasts
 import ./rules/edits { Edit }
 import ./rules/examples { Example }
-import ./rules/joining { Overlap }
+import ./rules/joining { Overlap, Sharing }
 import ./rules/percent
 import ./rules/plan { Plan }
 import ./state
@@ -17,9 +17,6 @@ const max_bytes = 500_000
 
 // A link has the plan after its "#", which a browser never sends to a server.
 const link_prefix = "plan="
-
-// A notice that named every part of a large plan would fill the window.
-const max_parts_named = 5
 
 // The page can be served from any folder, so this isn't always "/".
 live own_address: Text = router.url.cut('#').0
@@ -70,19 +67,19 @@ pub action add_file(file: File, group: Int) {
 
   (change, added) = (Edit.add_plan(group, theirs), edits.free_block_id(state.plan))
   if state.problem_with(state.plan, change) is some(reason) { return refuse_addition(reason) }
-  shared = joining.overlaps(theirs, state.plan)
+  shared = joining.sharing(theirs, state.plan)
   if not state.change(change) { return }
   state.select(added)
-  if not shared.is_empty() { announce(shared) }
+  if not shared.named.is_empty() { announce(shared) }
 }
 
 // Sharing a part changes the figures, and can set aside the file's uptime for it.
-fn announce(shared: [Overlap]) {
-  var names = shared[..min(shared.size, max_parts_named)].map(describe)
-  if shared.size > names.size { names.push("and {shared.size - names.size} more") }
+fn announce(shared: Sharing) {
+  var names = shared.named.map(describe)
+  if shared.others > 0 { names.push("and {shared.others} more") }
   toasts.show(
     "Already in your plan, and counted once: {names.join(", ")}.",
-    kind: if shared.any(overlap => overlap.is_disputed()) { :warning } else { :info },
+    kind: if shared.named.any(overlap => overlap.is_disputed()) { :warning } else { :info },
     duration: 15s,
   )
 }

@@ -111,11 +111,31 @@ pub data Overlap { part: Part, their_uptime: Percent }
 
 pub fn Overlap.is_disputed(self) -> Bool { @part.uptime != @their_uptime }
 
+// What to say of the parts that we share: those to name, and how many others there are.
+pub data Sharing { named: List<Overlap>, others: Int }
+
+// A notice that named every part of a large plan would fill the window.
+const max_parts_named = 5
+
 // Those that we disagree on come first.
-pub fn overlaps(theirs: Plan, mine: Plan) -> List<Overlap> {
-  theirs.parts
+pub fn sharing(theirs: Plan, mine: Plan) -> Sharing {
+  // No uptime of theirs is set aside without being given beside my part.
+  claim every their in theirs.parts {
+    if mine.part_named(their.name) is some(own) and own.uptime != their.uptime {
+      any overlap in result.named { overlap.part == own and overlap.their_uptime == their.uptime }
+    }
+  }
+
+  // No part is named twice.
+  claim every first, a in result.named {
+    every second, b in result.named { first == second or a.part.id != b.part.id }
+  }
+
+  shared = theirs.parts
     .filter_map(it => some(Overlap { part: try mine.part_named(it.name), their_uptime: it.uptime }))
     .sorted_by(overlap => not overlap.is_disputed())
+  count = min(shared.size, max_parts_named)
+  Sharing { named: shared[..count], others: shared.size - count }
 }
 
 // Each id in `from` becomes the one at the same position in `to`.
