@@ -32,6 +32,7 @@ It's written in Stet, whose pages are experimental. It has only been tried in Ch
 8. A file is added whole, or refused with a reason and nothing changed.
 9. A click or an entry acts on the control or block that was chosen, and on no other.
 10. From 320 to 1,920 pixels wide, no panel's contents cover another's, and the table's names and all uptimes can be read whole, in print too. A name may wrap.
+11. No uptime in an added file is set aside without being shown.
 
 For offers:
 
@@ -50,8 +51,9 @@ For a file that's added:
 The brief left these open, so they were decided here:
 
 - Two names are the same part if they differ only in case, extra spaces, invisible characters, the kind of dash, or the spaces beside a dash. The hyphens, the dashes and the minus sign (U+002D, U+2010 to U+2015, and U+2212) are one character, which still differs from a space and from no dash. A part keeps the spelling that it was given.
-- The page doesn't guess at near matches. A misspelling, or a letter from another alphabet that looks alike, makes a second part with no warning, and the figures can then be too hopeful.
-- A part in an added file whose name is in the plan already is that part, by rule 1, and counts once toward the limit. By rule 7 it keeps the plan's spelling and uptime, even if the file has another. A notice names up to five such parts and counts the rest. Those whose uptimes differ come first, with both figures. The file's offers for one are all listed, even one that's no better than now or that repeats one of the plan's.
+- The page doesn't guess at near matches. A misspelling, another kind of apostrophe (' or ’), or a letter from another alphabet that looks alike, makes a second part with no warning, and the figures can then be too hopeful.
+- A part in an added file whose name is in the plan already is that part, by rule 1, and counts once toward the limit. By rule 7 it keeps the plan's spelling and uptime, even if the file has another. The file's offers for it are all listed, even one that's no better than now or that repeats one of the plan's, and they stay if the file's group is removed.
+- A notice names every such part whose uptime differs, once, with the plan's figure and each differing one from the file. It then stays until it's closed or the page is reloaded, and scrolls if it's long. Parts whose uptimes agree come after those, and are only counted once five parts are named.
 - Two names in an added file that look alike stay two parts, with the warning that "Open" gives, unless the plan has that name already.
 - A file isn't added if its group changes while the file is being read, since it might then be another plan's group.
 - A month has 30 days. A promise is kept if the *expected* availability is at least the promise, so any one month can still be worse.

@@ -95,6 +95,10 @@ aside {
 /* The page scrolls to a block as soon as Tab has moved the diagram, so that move can't take time. */
 .zoomable-picture:has(:focus-visible) { transition: none; }
 
+/* A long notice scrolls beside its ×, and so does a long list of them. */
+.toasts { overflow-y: auto; }
+.toast > span { max-height: 50dvh; overflow-y: auto; overflow-wrap: anywhere; }
+
 /* In their usual corner, notices about a file would cover the button that adds the next one. */
 @media (min-width: 1101px) {
   .toasts { --toasts-inset: auto calc(max(0px, 50vw - 750px) + 23.25rem) 1rem auto; }

@@ -18,6 +18,9 @@ const max_bytes = 500_000
 // A link has the plan after its "#", which a browser never sends to a server.
 const link_prefix = "plan="
 
+// A notice with this duration never goes by itself.
+const until_closed = 0s
+
 // The page can be served from any folder, so this isn't always "/".
 live own_address: Text = router.url.cut('#').0
 
@@ -77,16 +80,18 @@ pub action add_file(file: File, group: Int) {
 fn announce(shared: Sharing) {
   var names = shared.named.map(describe)
   if shared.others > 0 { names.push("and {shared.others} more") }
+  is_disputed = shared.named.any(overlap => overlap.is_disputed())
   toasts.show(
     "Already in your plan, and counted once: {names.join(", ")}.",
-    kind: if shared.named.any(overlap => overlap.is_disputed()) { :warning } else { :info },
-    duration: 15s,
+    kind: if is_disputed { :warning } else { :info },
+    duration: if is_disputed { until_closed } else { 15s },
   )
 }
 
 fn describe(overlap: Overlap) -> Text {
   if not overlap.is_disputed() { return overlap.part.name }
-  (mine, theirs) = (percent.show(overlap.part.uptime), percent.show(overlap.their_uptime))
+  (mine, theirs) =
+    (percent.show(overlap.part.uptime), overlap.set_aside.map(percent.show).join(" or "))
   "{overlap.part.name} (at your {mine}, not the file's {theirs})"
 }
 

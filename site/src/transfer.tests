@@ -314,22 +314,22 @@ test "on a phone, notices of 60 long names can be read from end to end, and clos
   screen = BoundingBox { x: 0.0, y: 0.0, width: 320.0, height: 900.0 }
   add_text(tab, theirs.write())
   add_text(tab, theirs.write().replace("95.0000", "96.0000"))
-  for figure in ["95%", "96%"] {
-    words = css(".toast:first-child span")
+  (words, close) = (css(".toast:first-child span"), css(".toast:first-child button"))
+  tab.scroll_by(close, 0.0, 500.0)
+  expect is_inside(tab.bounding_box(css(".toast:last-child")), screen)
+  tab.scroll_by(css(".toast:last-child button"), 0.0, -500.0)
+
+  // The newest is on top.
+  for figure in ["96%", "95%"] {
     text = tab.texts(words)[0]
     expect names.all(name => text.contains("{name} (at your 99.9999%, not the file's {figure})"))
-    list = tab.bounding_box(css(".toasts"))
-    expect is_inside(list, screen) and not tab.overflows_horizontally(css(".toasts, .toast"))
+    expect [words, close].all(it => is_inside(tab.bounding_box(it), screen))
+    expect not tab.overflows_horizontally(css(".toasts, .toast, .toast span"))
 
-    tab.scroll_by(css(".toasts"), 0.0, -50_000.0)
-    start = tab.bounding_box(words)
-    expect is_inside(BoundingBox { ..start, height: 20.0 }, list)
-    tab.scroll_by(css(".toasts"), 0.0, start.height - list.height / 2.0)
-    end = tab.bounding_box(words)
-    expect is_inside(BoundingBox { ..end, y: end.y + end.height - 20.0, height: 20.0 }, list)
-
-    close = css(".toast:first-child button")
-    expect is_inside(tab.bounding_box(close), list)
+    // If the words didn't scroll in their box, the list or the page would.
+    before = tab.bounding_boxes(css("h1, .toast"))
+    tab.scroll_by(words, 0.0, 2000.0)
+    expect tab.bounding_boxes(css("h1, .toast")) == before
     tab.tap(close)
     wait(1s)
   }
