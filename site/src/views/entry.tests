@@ -1,5 +1,6 @@
 import test_tabs { css, open_tab }
-import ../helpers { enter }
+import ../helpers { enter, open_on, ticks, trial, verdict }
+import ../rules/examples { Example }
 
 with test_tabs
 
@@ -51,4 +52,28 @@ test "whatever takes a field away, a refused entry is quoted, and no other is" {
   tab.click(next)
   expect tab.has_text(css(".toasts"), "“Mobile-ID” wasn't used.") == is_refused
   expect tab.has_text(css(".toasts"), "wasn't used") == is_refused
+}
+
+test "a click that leaves an offer's uptime counts, though the entry moves the page" {
+  set_time_limit(120s)
+  (control, ticked, figures): (Str, List<Int>, List<Text>) = each(
+    ("Tick the cheapest", [1], ["€900", "40.44 min"]),
+    ("Tick offer 1, for Tallinn data center", [1, 5], ["€1,050", "38.50 min"]),
+  )
+  field = "Uptime in offer 1, for Tallinn data center"
+  tab = open_on(Example.benefit.plan(), 1400)
+  tab.click("Tick offer 5, for Mobile-ID")
+  tab.scroll_by(css(".buying h2"), 0.0, 5000.0)
+  tab.type(field, "99.95")
+  tab.click(control)
+  expect ticks(tab) == ticked and trial(tab)[1..3] == figures
+  tab.click("Undo")
+  expect tab.value(field) == "99.94" and tab.is_disabled("Undo")
+}
+
+test "a click that leaves the promise selects the block that was pressed" {
+  tab = open_on(Example.benefit.plan(), 1150)
+  tab.type("Monthly promise", "99.99")
+  tab.click(css("#place-4"))
+  expect verdict(tab)[0] == "We can't promise 99.99%" and tab.value("Part's name") == "Mobile-ID"
 }
