@@ -30,7 +30,7 @@ It's written in Stet, whose pages are experimental. It has only been tried in Ch
 6. An offer never passes to another part, and changes no figure of the plan until it's applied.
 7. Adding a file removes nothing from the plan, and changes none of its names, rules, uptimes or offers, nor its promise.
 8. A file is added whole, or refused with a reason and nothing changed.
-9. A click or an entry acts on the control or block that was chosen, and on no other.
+9. A click or an entry acts on the control or block that was chosen, and on no other. A click that leaves a field makes its entry first, and then counts for the control that was pressed, even if the page has moved. If the entry removes or disables that control, the click does nothing.
 10. From 320 to 1,920 pixels wide, no panel's contents cover another's, and the table's names and all uptimes can be read whole, in print too. A name may wrap.
 11. No uptime in an added file is set aside without being shown.
 
@@ -135,7 +135,7 @@ A plan's limits are checked at run time, after every edit and on every load.
 
 ## The code
 
-site/src/rules has no vars or views. What's saved or being edited is a `Draft`, and only its `checked` turns that into a `Plan`. A plan's `blocks` become a `condition`, then `decisions`, which `weighing` turns into exact weights for the `forecast`, the `report` and its `advice`. `joining` gives an added plan its new ids and finds the parts that it shares. `ordering` chooses the parts' order for a second try. `layout` places the diagram's blocks, and `framing` moves a zoomed view to one. `offers` lists the sets that can be bought, `scales` weighs them on one diagram, and `shopping` picks the cheapest. state.stet holds the open plan and its ticks, purchase.stet has the offers' figures, and site/src/views draws them.
+site/src/rules has no vars or views. What's saved or being edited is a `Draft`, and only its `checked` turns that into a `Plan`. A plan's `blocks` become a `condition`, then `decisions`, which `weighing` turns into exact weights for the `forecast`, the `report` and its `advice`. `joining` gives an added plan its new ids and finds the parts that it shares. `ordering` chooses the parts' order for a second try. `layout` places the diagram's blocks, and `framing` moves a zoomed view to one. `offers` lists the sets that can be bought, `scales` weighs them on one diagram, and `shopping` picks the cheapest. state.stet holds the open plan and its ticks, purchase.stet has the offers' figures, and site/src/views draws them. presses.stet keeps a click for its control while an entry moves the page.
 
 The page uses Stet's look, data table, tree view, zoomable frame, combobox, menus, dialog, toasts, tooltips, shortcuts, file button, icons and undo. It leaves these parts:
 

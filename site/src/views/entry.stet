@@ -3,12 +3,12 @@ import page
 import router
 import widgets/floating
 import widgets/toasts
+import ../presses
 import ../rules/percent { Percent }
 
 // `problem_with` says what's wrong with an entry. One that's refused stays in the field, with the
 // reason beside it, until it's mended, or Escape is pressed, or the value changes some other way.
-// The reason floats, since moving the page as a field is left would make the click that left it
-// miss.
+// The reason floats, so that it doesn't move the page.
 pub view Field(
   text: Str,
   label: Str,
@@ -53,6 +53,13 @@ pub view Field(
     }
   }
 
+  action leave() {
+    skip if running
+
+    if presses.is_tap_landing { await until not presses.is_tap_landing }
+    submit()
+  }
+
   <div class="field">
     <div class="input">
       <input
@@ -61,7 +68,7 @@ pub view Field(
         autocomplete="off"
         value={@draft else text}
         on.input={(@draft, @problem) = (value, none)}
-        on.blur={submit()}
+        on.blur={leave()}
         on.keydown.enter={submit()}
         on.keydown.escape={start_over()}
         ...
