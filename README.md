@@ -114,6 +114,8 @@ A second try uses the same plan, with its parts in another order. Apart from tha
 - That member has all of the other plan's groups and places, in their order, with their names and rules. A part whose name you have already becomes your part, at your uptime. Any other keeps its name and uptime. The other plan's offers follow yours, in their order, for the same parts and at the same uptimes and prices.
 - A backup never causes an outage. Whichever parts are down, a service that worked without it works with it.
 
+**The [list of shared parts](site/src/rules/joining.stet)** that an added file's notice is written from has every uptime of the file's that's set aside, beside your part, and has no part twice. That it has nothing more, its order and its count of the rest are only tested.
+
 It's also proved that "all", "one" and "at least" mean what they say, and that raising a part's uptime never adds downtime.
 
 The proofs take Stet's own libraries as given, such as its big integers and its handling of upper and lower case.
@@ -128,6 +130,8 @@ The proofs take Stet's own libraries as given, such as its big integers and its 
 - **The whole rule for the cheapest set,** ties included, is compared with a list of every set on generated plans. That a plan of over 14 parts gets figures for its offers is tried on a few.
 - **Ticks, and figures that come late.** A ticked set's figures are the report on the very plan that "Apply" would make. Page tests check that they match the headline afterwards, when ticks are lost, and that an earlier plan's figures aren't shown. Those tests have a stand-in for the worker. The real one, its failure to load and the times above were only tried by hand.
 - **That a zoomed diagram follows Tab.** Chromium measures every stop, forward and back, at each zoom, in three plans and two sizes of window, though not in every combination.
+- **That a click or an entry goes where it was meant to.** The selected block is taken away in eight ways, and no other takes its place. Seven kinds of control are pressed, by mouse and by touch, while an entry moves the page. A drag or a double click that leaves a field was only tried by hand.
+- **That nothing is covered or cut off.** Chromium measures the panels, the fields, the tables and the outline at 13 widths, for a plan with the longest names and figures. It does so with a mouse and a touch screen, and measures the text with the print styles too, but only in its own fonts.
 - **The page's part in adding a file:** the reason for a refusal and that it changes nothing, the selection, the ticks, and the notice of shared parts. Cancelling the choice, and a change while a file is being read, were only tried by hand. So was a file that takes the plan to its limits on parts, blocks and offers at once, which took a quarter of a second.
 - Reading and writing percentages and prices, the diagram's layout, the outage drill, undo, saving, files and links. That a save outlasts a killed browser, and that links work when the page is served from a folder, were only tried by hand.
 
