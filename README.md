@@ -64,10 +64,20 @@ The brief left these open, so they were decided here:
 - If the calculation needs over 20,000 forks, it's tried once more, with the parts in an order that keeps shared ones together. If that needs as many, the page says that the plan is too tangled, and doesn't estimate. That happens to 56 parts that vote in each row and each column of a grid. A group that needs over 1,000 forks by itself has no uptime on its label, and the figure for counting every place separately is left out if it needs over 20,000.
 - An offer's uptime and price can be changed, but not its part. Its price can be changed even while it's no better than now.
 - A price can have a euro sign, and commas or spaces between its thousands. Any other comma or point is refused, so "12,5" is never read as 125.
-- A plan of up to 20 parts and 500 forks gets its offers' figures with the edit. For 12 offers on 8 registries in 3 data centers, that takes under half a second. A larger plan gets them from a worker, and says that it's working them out, which took up to 11 seconds at the limits. If the worker can't be loaded, the page does that work itself, and editing waits for it.
+- A plan of up to 20 parts and 500 forks gets its offers' figures with the edit. For 12 offers on 8 registries in 3 data centers, that takes under half a second. A larger plan gets them from a worker, and says that it's working them out. If the worker can't be loaded, the page does that work itself, and editing waits for it.
 - A promise that's kept already needs no offer, even a free one.
 - Adding a part to a group leaves that group selected. Once the selected block has gone, the service is selected, even if Redo brings the block back. So it is after undoing or redoing the opening of a plan, or if another tab renames the block.
 - A tick outlasts other edits, but one that's lost doesn't come back, even by Undo. Undoing or redoing the opening of a plan clears the ticks, and so does a change from another tab.
+
+## Known limits
+
+- A link that's opened first thing after a crash can be dropped without a word.
+- A name of only a zero-width space is accepted.
+- The outage drill answers for an unfinished plan.
+- The next edit overwrites a saved plan that couldn't be read.
+- The table is ranked again after each entry, so Tab can skip rows.
+- An added plan doesn't wrap in the diagram.
+- The offers' figures have taken up to 14 seconds.
 
 ## What's proved
 
