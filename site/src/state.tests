@@ -1,5 +1,5 @@
-import test_tabs { BrowserTab, css }
-import ./helpers { add_text, enter, open_plan, start_from }
+import test_tabs { BrowserTab, css, open_tab }
+import ./helpers { add_text, enter, open_plan, start_from, verdict }
 import ./rules/edits { Edit }
 import ./rules/examples { Example }
 import ./rules/plan as plans { Plan }
@@ -82,4 +82,23 @@ test "a group stays selected for as long as it's in the plan" {
 
   edit_elsewhere(tab, :add_group(1))
   expect tab.value("Group's name") == "Deeds"
+}
+
+test "Redo brings a group back, but doesn't select it again" {
+  tab = open_tab("/")
+  for step in ["Add a group", "Undo", "Redo"] { tab.click(step) }
+  expect verdict(tab) == ["The plan isn't finished"] and shows_the_service(tab)
+  tab.click("Undo")
+  expect verdict(tab)[1] == "53.39 min"
+}
+
+test "a part stays selected when another tab sets its uptime, but not when that renames it" {
+  set_time_limit(120s)
+  (first, second) = (open_tab("/"), open_tab("/"))
+  for tab in [first, second] { tab.click(css(".part button", text: "Smart-ID")) }
+  enter(second, "Part's uptime", "99.9")
+  expect verdict(first)[1] == "51.67 min"
+  expect first.value("Part's name") == "Smart-ID" and first.value("Part's uptime") == "99.9"
+  enter(second, "Part's name", "Smart-ID+")
+  expect verdict(first)[1] == "51.67 min" and shows_the_service(first)
 }

@@ -295,6 +295,44 @@ test "every part whose uptime differs is named, until the notice is closed" {
   expect tab.count(css(".toast")) == 0
 }
 
+test "a notice of parts whose uptimes all agree goes by itself" {
+  tab = open_tab("/")
+  add_text(tab, team("Theirs", :all, [("X-Road gateway", 99.98)]).write())
+  expect verdict(tab)[1] == "53.39 min"
+  wait(10s)
+  expect tab.texts(css(".toast span"))
+    == ["Already in your plan, and counted once: X-Road gateway."]
+  wait(10s)
+  expect tab.count(css(".toast")) == 0
+}
+
+test "a notice that stays names the parts that differ first, and counts those after the fifth" {
+  set_time_limit(120s)
+  theirs = team("Theirs", :all, [
+    ("X-Road gateway", 99.98), ("Smart-ID", 99.5), ("Mobile-ID", 98), ("Population main", 99.7),
+    ("Population backup", 99), ("Tallinn data center", 99.95), ("Health Insurance Fund", 99.5),
+  ])
+  tab = open_tab("/")
+  add_text(tab, theirs.write())
+  expect verdict(tab)[1] == "1,452.73 min"
+  wait(1m)
+  expect tab.texts(css(".toast span")) == [
+    "Already in your plan, and counted once: Mobile-ID (at your 99%, not the file's 98%), Tallinn data center (at your 99.92%, not the file's 99.95%), X-Road gateway, Smart-ID, Population main, and 2 more.",
+  ]
+}
+
+test "a file's offer for a part that we share stays when the file's group is removed" {
+  theirs = with_offers(team("Theirs", :all, [("Tallinn data center", 99.92)]), [(0, 99.99, 1)])
+  tab = open_tab("/")
+  add_text(tab, theirs.write())
+  tab.click("Remove from here")
+  expect offered(tab).size == 7 and verdict(tab)[1] == "53.39 min"
+  expect answer(tab) == [
+    "The cheapest way to keep 99.9% costs €1 a month, and leaves 23.17 min of downtime.",
+    "Tallinn data center at 99.99%, for €1",
+  ]
+}
+
 test "a part that a file spells in two ways is named once, with each uptime that differs" {
   (first, figures): (Percent, Str) = each((99, "98%"), (98, "98%"), (97, "97% or 98%"))
   tab = open_tab("/")

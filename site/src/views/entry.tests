@@ -1,4 +1,4 @@
-import test_tabs { BrowserTab, css, open_tab }
+import test_tabs { BrowserTab, css, open_tab, role }
 import ../helpers { enter, open_on, ticks, trial, verdict }
 import ../rules/examples { Example }
 import ../rules/plan
@@ -142,4 +142,24 @@ test "a press that leaves a field can still be taken back, by dragging off its c
   tab.point_at("Promise 99.99%", 5.0, 5.0)
   tab.pointer_up()
   expect tab.count(css(".alert")) == 0 and tab.value("Monthly promise") == "99.9"
+}
+
+test "a press on another row's uptime reaches that field, though the entry ranks the rows anew" {
+  set_time_limit(120s)
+  is_touch = each(false, true)
+  tab = open_on(Example.benefit.plan(), 1400, is_touch: is_touch)
+  tab.type("Uptime of Tallinn data center", "100")
+  press(tab, "Uptime of Smart-ID", is_touch)
+  expect tab.is_focused("Uptime of Smart-ID") and verdict(tab)[1] == "18.85 min"
+  expect tab.texts(css(".part button")).last() == "Tallinn data center"
+}
+
+test "a click that leaves a refused entry counts, and the entry stays with its reason" {
+  field = "Price of offer 1, for Tallinn data center"
+  tab = open_tab("/")
+  tab.type(field, "12,5")
+  tab.click("Tick the cheapest")
+  expect tab.value(field) == "12,5"
+  expect tab.texts(role(:alert)) == ["Enter a price in whole euros, such as 900."]
+  expect ticks(tab) == [1, 5] and trial(tab)[1..3] == ["€1,050", "42.82 min"]
 }
