@@ -251,13 +251,7 @@ test "a plan of the largest size lists every part, and takes no more" {
 
 test "20 registries with backups, in 8 shared data centers, get a verdict" {
   set_time_limit(120s)
-  registries = List.filled_by(20, at => shapes.group(:one, [
-    shapes.group(:all, [shapes.part(8 + at), shapes.part(at % 4)]),
-    shapes.group(:all, [shapes.part(28 + at), shapes.part(4 + at % 4)]),
-  ]))
-  uptimes =
-    List<Percent>.filled(8, 99.9) + List<Percent>.filled(20, 99.5) + List<Percent>.filled(20, 99)
-  tab = open_blocks(registries, uptimes)
+  tab = open_plan(shapes.registries(20, 8, at => (at % 4, 4 + at % 4)))
 
   // Each pair of data centers serves five registries, and the four pairs are independent.
   expect verdict(tab) == ["We can't promise 99.9%", "55.99 min", "12.79 min", "99.8703%"]
@@ -268,13 +262,7 @@ test "20 registries with backups, in 8 shared data centers, get a verdict" {
 
 test "24 registries that take turns among 11 data centers, with backups in a twelfth, get a verdict" {
   set_time_limit(120s)
-  registries = List.filled_by(24, at => shapes.group(:one, [
-    shapes.group(:all, [shapes.part(12 + at), shapes.part(at % 11)]),
-    shapes.group(:all, [shapes.part(36 + at), shapes.part(11)]),
-  ]))
-  uptimes =
-    List<Percent>.filled(12, 99.9) + List<Percent>.filled(24, 99.5) + List<Percent>.filled(24, 99)
-  tab = open_blocks(registries, uptimes)
+  tab = open_plan(shapes.registries(24, 12, at => (at % 11, 11)))
 
   // Once the twelfth center's state is known, the other eleven are independent.
   expect verdict(tab) == ["We can't promise 99.9%", "67.30 min", "24.10 min", "99.8442%"]

@@ -67,12 +67,14 @@ test "opening a link leaves the page at its own address" {
 }
 
 fn payments(offer_count: Size = 1) -> Text {
-  bare = team("Payments", :one, [("Bank link", 99.5), ("Card gateway", 99)], promise: 99.99)
+  bare =
+    team([("Bank link", 99.5), ("Card gateway", 99)], name: "Payments", rule: :one, promise: 99.99)
   with_offers(bare, List.filled(offer_count, (1, Percent(99.9), 80))).write()
 }
 
 fn id_card() -> Text {
-  team("ID card", :all, [("Card software", 99.9), ("Certificate check", 99.8)], promise: 99).write()
+  parts: List<(Text, Percent)> = [("Card software", 99.9), ("Certificate check", 99.8)]
+  team(parts, name: "ID card", promise: 99).write()
 }
 
 fn part_count(tab: BrowserTab) -> Int { tab.count(css(".ranking tbody tr")) }
@@ -193,7 +195,7 @@ test "a file that can't be opened can't be added, for the same reason" {
 }
 
 fn line_of(count: Size) -> Text {
-  team("Line", :all, List.filled_by(count, at => ("Q{at + 1}", Percent(99.99)))).write()
+  team(List.filled_by(count, at => ("Q{at + 1}", Percent(99.99)))).write()
 }
 
 test "a file is added up to the limit on parts" {
@@ -239,7 +241,7 @@ test "a file isn't added over work that this tab hasn't heard of yet" {
 
 test "a part that both plans have is counted once, at my uptime, and the page says so" {
   set_time_limit(120s)
-  theirs = team("Hosted", :all, [("X-Road gateway", 99.98), ("tallinn  DATA center", 99.5)])
+  theirs = team([("X-Road gateway", 99.98), ("tallinn  DATA center", 99.5)])
   tab = open_tab("/")
   add_text(tab, with_offers(theirs, [(1, 99.9, 10), (1, 99.95, 20)]).write())
   expect tab.is_visible(
@@ -285,7 +287,7 @@ test "every part whose uptime differs is named, until the notice is closed" {
     ("Health Insurance Fund", "99.5"),
   ]
   tab = open_tab("/")
-  add_text(tab, team("Theirs", :all, mine.map(it => (copy it.0, Percent(95)))).write())
+  add_text(tab, team(mine.map(it => (copy it.0, Percent(95)))).write())
   expect verdict(tab)[1] == "1,452.73 min"
   wait(1m)
   named = mine.map(it => "{it.0} (at your {it.1}%, not the file's 95%)")
@@ -297,7 +299,7 @@ test "every part whose uptime differs is named, until the notice is closed" {
 
 test "a notice of parts whose uptimes all agree goes by itself" {
   tab = open_tab("/")
-  add_text(tab, team("Theirs", :all, [("X-Road gateway", 99.98)]).write())
+  add_text(tab, team([("X-Road gateway", 99.98)]).write())
   expect verdict(tab)[1] == "53.39 min"
   wait(10s)
   expect tab.texts(css(".toast span"))
@@ -308,7 +310,7 @@ test "a notice of parts whose uptimes all agree goes by itself" {
 
 test "a notice that stays names the parts that differ first, and counts those after the fifth" {
   set_time_limit(120s)
-  theirs = team("Theirs", :all, [
+  theirs = team([
     ("X-Road gateway", 99.98), ("Smart-ID", 99.5), ("Mobile-ID", 98), ("Population main", 99.7),
     ("Population backup", 99), ("Tallinn data center", 99.95), ("Health Insurance Fund", 99.5),
   ])
@@ -322,7 +324,7 @@ test "a notice that stays names the parts that differ first, and counts those af
 }
 
 test "a file's offer for a part that we share stays when the file's group is removed" {
-  theirs = with_offers(team("Theirs", :all, [("Tallinn data center", 99.92)]), [(0, 99.99, 1)])
+  theirs = with_offers(team([("Tallinn data center", 99.92)]), [(0, 99.99, 1)])
   tab = open_tab("/")
   add_text(tab, theirs.write())
   tab.click("Remove from here")
@@ -336,7 +338,7 @@ test "a file's offer for a part that we share stays when the file's group is rem
 test "a part that a file spells in two ways is named once, with each uptime that differs" {
   (first, figures): (Percent, Str) = each((99, "98%"), (98, "98%"), (97, "97% or 98%"))
   tab = open_tab("/")
-  add_text(tab, team("Theirs", :all, [("Mobile–ID", first), ("Mobile-ID", 98)]).write())
+  add_text(tab, team([("Mobile–ID", first), ("Mobile-ID", 98)]).write())
   expect verdict(tab)[1] == "482.72 min"
   expect tab.texts(css(".toast span")) == [
     "Already in your plan, and counted once: Mobile-ID (at your 99%, not the file's {figures}).",
@@ -346,8 +348,8 @@ test "a part that a file spells in two ways is named once, with each uptime that
 test "on a phone, notices of 60 long names can be read from end to end, and closed" {
   set_time_limit(120s)
   names = List.filled_by(60, at => "{at}".pad_end(60, fill: 'W'))
-  mine = team("Mine", :all, names.map(name => (copy name, Percent(99.9999))))
-  theirs = team("Theirs", :all, names.map(name => (copy name, Percent(95))))
+  mine = team(names.map(name => (copy name, Percent(99.9999))))
+  theirs = team(names.map(name => (copy name, Percent(95))))
   tab = open_on(mine, 320, is_touch: true)
   screen = BoundingBox { x: 0.0, y: 0.0, width: 320.0, height: 900.0 }
   add_text(tab, theirs.write())

@@ -1,4 +1,4 @@
-import ./helpers { Few, Shape, block_of, few_parts, group, listed_outage, part }
+import ./helpers { Few, Shape, block_of, few_parts, group, listed_outage, listed_step, part }
 
 fn both() -> Block { group(:all, [part(0), part(1)]) }
 
@@ -38,7 +38,7 @@ fn is_listed_as_kept(
   promise: Steps,
 ) -> Bool {
   changed = few_parts.map(other => if other == id { uptime } else { uptimes[other] })
-  listed_outage(shape, changed) <= i128(1_000_000 - promise) * 1_000_000_000_000_000_000_000_000
+  listed_outage(shape, changed) <= i128(1_000_000 - promise) * listed_step
 }
 
 test "the needed uptime is the least that will do" (

@@ -1,5 +1,6 @@
 // Short ways to write blocks in tests. The rules that they're for don't look at a block's own id.
 import ./blocks { Block, Group, Part, Place, Rule }
+import ./minutes { Minutes }
 import ./offers { Offer }
 import ./percent { Percent, Steps }
 import ./plan { Draft, Plan }
@@ -24,8 +25,13 @@ pub fn plan_of(members: [Block], uptimes: [Percent], promise: Percent = 99.9) ->
   }.checked()
 }
 
-// Another team's plan, whose service has just these parts.
-pub fn team(name: Str, rule: Rule, parts: [(Text, Percent)], promise: Percent = 99.9) -> Plan {
+// A team's plan, whose service has just these parts. Their names may look alike, as a file's can.
+pub fn team(
+  parts: [(Text, Percent)],
+  name: Str = "Team",
+  rule: Rule = :all,
+  promise: Percent = 99.9,
+) -> Plan {
   places = List.filled_by(parts.size, id => part(id))
   var draft = plan_of(places, parts.map(it => it.1), promise: promise).draft()
   (draft.service.name, draft.service.rule) = (name, rule)
@@ -117,6 +123,14 @@ pub fn listed_outage(shape: Shape, uptimes: [Steps]) -> i128 {
   total
 }
 
+// The weight of 0.0001%, out of the 10^30 that `listed_outage` counts in.
+pub const listed_step: i128 = 1_000_000_000_000_000_000_000_000
+
+// The downtime for such a weight, rounded up.
+pub fn listed_minutes(weight: i128) -> Minutes {
+  Minutes.units(Int((weight * 432 + listed_step - 1) / listed_step))
+}
+
 // The plan with these offers added, each as a part's id, an uptime and a price.
 pub fn with_offers(plan: Plan, quotes: [(Int, Percent, Int)]) -> Plan {
   var draft = plan.draft()
@@ -129,16 +143,17 @@ pub fn with_offers(plan: Plan, quotes: [(Int, Percent, Int)]) -> Plan {
 
 // Each registry has a main and a backup, in the data centers that `hosts` gives for its position.
 // Those are the first parts, at 99.9%. Then come each main, at 99.5%, and its backup, at 99%.
+// `uptimes` takes the place of those figures.
 pub fn registries(
   count: Int,
   centers: Int,
   hosts: fn(Int) -> (Int, Int),
-  promise: Percent,
+  uptimes: List<Percent>? = none,
 ) -> Plan {
   members = List.filled_by(count, at => group(:one, [
     group(:all, [part(centers + 2 * at), part(hosts(at).0)]),
     group(:all, [part(centers + 2 * at + 1), part(hosts(at).1)]),
   ]))
   servers = List<Percent>.filled_by(2 * count, at => if at % 2 == 0 { 99.5 } else { 99 })
-  plan_of(members, List<Percent>.filled(centers, 99.9) + servers, promise: promise)
+  plan_of(members, uptimes else (List<Percent>.filled(centers, 99.9) + servers))
 }

@@ -1,15 +1,8 @@
 import ./edits { apply }
 import ./examples { Example }
-import ./helpers { Few, part, plan_of, with_offers }
+import ./helpers { Few, part, plan_of, team, with_offers }
 import ./percent { Percent }
 import ./plan { Draft, Refusal }
-
-// A plan that needs all of these parts. No edit could make one with names that look alike.
-fn needing(parts: [(Text, Percent)]) -> Plan {
-  var draft = plan_of(List.filled_by(parts.size, id => part(id)), parts.map(it => it.1)).draft()
-  for at, (name, _) in parts { draft.parts[at].name = name }
-  draft.checked()
-}
 
 fn joined(mine: Plan, theirs: Plan) -> Plan { apply(mine, :add_plan(mine.service.id, theirs)) }
 
@@ -22,27 +15,26 @@ fn placed(within: Plan) -> List<Text> {
 }
 
 test "a name that I have is my part, with my spelling and my uptime" {
-  mine = needing([("DNS", 99), ("DC-1", 99.9)])
-  theirs =
-    needing([(each("DC-1", "dc-1", " DC – 1\u{200b}"), each(Percent(50), 100)), ("Bank", 98)])
+  mine = team([("DNS", 99), ("DC-1", 99.9)])
+  theirs = team([(each("DC-1", "dc-1", " DC – 1\u{200b}"), each(Percent(50), 100)), ("Bank", 98)])
   after = joined(mine, theirs)
   expect placed(after) == ["DNS 99%", "DC-1 99.9%", "DC-1 99.9%", "Bank 98%"]
   expect after.parts.size == 3 and after.look_alike() is none
 }
 
 test "their offers for a part that we share are for my part, even if they're no better" {
-  mine = with_offers(needing([("DNS", 99), ("DC", 99.9)]), [(1, 99.99, 5)])
-  theirs = with_offers(needing([("dc", 90), ("Bank", 98)]), [(1, 99, 7), (0, 95, 6), (0, 99.99, 5)])
+  mine = with_offers(team([("DNS", 99), ("DC", 99.9)]), [(1, 99.99, 5)])
+  theirs = with_offers(team([("dc", 90), ("Bank", 98)]), [(1, 99, 7), (0, 95, 6), (0, 99.99, 5)])
   after = joined(mine, theirs)
   expect after.offers.map(it => "{after.part(it.part).name} {percent.show(it.uptime)} {it.price}")
     == ["DC 99.99% 5", "Bank 99% 7", "DC 95% 6", "DC 99.99% 5"]
 }
 
 test "their names that look alike stay apart, unless I have that name" {
-  pair = needing([("DC-1", 90), ("DC – 1", 80)])
-  apart = joined(needing([("DNS", 99)]), pair)
+  pair = team([("DC-1", 90), ("DC – 1", 80)])
+  apart = joined(team([("DNS", 99)]), pair)
   expect placed(apart) == ["DNS 99%", "DC-1 90%", "DC – 1 80%"] and apart.look_alike() is not none
-  expect placed(joined(needing([("DC — 1", 99)]), pair)) == List<Text>.filled(3, "DC — 1 99%")
+  expect placed(joined(team([("DC — 1", 99)]), pair)) == List<Text>.filled(3, "DC — 1 99%")
   expect placed(joined(pair, pair)) == placed(pair) + placed(pair)
 }
 
@@ -60,7 +52,7 @@ test "a file's ids can be any numbers, and so can mine" {
     offers: [Offer { id: high, part: low, uptime: 99, price: 1 }],
   }.checked()
 
-  plain = with_offers(needing([("C", 70)]), [(0, 99, 2)])
+  plain = with_offers(team([("C", 70)]), [(0, 99, 2)])
   (mine, theirs) = each((odd, plain), (plain, odd), (odd, odd))
   after = joined(mine, theirs)
   expect placed(after) == placed(mine) + placed(theirs) and after.offers.size == 2
@@ -69,7 +61,7 @@ test "a file's ids can be any numbers, and so can mine" {
 test "a part that we share counts once toward the limit" {
   full = plan_of(List.filled_by(60, id => part(id)), List<Percent>.filled(60, 99))
   expect joined(full, full).parts.size == 60
-  expect joined(full, needing([("One more", 99)])) fails Refusal.too_many_parts
+  expect joined(full, team([("One more", 99)])) fails Refusal.too_many_parts
 }
 
 test "a plan is added up to 200 blocks, and only to a group that's there" {
@@ -86,8 +78,8 @@ test "the parts that differ are named with just those uptimes, and the rest up t
 ) {
   // I have the first eight of the ten names, at 0%. Each of theirs is spelled in its own way.
   picks = [(Pick(9), Few(0))] + drawn[..min(drawn.size, 40)]
-  mine = needing(List.filled_by(8, at => ("DC-{at}", Percent(0))))
-  theirs = needing(List.filled_by(picks.size, at => {
+  mine = team(List.filled_by(8, at => ("DC-{at}", Percent(0))))
+  theirs = team(List.filled_by(picks.size, at => {
     ("DC{"\u{200b}".repeat(at)}{" ".repeat(at % 2)}-{picks[at].0}", percent.from_steps(picks[at].1))
   }))
 

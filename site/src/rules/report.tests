@@ -2,7 +2,8 @@ import big { Integer }
 import ./edits { Entry }
 import ./examples { Example }
 import ./helpers {
-  Shape, block_of, finished, grid, group, listed_outage, part, plan_of, shape_works, tangle,
+  Shape, block_of, finished, grid, group, listed_outage, listed_step, part, plan_of, shape_works,
+  tangle,
 }
 
 fn report_of(plan: Plan) -> Report {
@@ -31,9 +32,7 @@ test "a plan that's too tangled gets no figure at all" {
   expect in_either_order(plan_of(grid(), List<Percent>.filled(56, 99))) == :too_tangled
 }
 
-// A plan of the usual shape. Each registry has a main and a backup, in the data centers that
-// `hosts` gives for it. The data centers are the first parts, and no two parts have the same
-// uptime.
+// A plan of `helpers.registries`, in which no two parts have the same uptime.
 data Hosting { centers: Int, hosts: List<(Int, Int)> }
 
 fn Hosting.uptime(self, id: Int) -> Steps {
@@ -41,12 +40,8 @@ fn Hosting.uptime(self, id: Int) -> Steps {
 }
 
 fn Hosting.plan(self) -> Plan {
-  registries = List.filled_by(@hosts.size, at => group(:one, [
-    group(:all, [part(@centers + 2 * at), part(@hosts[at].0)]),
-    group(:all, [part(@centers + 2 * at + 1), part(@hosts[at].1)]),
-  ]))
   chances = List.filled_by(@centers + 2 * @hosts.size, id => percent.from_steps(@uptime(id)))
-  plan_of(registries, chances)
+  helpers.registries(@hosts.size, @centers, at => @hosts[at], uptimes: chances)
 }
 
 // Once it's known which data centers are up, the registries are independent. This adds up those
@@ -209,8 +204,6 @@ fn chance_apart(shape: Shape, uptimes: [Steps]) -> F64 {
 
   exactly[needed..].sum()
 }
-
-const listed_step: i128 = 1_000_000_000_000_000_000_000_000
 
 test "the figures that aren't proved agree with plain ways to work them out" (
   shapes: [Shape; 2],

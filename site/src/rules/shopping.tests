@@ -1,6 +1,7 @@
 import ./examples { Example }
 import ./helpers {
-  Few, Shape, block_of, finished, grid, group, listed_outage, part, plan_of, with_offers,
+  Few, Shape, block_of, finished, grid, group, listed_minutes, listed_outage, listed_step, part,
+  plan_of, with_offers,
 }
 import ./edits
 
@@ -84,7 +85,7 @@ test "if every offer is no better than now, the best is today's downtime" {
 
 test "a tangled plan gets a second try, and no appraisal if that fails too" {
   set_time_limit(120s)
-  scattered = helpers.registries(24, 12, at => (at % 11, 11), 99.9)
+  scattered = helpers.registries(24, 12, at => (at % 11, 11))
   expect report.of(scattered) == :too_tangled
   expect answer_for(with_offers(scattered, [(11, 100, 1)])).starts_with("none")
   expect in_either_order(plan_of(grid(), List<Percent>.filled(56, 99))) is none
@@ -103,11 +104,8 @@ table Grade | uptime: Percent {
 type Cost = Int where 0 <= it <= 3
 type Quotes = List<(Few, Grade, Cost)> where it.size <= 8
 
-const step: i128 = 1_000_000_000_000_000_000_000_000  // The weight of 0.0001%, out of 10^30.
-
-fn as_minutes(weight: i128) -> Minutes { Minutes.units(Int((weight * 432 + step - 1) / step)) }
-
-// A set, in the order of the ticket's rule: its price, its outage, its size and its offers' places.
+// What decides between two sets, first to last: the price, the exact outage, the number of offers,
+// and where those offers are in the list. The least wins.
 type Ranked = (Int, i128, Int, List<Int>)
 
 // Every set that can be bought, found by counting through the bits of a number.
@@ -145,17 +143,18 @@ test "the answer and the savings are those of a list of every set and every comb
   least = sets.map(it => it.1).min() else now
 
   savings = appraisal_of(plan).savings
-  expect savings == Map.of(sets.filter(it => it.2 == 1), it => (it.3[0], as_minutes(now - it.1)))
+  expect savings
+    == Map.of(sets.filter(it => it.2 == 1), it => (it.3[0], listed_minutes(now - it.1)))
 
   // Some set only just keeps each of these promises, or only just misses it.
-  limits = sets.map(it => Int((it.1 + step - 1) / step))
+  limits = sets.map(it => Int((it.1 + listed_step - 1) / listed_step))
   for allowed in Set.of(limits + limits.map(it => max(it - 1, 0))) {
-    expected: Answer = match sets.first_where(it => it.1 <= allowed * step) {
-      _ if now <= allowed * step => :kept_already
-      some(it) => :cheapest(it.3.map(at => plan.offers[at]), as_minutes(it.1))
+    expected: Answer = match sets.first_where(it => it.1 <= allowed * listed_step) {
+      _ if now <= allowed * listed_step => :kept_already
+      some(it) => :cheapest(it.3.map(at => plan.offers[at]), listed_minutes(it.1))
       none => :out_of_reach(
-        as_minutes(least),
-        percent.from_steps(Steps((1_000_000 * step - least) / step)),
+        listed_minutes(least),
+        percent.from_steps(Steps((1_000_000 * listed_step - least) / listed_step)),
       )
     }
 
@@ -173,10 +172,10 @@ type Center = Int where 0 <= it < 3
 test "8 registries in 3 data centers don't wait for their answer, wherever each is hosted" (
   hosts: [(Center, Center); 8],
 ) {
-  expect is_quick(helpers.registries(8, 3, at => (Int(hosts[at].0), Int(hosts[at].1)), 99.9))
+  expect is_quick(helpers.registries(8, 3, at => (Int(hosts[at].0), Int(hosts[at].1))))
 }
 
 test "a plan with many parts, or with few that are tangled, does" {
-  expect not is_quick(helpers.registries(9, 3, at => (at % 3, (at + 1) % 3), 99.9))
+  expect not is_quick(helpers.registries(9, 3, at => (at % 3, (at + 1) % 3)))
   expect not is_quick(plan_of([helpers.tangle(10)], List<Percent>.filled(20, 99)))
 }

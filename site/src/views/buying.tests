@@ -266,7 +266,7 @@ test "on a large plan, a set's figures come later too, and are never an earlier 
 
 test "the cheapest of 4,096 sets is there as soon as an edit is made, on 8 registries" {
   set_time_limit(120s)
-  hosted = shapes.registries(8, 3, at => (at % 3, (at + 1) % 3), 99.9)
+  hosted = shapes.registries(8, 3, at => (at % 3, (at + 1) % 3))
   tab = open_plan(with_offers(hosted, List.filled_by(12, id => (id, Percent(99.99), 100 + 7 * id))))
   enter(tab, "Monthly promise", "99.98")
   expect answer(tab)[0]

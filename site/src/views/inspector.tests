@@ -220,7 +220,10 @@ test "after an Undo, two parts that are added to the service both join it" {
   if each(true, false) {
     tab.click("Add a group")
   } else {
-    add_text(tab, team("Payments", :one, [("Bank link", 99.5), ("Card gateway", 99)]).write())
+    add_text(
+      tab,
+      team([("Bank link", 99.5), ("Card gateway", 99)], name: "Payments", rule: :one).write(),
+    )
   }
 
   tab.click("Undo")

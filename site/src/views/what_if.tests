@@ -1,6 +1,6 @@
 import test_tabs { BrowserTab, css, open_tab }
 import ../helpers { enter, open_blocks }
-import ../rules/helpers as shapes { Few, Shape, group, part }
+import ../rules/helpers as shapes { Few, Shape, group, listed_step, part }
 
 with test_tabs
 
@@ -66,17 +66,16 @@ test "a caption gives up only on its own part, and just when no uptime of that p
   chosen: Few,
 ) {
   shape = shapes.finished(drawn)
-  step: i128 = 1_000_000_000_000_000_000_000_000  // The weight of 0.0001%.
 
   // The chosen part can only just keep this promise, so a weaker one can't.
-  allowed = (outage_if_perfect(shape, uptimes, chosen) + step - 1) / step
+  allowed = (outage_if_perfect(shape, uptimes, chosen) + listed_step - 1) / listed_step
   promise = percent.from_steps(Steps(all_steps - allowed))
   :ready(found) = report.of(shapes.plan_of([shapes.block_of(shape)], uptimes, promise: promise))
     else panic("the plan should have a report")
   for finding in found.ranking {
     outage = outage_if_perfect(shape, uptimes, finding.part.id)
-    left_over = minutes.show(Minutes.units(Int((outage * 432 + step - 1) / step)))
-    if outage > allowed * step {
+    left_over = minutes.show(shapes.listed_minutes(outage))
+    if outage > allowed * listed_step {
       expect conclusion(finding)
         == "Even at 100%, {finding.part.name} can't meet the promise alone. {left_over} of downtime would be left."
     } else {
