@@ -1,9 +1,9 @@
 // The figures for the first example were worked out apart from this code, as exact fractions over
 // all 4,096 combinations of its twelve parts.
-import test_tabs {
-  BrowserTab, TabStorageArea, becomes_true, css, open_blank_tab, open_tab, role, wait,
+import test_tabs { TabStorageArea, becomes_true, css, open_blank_tab, open_tab, role, wait }
+import ./helpers {
+  enter, open_blocks, open_plan, plan_key, save_unheard, saved_text, start_from, verdict,
 }
-import ./helpers { enter, open_blocks, open_plan, start_from, verdict }
 import ./rules/edits { Entry }
 import ./rules/examples { Example }
 import ./rules/helpers as shapes
@@ -107,22 +107,16 @@ test "the plan is kept after a reload, and Undo can't erase another tab's work" 
 test "an edit is saved where a crash can't take it" {
   tab = open_tab("/")
   tab.click("Promise 99%")
-  expect tab.stored(:unsent, "uptime-plan")
-    == edits.apply(Example.benefit.plan(), :set_promise(99)).write()
+  expect saved_text(tab) == edits.apply(Example.benefit.plan(), :set_promise(99)).write()
 }
 
-// Saves a plan as another tab would, before this one has heard of it.
-fn save_unheard(tab: BrowserTab) -> Text {
-  newer = shapes.plan_of([shapes.part(0)], [90]).write()
-  tab.store(:unsent, "uptime-plan", newer, is_heard: false)
-  newer
-}
+fn newer_work() -> Text { shapes.plan_of([shapes.part(0)], [90]).write() }
 
 test "an edit doesn't erase work that this tab hasn't heard of yet" {
   tab = open_tab("/")
-  newer = save_unheard(tab)
+  save_unheard(tab, newer_work())
   tab.click("Promise 99%")
-  expect tab.stored(:unsent, "uptime-plan") == newer
+  expect saved_text(tab) == newer_work()
 }
 
 type Save = field | removal | undo | redo | example
@@ -133,7 +127,7 @@ test "a tab that's behind catches up and says so, whichever way it tries to save
   tab = open_tab("/")
   for step in ["Promise 99%", "Promise 99.9%", "Promise 99.5%", "Undo"] { tab.click(step) }
   tab.click(css("#place-1"))
-  newer = save_unheard(tab)
+  save_unheard(tab, newer_work())
   match save {
     :field => enter(tab, "Part's uptime", "50")
     :removal => tab.click("Remove from here")
@@ -142,7 +136,7 @@ test "a tab that's behind catches up and says so, whichever way it tries to save
     :example => start_from(tab, "An empty plan")
   }
 
-  expect tab.stored(:unsent, "uptime-plan") == newer and verdict(tab)[3] == "90%"
+  expect saved_text(tab) == newer_work() and verdict(tab)[3] == "90%"
   expect tab.has_text(css(".toasts"), "changed in another tab")
   expect tab.is_disabled("Undo") and tab.is_disabled("Redo")
   tab.click("Promise 99.95%")
@@ -172,7 +166,7 @@ test "a reload asks first while the plan couldn't be saved" {
 
 test "a saved plan that can't be read gives way to the example, with a warning" {
   tab = open_tab("/")
-  tab.store(each(TabStorageArea.unsent, :local), "uptime-plan", `{"promise": 99}`)
+  tab.store(each(TabStorageArea.unsent, :local), plan_key, `{"promise": 99}`)
   tab.reload()
   expect tab.has_text(role(:alert), "couldn't be read") and verdict(tab)[1] == "53.39 min"
   tab.click("Promise 99%")
@@ -181,7 +175,7 @@ test "a saved plan that can't be read gives way to the example, with a warning" 
 
 test "a plan that an earlier release saved is still there, and later edits take its place" {
   tab = open_blank_tab()
-  tab.store(:local, "uptime-plan", Example.false_backup.plan().write())
+  tab.store(:local, plan_key, Example.false_backup.plan().write())
   tab.visit("/")
   expect verdict(tab)[..2] == ["We can't promise 99.95%", "47.52 min"]
   tab.click("Promise 99%")

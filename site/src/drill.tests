@@ -1,5 +1,5 @@
 import test_tabs { BrowserTab, css, open_tab }
-import ./helpers { open_plan, open_text, verdict }
+import ./helpers { open_plan, open_text, save_elsewhere, verdict }
 import ./rules/examples { Example }
 import ./rules/helpers as shapes { part }
 
@@ -86,6 +86,6 @@ test "when a plan arrives from elsewhere, a part stays off just if it's still th
   tab.click("Try an outage")
   press_part(tab, "Main server")
   next = Example.false_backup.plan().write().replace(was, now)
-  if each(true, false) { open_text(tab, next) } else { tab.store(:unsent, "uptime-plan", next) }
+  if each(true, false) { open_text(tab, next) } else { save_elsewhere(tab, next) }
   expect tab.texts(css(".tile.failing strong")) == still_off
 }

@@ -1,8 +1,9 @@
-import test_tabs { BoundingBox, BrowserTab, css, open_blank_tab, open_tab }
+import test_tabs { BoundingBox, BrowserTab, css, open_blank_tab }
 import ./rules/blocks { Block }
+import ./rules/edits { Edit }
 import ./rules/helpers as shapes
 import ./rules/percent { Percent }
-import ./rules/plan { Plan }
+import ./rules/plan as plans { Plan }
 
 pub fn enter(tab: BrowserTab, field: Str, text: Str) {
   tab.type(field, text)
@@ -56,19 +57,32 @@ pub fn add_text(tab: BrowserTab, text: Str) {
   tab.type(css(".inspector input[type=file]"), "theirs.json")
 }
 
-pub fn open_plan(plan: Plan) -> BrowserTab {
-  tab = open_tab("/")
-  tab.store(:unsent, "uptime-plan", plan.write())
-  tab
+// People have plans saved under this key, so the tests don't take it from the code.
+pub const plan_key = "uptime-plan"
+
+pub fn saved_text(tab: BrowserTab) -> Text? { tab.stored(:unsent, plan_key) }
+
+pub fn saved_plan(tab: BrowserTab) -> Plan { plans.read(saved_text(tab) else "") }
+
+// Saves a plan's text as another tab would.
+pub fn save_elsewhere(tab: BrowserTab, text: Str) { tab.store(:unsent, plan_key, text) }
+
+// The same, but this tab hasn't heard of it yet.
+pub fn save_unheard(tab: BrowserTab, text: Str) {
+  tab.store(:unsent, plan_key, text, is_heard: false)
 }
 
-// Opens a plan in a window of this width, with a mouse or a touch screen.
-pub fn open_on(plan: Plan, width: Int, is_touch: Bool = false) -> BrowserTab {
+pub fn edit_elsewhere(tab: BrowserTab, made: Edit) {
+  save_elsewhere(tab, edits.apply(saved_plan(tab), made).write())
+}
+
+// With a `width`, the window is 900 pixels high.
+pub fn open_plan(plan: Plan, width: Int? = none, is_touch: Bool = false) -> BrowserTab {
   tab = open_blank_tab()
   if is_touch { tab.add_touch_screen() }
-  tab.resize(width, 900)
+  if width is some(pixels) { tab.resize(pixels, 900) }
   tab.visit("/")
-  tab.store(:unsent, "uptime-plan", plan.write())
+  save_elsewhere(tab, plan.write())
   tab
 }
 

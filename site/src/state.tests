@@ -1,18 +1,8 @@
 import test_tabs { BrowserTab, css, open_tab }
-import ./helpers { add_text, enter, open_plan, start_from, verdict }
-import ./rules/edits { Edit }
+import ./helpers { add_text, edit_elsewhere, enter, open_plan, save_elsewhere, start_from, verdict }
 import ./rules/examples { Example }
-import ./rules/plan as plans { Plan }
 
 with test_tabs
-
-fn saved_in(tab: BrowserTab) -> Plan { plans.read(tab.stored(:unsent, "uptime-plan") else "") }
-
-fn save_elsewhere(tab: BrowserTab, other: Plan) { tab.store(:unsent, "uptime-plan", other.write()) }
-
-fn edit_elsewhere(tab: BrowserTab, made: Edit) {
-  save_elsewhere(tab, edits.apply(saved_in(tab), made))
-}
 
 fn shows_the_service(tab: BrowserTab) -> Bool { tab.texts(css(".inspector h2")) == ["Service"] }
 
@@ -50,7 +40,7 @@ fn lose_selected_block(tab: BrowserTab, loss: Loss) {
   match loss {
     :redo_removal | :redo_opening => tab.click("Redo")
     :removal_elsewhere => edit_elsewhere(tab, :remove(3))
-    :opening_elsewhere => save_elsewhere(tab, Example.benefit.plan())
+    :opening_elsewhere => save_elsewhere(tab, Example.benefit.plan().write())
     else => tab.click("Undo")
   }
 }

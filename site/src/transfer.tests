@@ -1,7 +1,7 @@
 import test_tabs { BoundingBox, BrowserTab, css, open_tab, wait }
 import ./helpers {
-  add_text, answer, enter, is_inside, open_on, open_text, savings, start_from, ticks, trial,
-  verdict,
+  add_text, answer, enter, is_inside, open_plan, open_text, save_unheard, saved_plan, saved_text,
+  savings, start_from, ticks, trial, verdict,
 }
 import ./rules/helpers as shapes { group, part, plan_of, team, with_offers }
 import ./rules/percent { Percent }
@@ -107,7 +107,7 @@ test "an added file's service is the last member, and is selected, and its offer
     "Card gateway at 99.9%, for €80",
   ]
 
-  saved = plan.read(tab.stored(:unsent, "uptime-plan") else "")
+  saved = saved_plan(tab)
   expect saved.service.members[5..].map(member => saved.name_of(member)) == ["Payments"]
 }
 
@@ -233,10 +233,10 @@ test "a file is added up to the limit on depth" {
 test "a file isn't added over work that this tab hasn't heard of yet" {
   tab = open_tab("/")
   newer = Example.false_backup.plan().write()
-  tab.store(:unsent, "uptime-plan", newer, is_heard: false)
+  save_unheard(tab, newer)
   add_text(tab, payments())
   expect tab.has_text(css(".toasts"), "The plan was changed in another tab")
-  expect tab.stored(:unsent, "uptime-plan") == newer
+  expect saved_text(tab) == newer
 }
 
 test "a part that both plans have is counted once, at my uptime, and the page says so" {
@@ -350,7 +350,7 @@ test "on a phone, notices of 60 long names can be read from end to end, and clos
   names = List.filled_by(60, at => "{at}".pad_end(60, fill: 'W'))
   mine = team(names.map(name => (copy name, Percent(99.9999))))
   theirs = team(names.map(name => (copy name, Percent(95))))
-  tab = open_on(mine, 320, is_touch: true)
+  tab = open_plan(mine, width: 320, is_touch: true)
   screen = BoundingBox { x: 0.0, y: 0.0, width: 320.0, height: 900.0 }
   add_text(tab, theirs.write())
   add_text(tab, theirs.write().replace("95.0000", "96.0000"))

@@ -1,6 +1,6 @@
 // The layout at each width, for a plan that asks for as much room as it can.
 import test_tabs { BrowserTab, css }
-import ./helpers { is_inside, open_on }
+import ./helpers { is_inside, open_plan }
 import ./rules/helpers as shapes { group, part }
 import ./rules/percent { Percent }
 
@@ -19,7 +19,7 @@ fn open_crowded(is_touch: Bool) -> BrowserTab {
   draft.parts[0].name = "W".repeat(60)
   draft.parts[1].name = "Population Register main server in the Tallinn data center"
   offers: List<(Int, Percent, Int)> = [(0, 99.9999, 1_000_000), (1, 88.8888, 1)]
-  tab = open_on(shapes.with_offers(draft.checked(), offers), 1400, is_touch: is_touch)
+  tab = open_plan(shapes.with_offers(draft.checked(), offers), width: 1400, is_touch: is_touch)
   tab.click(css("#place-8"))
   tab
 }

@@ -1,6 +1,7 @@
 import test_tabs { BrowserTab, becomes_true, css, open_tab, wait }
 import ../helpers {
-  add_offer, answer, enter, open_plan, open_text, savings, start_from, ticks, trial, verdict,
+  add_offer, answer, enter, open_plan, open_text, save_elsewhere, save_unheard, saved_text, savings,
+  start_from, ticks, trial, verdict,
 }
 import ../rules/edits
 import ../rules/examples { Example }
@@ -219,7 +220,7 @@ test "no tick outlasts the arrival of another plan, even one with the same offer
     :file => open_text(tab, other)
     :undo => tab.click("Undo")
     :redo => tab.click("Redo")
-    :other_tab => tab.store(:unsent, "uptime-plan", other)
+    :other_tab => save_elsewhere(tab, other)
     :reload => tab.reload()
   }
 
@@ -229,7 +230,7 @@ test "no tick outlasts the arrival of another plan, even one with the same offer
 test "another tab can take away a ticked offer" {
   tab = open_tab("/")
   tick(tab, [1, 5])
-  tab.store(:unsent, "uptime-plan", edits.apply(Example.benefit.plan(), :remove_offer(0)).write())
+  save_elsewhere(tab, edits.apply(Example.benefit.plan(), :remove_offer(0)).write())
   expect tab.count(css(".tick")) == 5 and ticks(tab).is_empty() and tab.is_disabled("Apply")
   expect answer(tab)[0].contains("€1,400")
 }
@@ -246,9 +247,9 @@ test "a set isn't applied over work that this tab hasn't heard of yet" {
   tab = open_tab("/")
   tab.click("Tick the cheapest")
   newer = long_line().write()
-  tab.store(:unsent, "uptime-plan", newer, is_heard: false)
+  save_unheard(tab, newer)
   tab.click("Apply")
-  expect tab.stored(:unsent, "uptime-plan") == newer and ticks(tab).is_empty()
+  expect saved_text(tab) == newer and ticks(tab).is_empty()
 }
 
 test "on a large plan, a set's figures come later too, and are never an earlier set's" {

@@ -1,5 +1,5 @@
 import test_tabs { BrowserTab, css, open_tab, role }
-import ../helpers { enter, open_on, ticks, trial, verdict }
+import ../helpers { enter, open_plan, ticks, trial, verdict }
 import ../rules/examples { Example }
 import ../rules/plan
 
@@ -62,7 +62,7 @@ test "a click that leaves an offer's uptime counts, though the entry moves the p
     ("Tick offer 1, for Tallinn data center", [1, 5], ["€1,050", "38.50 min"]),
   )
   field = "Uptime in offer 1, for Tallinn data center"
-  tab = open_on(Example.benefit.plan(), 1400)
+  tab = open_plan(Example.benefit.plan(), width: 1400)
   tab.click("Tick offer 5, for Mobile-ID")
   tab.scroll_by(css(".buying h2"), 0.0, 5000.0)
   tab.type(field, "99.95")
@@ -73,7 +73,7 @@ test "a click that leaves an offer's uptime counts, though the entry moves the p
 }
 
 test "a click that leaves the promise selects the block that was pressed" {
-  tab = open_on(Example.benefit.plan(), 1150)
+  tab = open_plan(Example.benefit.plan(), width: 1150)
   tab.type("Monthly promise", "99.99")
   tab.click(css("#place-4"))
   expect verdict(tab)[0] == "We can't promise 99.99%" and tab.value("Part's name") == "Mobile-ID"
@@ -86,7 +86,7 @@ fn press(tab: BrowserTab, control: Str, is_touch: Bool) {
 // What's typed here will end a warning above all the panels, in a window too tall to scroll.
 fn open_about_to_move(is_touch: Bool) -> BrowserTab {
   warned = plan.read(Example.benefit.plan().write().replace("Smart-ID", "Mobile–ID"))
-  tab = open_on(warned, 1400, is_touch: is_touch)
+  tab = open_plan(warned, width: 1400, is_touch: is_touch)
   tab.resize(1400, 2600)
   tab.click(css("#place-3"))
   tab.type("Part's name", "Smart-ID")
@@ -126,7 +126,7 @@ test "a press does nothing if the entry removes or disables its control" {
     "Tick the cheapest",
   )
   is_touch = each(false, true)
-  tab = open_on(Example.benefit.plan(), 1400, is_touch: is_touch)
+  tab = open_plan(Example.benefit.plan(), width: 1400, is_touch: is_touch)
   tab.click("Tick offer 2, for Tallinn data center")
   tab.type("Uptime of Tallinn data center", "99.95")
   press(tab, control, is_touch)
@@ -147,7 +147,7 @@ test "a press that leaves a field can still be taken back, by dragging off its c
 test "a press on another row's uptime reaches that field, though the entry ranks the rows anew" {
   set_time_limit(120s)
   is_touch = each(false, true)
-  tab = open_on(Example.benefit.plan(), 1400, is_touch: is_touch)
+  tab = open_plan(Example.benefit.plan(), width: 1400, is_touch: is_touch)
   tab.type("Uptime of Tallinn data center", "100")
   press(tab, "Uptime of Smart-ID", is_touch)
   expect tab.is_focused("Uptime of Smart-ID") and verdict(tab)[1] == "18.85 min"

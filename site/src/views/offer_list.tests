@@ -1,5 +1,5 @@
 import test_tabs { BrowserTab, css, open_tab, role }
-import ../helpers { add_offer, add_part, enter, open_text, verdict }
+import ../helpers { add_offer, add_part, enter, open_text, save_elsewhere, verdict }
 import ../rules/examples { Example }
 
 with test_tabs
@@ -108,7 +108,7 @@ test "offers outlast a reload, and travel in a file and in a link" {
 test "a plan that was saved before there were offers opens with its figures, and none" {
   tab = open_tab("/")
   earlier = Example.benefit.plan().write().cut_text(`,"offers":`).0
-  tab.store(:unsent, "uptime-plan", earlier + "}")
+  save_elsewhere(tab, earlier + "}")
   tab.reload()
   expect verdict(tab)[1] == "53.39 min" and listed(tab).is_empty() and tab.count(role(:alert)) == 0
   expect tab.is_visible("What should we buy?")

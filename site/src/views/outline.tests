@@ -1,5 +1,5 @@
 import test_tabs { css, open_tab, role }
-import ../helpers { is_inside, open_blocks, open_on, verdict }
+import ../helpers { is_inside, open_blocks, open_plan, verdict }
 import ../rules/helpers as shapes { part }
 import ../rules/percent { Percent }
 
@@ -93,7 +93,7 @@ test "with its groups open, the outline leaves the table's first button free" {
 test "on a phone, the last of 60 rows can be selected, and the table's first uptime tapped" {
   set_time_limit(120s)
   parts = List.filled_by(60, at => ("Q{at + 1}", Percent(99.99)))
-  tab = open_on(shapes.team(parts), 390, is_touch: true)
+  tab = open_plan(shapes.team(parts), width: 390, is_touch: true)
   tab.scroll_by(css(".outline"), 0.0, 5000.0)
   tab.tap(css("[role=treeitem]", text: "Q60 99.99%"))
   expect tab.value("Part's name") == "Q60"

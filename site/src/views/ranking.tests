@@ -1,5 +1,5 @@
 import test_tabs { css, open_tab, role }
-import ../helpers { add_offer, enter, open_blocks, open_on, verdict }
+import ../helpers { add_offer, enter, open_blocks, open_plan, verdict }
 import ../rules/examples { Example }
 import ../rules/helpers as shapes { group, part }
 
@@ -172,7 +172,7 @@ test "on a narrow phone, no figure or name is cut off or covered, however long i
 
 test "the uptime that the page suggests can be read in both of its fields" {
   set_time_limit(120s)
-  tab = open_on(Example.benefit.plan(), 1400, is_touch: each(false, true))
+  tab = open_plan(Example.benefit.plan(), width: 1400, is_touch: each(false, true))
   tab.click("Raise Tallinn data center to 99.9437%")
   tab.click(css("#place-8"))
   for width in [320, 390, 800, 1150, 1400] {
@@ -185,7 +185,7 @@ test "the uptime that the page suggests can be read in both of its fields" {
 
 test "a long name wraps in its cell, on screen and in print" {
   set_time_limit(120s)
-  tab = open_on(Example.benefit.plan(), 1400, is_touch: each(false, true))
+  tab = open_plan(Example.benefit.plan(), width: 1400, is_touch: each(false, true))
   tab.click("Raise Tallinn data center to 99.9437%")
   tab.click(css("#place-7"))
   enter(tab, "Part's name", "Population Register main server in the Tallinn data center")

@@ -1,4 +1,4 @@
-import test_tabs { BrowserTab, css, open_tab }
+import test_tabs { BrowserTab, css }
 import ../helpers { open_blocks }
 import ../rules/helpers as shapes { group, part }
 
