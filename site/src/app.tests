@@ -1,6 +1,6 @@
 // The figures for the first example were worked out apart from this code, as exact fractions over
 // all 4,096 combinations of its twelve parts.
-import test_tabs { TabStorageArea, becomes_true, css, open_blank_tab, open_tab, role, wait }
+import test_tabs { TabStorageArea, css, open_blank_tab, open_tab, role, wait }
 import ./helpers {
   enter, open_blocks, open_plan, plan_key, save_unheard, saved_text, start_from, verdict,
 }
@@ -181,14 +181,6 @@ test "a plan that an earlier release saved is still there, and later edits take 
   tab.click("Promise 99%")
   tab.reload()
   expect verdict(tab)[..2] == ["We can promise 99%", "47.52 min"]
-}
-
-test "the page fits a phone, and brings a selected block's panel into sight" {
-  tab = open_tab("/")
-  tab.resize(390, 800)
-  expect not tab.overflows_horizontally(css("html"))
-  tab.click(css("#place-1"))
-  expect becomes_true(2s, () => 0.0 <= tab.bounding_box("Part's name").y < 760.0)
 }
 
 test "no run of clicks and typing breaks the page" {

@@ -1,6 +1,7 @@
-// The layout at each width, for a plan that asks for as much room as it can.
-import test_tabs { BrowserTab, css }
-import ./helpers { is_inside, open_plan }
+// That nothing is covered or cut off, at any width.
+import test_tabs { BrowserTab, becomes_true, css, open_tab }
+import ./helpers { add_offer, enter, is_inside, open_blocks, open_plan }
+import ./rules/examples { Example }
 import ./rules/helpers as shapes { group, part }
 import ./rules/percent { Percent }
 
@@ -60,4 +61,73 @@ test "at any width, on screen and in print, every uptime and each table's names 
     tab.resize(width, 900)
     expect (width, holders.filter(it => tab.overflows_horizontally(css(it)))) == (width, [])
   }
+}
+
+test "on a narrow phone, no figure or name is cut off or covered, however long it is" {
+  set_time_limit(120s)
+  tab = open_blocks([part(0), part(1)], [0.0001, 100], promise: 12.3456)
+  tab.click(css("#place-1"))
+  enter(tab, "Part's name", "W".repeat(60))
+  add_offer(tab, "W".repeat(60), "99.9999", "1000000")
+  tab.click("Tick the cheapest")
+  for width in [320, 360, 390] {
+    tab.resize(width, 800)
+    expect not tab.overflows_horizontally(css("html"))
+    for selector in [
+      ".ranking :is(.part button, .uptime, .reach, .amount, .needed)",
+      ".buying :is(.offered-part b, .entry, .saves, button, li, dd)",
+    ] {
+      boxes = tab.bounding_boxes(css(selector))
+      expect boxes.size >= 10
+      for at, box in boxes {
+        expect box.width > 0.0 and box.x + box.width <= F64(width) - 20.0
+        expect not boxes[..at].any(other => other.overlaps(box))
+      }
+    }
+  }
+}
+
+test "the uptime that the page suggests can be read in both of its fields" {
+  set_time_limit(120s)
+  tab = open_plan(Example.benefit.plan(), width: 1400, is_touch: each(false, true))
+  tab.click("Raise Tallinn data center to 99.9437%")
+  tab.click(css("#place-8"))
+  for width in [320, 390, 800, 1150, 1400] {
+    tab.resize(width, 900)
+    for field in ["Part's uptime", "Uptime of Tallinn data center"] {
+      expect tab.value(field) == "99.9437" and not tab.overflows_horizontally(field)
+    }
+  }
+}
+
+test "a long name wraps in its cell, on screen and in print" {
+  set_time_limit(120s)
+  tab = open_plan(Example.benefit.plan(), width: 1400, is_touch: each(false, true))
+  tab.click("Raise Tallinn data center to 99.9437%")
+  tab.click(css("#place-7"))
+  enter(tab, "Part's name", "Population Register main server in the Tallinn data center")
+  for is_printing in [false, true] {
+    tab.set_printing(is_printing)
+    for width in [320, 390, 800, 1150, 1400] {
+      tab.resize(width, 900)
+      expect not tab.overflows_horizontally(
+        css("html, .ranking :is(.data-table, td, .part button)")
+      )
+    }
+  }
+}
+
+test "a part's longest name doesn't widen its panel" {
+  tab = open_tab("/")
+  tab.click(css("#place-1"))
+  enter(tab, "Part's name", "W".repeat(60))
+  expect not tab.overflows_horizontally(css(".inspector"))
+}
+
+test "the page fits a phone, and brings a selected block's panel into sight" {
+  tab = open_tab("/")
+  tab.resize(390, 800)
+  expect not tab.overflows_horizontally(css("html"))
+  tab.click(css("#place-1"))
+  expect becomes_true(2s, () => 0.0 <= tab.bounding_box("Part's name").y < 760.0)
 }

@@ -1,6 +1,5 @@
 import test_tabs { css, open_tab, role }
-import ../helpers { add_offer, enter, open_blocks, open_plan, verdict }
-import ../rules/examples { Example }
+import ../helpers { enter, open_blocks, verdict }
 import ../rules/helpers as shapes { group, part }
 
 with test_tabs
@@ -144,58 +143,4 @@ test "on a phone a part's name and uptime share a line, and its figures share th
   cells = tab.bounding_boxes(css(".ranking tbody tr:nth-child(3) td"))
   expect cells[1].y < cells[0].y + cells[0].height and cells[2..].all(it => it.y == cells[2].y)
   expect tab.bounding_boxes(css(".ranking tbody tr")).all(row => row.height < 120.0)
-}
-
-test "on a narrow phone, no figure or name is cut off or covered, however long it is" {
-  set_time_limit(120s)
-  tab = open_blocks([part(0), part(1)], [0.0001, 100], promise: 12.3456)
-  tab.click(css("#place-1"))
-  enter(tab, "Part's name", "W".repeat(60))
-  add_offer(tab, "W".repeat(60), "99.9999", "1000000")
-  tab.click("Tick the cheapest")
-  for width in [320, 360, 390] {
-    tab.resize(width, 800)
-    expect not tab.overflows_horizontally(css("html"))
-    for selector in [
-      ".ranking :is(.part button, .uptime, .reach, .amount, .needed)",
-      ".buying :is(.offered-part b, .entry, .saves, button, li, dd)",
-    ] {
-      boxes = tab.bounding_boxes(css(selector))
-      expect boxes.size >= 10
-      for at, box in boxes {
-        expect box.width > 0.0 and box.x + box.width <= F64(width) - 20.0
-        expect not boxes[..at].any(other => other.overlaps(box))
-      }
-    }
-  }
-}
-
-test "the uptime that the page suggests can be read in both of its fields" {
-  set_time_limit(120s)
-  tab = open_plan(Example.benefit.plan(), width: 1400, is_touch: each(false, true))
-  tab.click("Raise Tallinn data center to 99.9437%")
-  tab.click(css("#place-8"))
-  for width in [320, 390, 800, 1150, 1400] {
-    tab.resize(width, 900)
-    for field in ["Part's uptime", "Uptime of Tallinn data center"] {
-      expect tab.value(field) == "99.9437" and not tab.overflows_horizontally(field)
-    }
-  }
-}
-
-test "a long name wraps in its cell, on screen and in print" {
-  set_time_limit(120s)
-  tab = open_plan(Example.benefit.plan(), width: 1400, is_touch: each(false, true))
-  tab.click("Raise Tallinn data center to 99.9437%")
-  tab.click(css("#place-7"))
-  enter(tab, "Part's name", "Population Register main server in the Tallinn data center")
-  for is_printing in [false, true] {
-    tab.set_printing(is_printing)
-    for width in [320, 390, 800, 1150, 1400] {
-      tab.resize(width, 900)
-      expect not tab.overflows_horizontally(
-        css("html, .ranking :is(.data-table, td, .part button)")
-      )
-    }
-  }
 }

@@ -84,13 +84,6 @@ test "a caption gives up only on its own part, and just when no uptime of that p
   }
 }
 
-test "a part's longest name doesn't widen its panel" {
-  tab = open_tab("/")
-  tab.click(css("#place-1"))
-  enter(tab, "Part's name", "W".repeat(60))
-  expect not tab.overflows_horizontally(css(".inspector"))
-}
-
 test "the chart makes room for a needed uptime below today's, and shades what the promise allows" {
   tab = open_blocks([part(0)], [99.99], promise: 99)
   tab.click(css("#place-1"))
