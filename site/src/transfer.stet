@@ -7,9 +7,9 @@ import widgets/dialog
 import widgets/toasts
 import ./rules/edits { Edit }
 import ./rules/examples { Example }
-import ./rules/joining { Overlap, Sharing }
 import ./rules/percent
 import ./rules/plan { Plan }
+import ./rules/sharing { Overlap, Sharing }
 import ./state
 
 // A plan of the largest size takes a fraction of this.
@@ -70,7 +70,7 @@ pub action add_file(file: File, group: Int) {
 
   (change, added) = (Edit.add_plan(group, theirs), edits.free_block_id(state.plan))
   if state.problem_with(state.plan, change) is some(reason) { return refuse_addition(reason) }
-  shared = joining.sharing(theirs, state.plan)
+  shared = sharing.between(theirs, state.plan)
   if not state.change(change) { return }
   state.select(added)
   if not shared.named.is_empty() { announce(shared) }

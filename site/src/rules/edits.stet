@@ -2,6 +2,7 @@
 import unicode
 import ./blocks { Block, Group, Part, Place, Rule, blocks_in, places_in, works }
 import ./joining { Addition }
+import ./numbering { first_free }
 import ./offers { Offer, can_be_bought, picked }
 import ./percent { Percent, Steps }
 import ./plan { Draft, Plan, Refusal, have_own_ids, likeness }
@@ -271,14 +272,6 @@ pub fn free_block_id(within: Plan) -> Int {
   claim is_free(result, within.root())
 
   first_free(within.root().block_ids())
-}
-
-fn first_free(used: [Int]) -> Int {
-  claim not used.has(result)
-
-  var id = 0
-  while used.has(id) { id += 1 }
-  id
 }
 
 fn position_of(within: Draft, part: Int) -> Size {
