@@ -7,6 +7,10 @@ import ./offers { Offer, can_be_bought, picked }
 import ./percent { Percent, Steps }
 import ./plan { Draft, Plan, Refusal, have_own_ids, likeness }
 import ./price { Price }
+import ./tree {
+  group_at, has_gained, has_group, has_rule, insert, is_free, is_no_worse, locate, put_group,
+  take_out,
+}
 
 part edits_proof
 
@@ -201,28 +205,8 @@ spec fn is_unused(name: Str, within: Plan, part: Int) -> Bool {
   every other in within.parts { other.id == part or likeness(other.name) != likeness(name) }
 }
 
-// Whether the block is, or holds, a group with this id and rule.
-spec fn has_rule(block: Block, id: Int, rule: Rule) -> Bool {
-  :group(group) = block else return false
-  (group.id == id and group.rule == rule)
-    or any member in group.members { has_rule(member, id, rule) }
-}
-
 spec fn is_new(id: Int, before: Plan, change: Edit) -> Bool {
   change is :add_group(_) | :add_plan(_, _) | :attach(_, _, _) and is_free(id, before.root())
-}
-
-spec fn is_free(id: Int, root: Block) -> Bool {
-  every block in blocks_in(root) { block.id() != id }
-}
-
-// Whichever parts are down, `after` works if `before` does.
-spec fn is_no_worse(after: Block, before: Block) -> Bool {
-  every parts: List<Int> {
-    every is_up: List<Bool> {
-      if works(before, parts, is_up) { works(after, parts, is_up) }
-    }
-  }
 }
 
 // Whether the part is one of theirs, under a name and an id that weren't in use.
@@ -248,23 +232,6 @@ spec fn is_joined(after: Plan, before: Plan, id: Int, added: Addition) -> Bool {
     and (every part in before.parts + added.parts { after.parts.has(part) })
     and (every part in after.parts { before.parts.has(part) or added.parts.has(part) })
     and after.offers == before.offers + added.offers
-}
-
-spec fn has_group(root: Block, id: Int) -> Bool {
-  any block in blocks_in(root) { block is :group(group) and group.id == id }
-}
-
-// Whether two blocks are the same, but that in `after` the group with this id ends with `member`.
-spec fn has_gained(after: Block, before: Block, id: Int, member: Block) -> Bool {
-  :group(was) = before else return after == before
-  :group(group) = after else return false
-  (group.id, group.name, group.rule) == (was.id, was.name, was.rule)
-    and if was.id == id {
-      group.members == was.members + [member]
-    } else {
-      group.members.size == was.members.size
-        and every at, inner in was.members { has_gained(group.members[at], inner, id, member) }
-    }
 }
 
 // The id that the next new block will get.
@@ -299,18 +266,6 @@ fn buy(edit draft: Draft, ids: [Int]) {
   draft.offers = draft.offers.filter(offer => not ids.has(offer.id))
 }
 
-fn group_at(within: Draft, id: Int) -> Group {
-  claim if succeeds {
-    result.id == id and has_rules_from(:group(result), within.root())
-  }
-
-  claim if succeeds { blocks_in(within.root()).has(:group(result)) }
-
-  found = within.root().groups().first_where(group => group.id == id) else fail Refusal.gone
-  proof holds_rules_of_its_blocks(within.root(), :group(found))
-  found
-}
-
 fn rename_part(edit draft: Draft, id: Int, name: Str) {
   position = position_of(draft, id)
   key = likeness(name)
@@ -327,60 +282,6 @@ fn part_for(edit draft: Draft, entry: Entry) -> Int {
   id = first_free(draft.parts.map(part => part.id))
   draft.parts.push(Part { id, name: unicode.trim(entry.name), uptime: entry.uptime })
   id
-}
-
-// Replaces the group that has the same id.
-fn put_group(edit draft: Draft, changed: Group) { draft.service = replaced(draft.service, changed) }
-
-fn replaced(group: Group, changed: Group) -> Group {
-  claim if only_improves(changed, :group(group)) { is_no_worse(:group(result), :group(group)) }
-  claim every id: Int {
-    every rule: Rule {
-      if has_rule(:group(result), id, rule) {
-        has_rule(:group(group), id, rule) or has_rule(:group(changed), id, rule)
-      }
-    }
-  }
-
-  claim is_replaced(:group(result), :group(group), changed)
-
-  if group.id == changed.id { return copy changed }
-  members = group.members.map(member => if member is :group(inner) {
-    Block.group(replaced(inner, changed))
-  } else {
-    member
-  })
-
-  prove if only_improves(changed, :group(group)) {
-    is_no_worse(:group(Group { ..group, members }), :group(group))
-  } by {
-    prove every member in group.members { only_improves(changed, member) }
-    with_better_members(Group { ..group, members }, group)
-  }
-
-  Group { ..group, members }
-}
-
-// Puts the block just before the member `next`, or else last.
-fn insert(edit draft: Draft, block: Block, into: Int, next: Int?) {
-  claim if succeeds and next is none and have_own_ids(blocks_in(old draft.root())) {
-    has_group(old draft.root(), into) and has_gained(draft.root(), old draft.root(), into, block)
-  }
-
-  spec root = draft.root()
-  var group = group_at(draft, into)
-  group.members.insert(
-    group.members.find_where(member => member.id() == next) else group.members.size,
-    block,
-  )
-  put_group(edit draft, group)
-  prove if next is none and have_own_ids(blocks_in(root)) {
-    has_gained(draft.root(), root, into, block)
-  } by {
-    if next is none and have_own_ids(blocks_in(root)) {
-      gains_by_replacing(draft.root(), root, group, block)
-    }
-  }
 }
 
 // The claims after the first are what `apply` says of every edit, for this one.
@@ -442,32 +343,6 @@ fn joined(before: Plan, id: Int, added: Addition) -> Plan {
   }
 
   after
-}
-
-fn locate(within: Draft, id: Int) -> (Group, Size) {
-  claim if succeeds { blocks_in(within.root()).has(:group(result.0)) }
-  claim if succeeds { has_rules_from(:group(result.0), within.root()) }
-
-  group = within.root().group_around(id) else fail Refusal.gone
-  proof holds_rules_of_its_blocks(within.root(), :group(group))
-  (
-    group,
-    group.members.find_where(member => member.id() == id) else panic("it's in the group around it"),
-  )
-}
-
-fn take_out(edit draft: Draft, id: Int) -> Block {
-  claim if succeeds {
-    has_rules_from(result, old draft.root()) and has_rules_from(draft.root(), old draft.root())
-  }
-
-  claim draft.promise == old draft.promise and draft.parts == old draft.parts
-  claim draft.offers == old draft.offers
-
-  var (group, position) = locate(draft, id)
-  block = group.members.remove(position)
-  put_group(edit draft, group)
-  block
 }
 
 // A backup or a dependency joins the group that's there if that has the right rule. Otherwise the
