@@ -1,18 +1,16 @@
 // Every change that can be made to a plan.
 import unicode
 import ./blocks { Block, Group, Part, Place, Rule, blocks_in, places_in, works }
-import ./joining { Addition }
+import ./joining { is_added, is_brought }
 import ./numbering { first_free }
 import ./offers { Offer, can_be_bought, picked }
 import ./percent { Percent, Steps }
-import ./plan { Draft, Plan, Refusal, have_own_ids, likeness }
+import ./plan { Draft, Plan, Refusal, have_own_ids, is_unused, likeness }
 import ./price { Price }
 import ./tree {
   group_at, has_gained, has_group, has_rule, insert, is_free, is_no_worse, locate, put_group,
   take_out,
 }
-
-part edits_proof
 
 // A part to put somewhere. If the plan has one of this name already, that part is shared, and keeps
 // its own uptime.
@@ -129,7 +127,7 @@ pub fn apply(before: Plan, change: Edit) -> Plan {
       id,
       none,
     )
-    :add_plan(id, theirs) => return with_plan(before, id, theirs)
+    :add_plan(id, theirs) => return joining.with_plan(before, id, theirs)
     :attach(id, relation, entry) => attach(edit draft, id, relation, entry)
     :remove(id) => _ = take_out(edit draft, id)
     :move(id, into, next) => {
@@ -200,38 +198,8 @@ spec fn is_about_an_offer(change: Edit) -> Bool {
     | :remove_offer(_)
 }
 
-// Whether no part but this one has a name that looks like `name`.
-spec fn is_unused(name: Str, within: Plan, part: Int) -> Bool {
-  every other in within.parts { other.id == part or likeness(other.name) != likeness(name) }
-}
-
 spec fn is_new(id: Int, before: Plan, change: Edit) -> Bool {
   change is :add_group(_) | :add_plan(_, _) | :attach(_, _, _) and is_free(id, before.root())
-}
-
-// Whether the part is one of theirs, under a name and an id that weren't in use.
-spec fn is_brought(part: Part, before: Plan, theirs: Plan) -> Bool {
-  opaque
-  is_unused(part.name, before, part.id)
-    and (every was in before.parts { was.id != part.id })
-    and any their in theirs.parts { part == Part { ..their, id: part.id } }
-}
-
-// Whether `after` is `before` with a whole copy of their plan in the group with this id.
-spec fn is_added(after: Plan, before: Plan, id: Int, theirs: Plan) -> Bool {
-  opaque
-  any added: Addition {
-    joining.is_whole(added, theirs, before) and is_joined(after, before, id, added)
-  }
-}
-
-// Whether `after` has all that's in `before` and in the addition, and nothing else.
-spec fn is_joined(after: Plan, before: Plan, id: Int, added: Addition) -> Bool {
-  has_group(before.root(), id)
-    and has_gained(after.root(), before.root(), id, added.service)
-    and (every part in before.parts + added.parts { after.parts.has(part) })
-    and (every part in after.parts { before.parts.has(part) or added.parts.has(part) })
-    and after.offers == before.offers + added.offers
 }
 
 // The id that the next new block will get.
@@ -282,67 +250,6 @@ fn part_for(edit draft: Draft, entry: Entry) -> Int {
   id = first_free(draft.parts.map(part => part.id))
   draft.parts.push(Part { id, name: unicode.trim(entry.name), uptime: entry.uptime })
   id
-}
-
-// The claims after the first are what `apply` says of every edit, for this one.
-fn with_plan(before: Plan, id: Int, theirs: Plan) -> Plan {
-  claim if succeeds { is_added(result, before, id, theirs) }
-  claim if succeeds { result.promise == before.promise }
-  claim if succeeds {
-    every part in result.parts { before.parts.has(part) or is_brought(part, before, theirs) }
-  }
-
-  claim if succeeds {
-    every offer in result.offers {
-      before.offers.has(offer) or every was in before.offers { was.id != offer.id }
-    }
-  }
-
-  claim if succeeds {
-    every was in before.offers { result.offers.has(was) }
-  }
-
-  claim if succeeds {
-    every group: Int {
-      every rule: Rule {
-        if has_rule(result.root(), group, rule) {
-          has_rule(before.root(), group, rule) or is_free(group, before.root())
-        }
-      }
-    }
-  }
-
-  added = joining.addition(theirs, before)
-  after = joined(before, id, added)
-  proof has_rules_only_for_its_blocks(added.service)
-  prove joining.is_whole(added, theirs, before) and is_joined(after, before, id, added)
-  after
-}
-
-fn joined(before: Plan, id: Int, added: Addition) -> Plan {
-  proved require every part in added.parts {
-    any place in places_in(added.service) { place.part == part.id }
-  }
-
-  claim if succeeds { is_joined(result, before, id, added) }
-
-  var draft = before.draft()
-  insert(edit draft, added.service, id, none)
-  prove has_group(before.root(), id)
-  proof keeps_every_place(draft.root(), before.root(), id, added.service)
-  draft.parts += added.parts.filter(part => not before.parts.has(part))
-  draft.offers += added.offers
-  after = draft.checked()
-  prove every part in draft.parts {
-    any place in places_in(after.root()) { place.part == part.id }
-  }
-
-  prove every part in draft.parts { after.parts.has(part) }
-  prove every offer in draft.offers {
-    any part in after.parts { part.id == offer.part }
-  }
-
-  after
 }
 
 // A backup or a dependency joins the group that's there if that has the right rule. Otherwise the

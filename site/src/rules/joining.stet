@@ -1,67 +1,79 @@
-// What another team's plan brings to this one. Each plan numbers its own blocks, parts and offers,
-// so theirs get new ids, and a part is known only by its name.
-import ./blocks { Block, Group, Part, Place, blocks_in, places_in }
+// Adds another team's plan to this one. Each plan numbers its own blocks, parts and offers, so
+// theirs get new ids, and a part is known only by its name.
+import ./blocks { Block, Group, Part, Place, Rule, blocks_in, places_in }
 import ./numbering { free_ids }
 import ./offers { Offer }
-import ./plan { Plan, likeness }
+import ./plan { Plan, is_unused, likeness }
+import ./tree { has_gained, has_group, has_rule, insert, is_free }
+
+part joining_spec, joining_proof
 
 // Their plan under its new ids. `parts` has what each of their parts becomes, in their order.
-pub data Addition { service: Block, parts: List<Part>, offers: List<Offer> }
+data Addition { service: Block, parts: List<Part>, offers: List<Offer> }
 
-// Whether the addition has every block, part and offer of theirs, in order, and nothing else.
-pub spec fn is_whole(added: Addition, theirs: Plan, mine: Plan) -> Bool {
-  added.parts.size == theirs.parts.size
-    and (every at, part in added.parts { stands_for(part, theirs.parts[at], mine) })
-    and is_copy(added.service, theirs.root(), added.parts, theirs.parts)
-    and added.offers.size == theirs.offers.size
-    and every at, offer in added.offers {
-      offer == Offer { ..theirs.offers[at], id: offer.id, part: offer.part }
-        and corresponds(offer.part, theirs.offers[at].part, added.parts, theirs.parts)
-    }
-}
-
-// A part is mine if its name looks like one that I have. Any other keeps its name and its uptime.
-pub spec fn stands_for(part: Part, original: Part, mine: Plan) -> Bool {
-  if mine.part_named(original.name) is some(own) { return part == own }
-  part == Part { ..original, id: part.id } and every own in mine.parts {
-    own.id != part.id and likeness(own.name) != likeness(part.name)
+// The plan with theirs as the last member of the group with this id. The claims after the first are
+// what `edits.apply` says of every edit, for this one.
+pub fn with_plan(before: Plan, id: Int, theirs: Plan) -> Plan {
+  claim if succeeds { is_added(result, before, id, theirs) }
+  claim if succeeds { result.promise == before.promise }
+  claim if succeeds {
+    every part in result.parts { before.parts.has(part) or is_brought(part, before, theirs) }
   }
-}
 
-// Whether two blocks differ only in their ids.
-pub spec fn is_copy(block: Block, original: Block, parts: [Part], originals: [Part]) -> Bool {
-  match original {
-    :place(was) => block is :place(place) and corresponds(place.part, was.part, parts, originals)
-    :group(was) => block is :group(group)
-      and (group.name, group.rule, group.members.size) == (was.name, was.rule, was.members.size)
-      and every at, member in was.members { is_copy(group.members[at], member, parts, originals) }
-  }
-}
-
-spec fn corresponds(id: Int, original: Int, parts: [Part], originals: [Part]) -> Bool {
-  any at, part in parts { part.id == id and originals.get(at)?.id == original }
-}
-
-spec fn has_places_for(block: Block, original: Block, parts: [Part], originals: [Part]) -> Bool {
-  every was in places_in(original) {
-    any place in places_in(block) { corresponds(place.part, was.part, parts, originals) }
-  }
-}
-
-proof fn copies_every_place(block: Block, original: Block, parts: [Part], originals: [Part]) {
-  require is_copy(block, original, parts, originals)
-  claim has_places_for(block, original, parts, originals)
-
-  if original is :group(was) and block is :group(group) {
-    prove every at, member in was.members {
-      has_places_for(group.members[at], member, parts, originals)
-    } by {
-      copies_every_place(group.members[at], member, parts, originals)
+  claim if succeeds {
+    every offer in result.offers {
+      before.offers.has(offer) or every was in before.offers { was.id != offer.id }
     }
   }
+
+  claim if succeeds {
+    every was in before.offers { result.offers.has(was) }
+  }
+
+  claim if succeeds {
+    every group: Int {
+      every rule: Rule {
+        if has_rule(result.root(), group, rule) {
+          has_rule(before.root(), group, rule) or is_free(group, before.root())
+        }
+      }
+    }
+  }
+
+  added = addition(theirs, before)
+  after = with_addition(before, id, added)
+  proof has_rules_only_for_its_blocks(added.service)
+  prove is_whole(added, theirs, before) and is_joined(after, before, id, added)
+  after
 }
 
-pub fn addition(theirs: Plan, mine: Plan) -> Addition {
+fn with_addition(before: Plan, id: Int, added: Addition) -> Plan {
+  proved require every part in added.parts {
+    any place in places_in(added.service) { place.part == part.id }
+  }
+
+  claim if succeeds { is_joined(result, before, id, added) }
+
+  var draft = before.draft()
+  insert(edit draft, added.service, id, none)
+  prove has_group(before.root(), id)
+  proof keeps_every_place(draft.root(), before.root(), id, added.service)
+  draft.parts += added.parts.filter(part => not before.parts.has(part))
+  draft.offers += added.offers
+  after = draft.checked()
+  prove every part in draft.parts {
+    any place in places_in(after.root()) { place.part == part.id }
+  }
+
+  prove every part in draft.parts { after.parts.has(part) }
+  prove every offer in draft.offers {
+    any part in after.parts { part.id == offer.part }
+  }
+
+  after
+}
+
+fn addition(theirs: Plan, mine: Plan) -> Addition {
   claim is_whole(result, theirs, mine)
   claim every part in result.parts {
     any place in places_in(result.service) { place.part == part.id }

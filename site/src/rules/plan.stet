@@ -117,6 +117,11 @@ pub fn likeness(name: Str) -> Text {
   unicode.name_key(unicode.words(seen).join(" ").replace(" -", "-").replace("- ", "-"))
 }
 
+// Whether no part but this one has a name that looks like `name`.
+pub spec fn is_unused(name: Str, within: Plan, part: Int) -> Bool {
+  every other in within.parts { other.id == part or likeness(other.name) != likeness(name) }
+}
+
 // Names that look alike are the same name, so that one thing isn't counted as two. If a plan has
 // two such names already, the spelling tells them apart.
 pub fn part_named(parts: [Part], name: Str) -> read Part? {
