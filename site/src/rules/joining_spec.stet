@@ -1,7 +1,8 @@
 // What joining.stet's claims mean.
 part of joining
 
-// Whether `after` is `before` with a whole copy of their plan in the group with this id.
+// Whether `after` is `before` with a whole copy of their plan, as the last member of the group with
+// this id.
 pub spec fn is_added(after: Plan, before: Plan, id: Int, theirs: Plan) -> Bool {
   opaque
   any added: Addition {
