@@ -1,34 +1,15 @@
 // The plan that's open, and all that follows from it. Only the functions here can change it.
-import router
-import storage
 import extra/undo { History }
 import widgets/toasts
 import ./rules/blocks { Block }
 import ./rules/edits { Edit }
-import ./rules/examples { Example }
 import ./rules/offers { Offer }
-import ./rules/plan as plans { Draft, Plan }
+import ./rules/plan { Plan }
 import ./rules/report
+import ./saving
 
-// Earlier releases kept the plan here. It's only read, and stands in until the first save.
-live saved_earlier = storage.slot(
-  "uptime-plan",
-  Example.benefit.plan().draft(),
-  from_text: read_saved,
-  to_text: Draft.write,
-  on.outside_change: forget_choices(),
-)
-
-// A browser that's killed can lose a minute of saves in any area but `:unsent`. Undo would erase
-// what another tab has done, so a change from there clears the history.
-live saved = storage.slot(
-  "uptime-plan",
-  @saved_earlier.value,
-  area: :unsent,
-  from_text: read_saved,
-  to_text: Draft.write,
-  on.outside_change: forget_own_steps(),
-)
+live saved =
+  saving.saved_plan(on.outside_change: forget_own_steps(), on.earlier_change: forget_choices())
 
 // Each plan that's opened gets the next number, so that Undo knows when it goes back to another.
 data Version { plan: Plan, opening: Int }
@@ -45,11 +26,8 @@ var selected_name = ""
 // The ids of the offers that are being tried. They're always a set that can be bought.
 pub var ticked = List<Int>()
 
-pub live plan = @saved.value.checked() catch _ { panic("only checked plans are saved or read") }
-
-pub live is_saved_plan_unreadable =
-  @saved.is_unreadable or (@saved.found is none and @saved_earlier.is_unreadable)
-
+pub live plan = @saved.plan
+pub live is_saved_plan_unreadable = @saved.is_unreadable
 pub live can_undo = @history.can_undo()
 pub live can_redo = @history.can_redo()
 pub live outlook = report.in_either_order(@plan)
@@ -59,12 +37,6 @@ pub live shared_parts = @plan.shared_parts()
 // The whole service stands in when nothing is selected, or when what was selected has gone.
 pub live selected: Block = @plan.block(@selected_id else @plan.service.id) else @plan.root()
 pub live selected_part: Int? = if @selected is :place(place) { place.part } else { none }
-
-task guard_unsaved_plan {
-  run while @saved.has_failed
-
-  await router.ask_before_leaving("The plan couldn't be saved. Leave without downloading it?")
-}
 
 pub fn select(block: Int) {
   @selected_id = block
@@ -138,6 +110,7 @@ fn restore(version: Version) {
   }
 }
 
+// Undo would erase what another tab has done.
 fn forget_own_steps() {
   @history.clear()
   forget_choices()
@@ -150,23 +123,11 @@ fn forget_choices() {
   settle_selection()
 }
 
-// A tab may not have heard of another's save yet. It then catches up, and leaves that work alone.
 fn save(next: Plan) -> ignorable Bool {
-  shown = copy @saved.value
-  @saved.read_again()
-  if @saved.value != shown {
-    toasts.show("The plan was changed in another tab, so that wasn't done.", kind: :error)
-    return false
-  }
-
-  @saved.set(next.draft())
+  if not @saved.save(next) { return false }
   settle_selection()
 
   // A tick goes at once, since its offer's id can pass to a new one.
   @ticked.retain(id => next.offers.any(offer => offer.id == id and offer.improves(next.parts)))
   true
-}
-
-fn read_saved(text: Str) -> Draft? {
-  plans.read(text).draft() catch _ { none }
 }
