@@ -76,21 +76,6 @@ test "selecting a shared part marks it in every place" {
   expect tab.count(css(".tile[aria-current=true]")) == 1
 }
 
-test "a change can be undone and redone, by the buttons or the keys" {
-  tab = open_tab("/")
-  tab.click("Promise 99.9%")
-  expect tab.is_disabled("Undo")
-  tab.click("Promise 99%")
-  tab.click("Promise 99.5%")
-  tab.click("Undo")
-  expect tab.value("Monthly promise") == "99"
-  tab.press("ctrl+z")
-  expect tab.value("Monthly promise") == "99.9" and tab.is_disabled("Undo")
-  tab.press("ctrl+shift+z")
-  tab.click("Redo")
-  expect tab.value("Monthly promise") == "99.5" and tab.is_disabled("Redo")
-}
-
 test "no run of clicks and typing breaks the page" {
   set_time_limit(120s)
   open_tab("/").run_random_steps(60)

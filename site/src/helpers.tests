@@ -27,6 +27,12 @@ pub fn ticks(tab: BrowserTab) -> List<Int> {
     .filter(number => tab.is_checked(css(".offers tbody tr:nth-child({number}) .tick input")))
 }
 
+pub fn tick_offers(tab: BrowserTab, numbers: [Int]) {
+  for number in numbers {
+    tab.click(css(".offers tbody tr:nth-child({number}) .tick input"))
+  }
+}
+
 pub fn trial(tab: BrowserTab) -> List<Text> { tab.texts(css(".trial p, .trial dd")) }
 
 pub fn add_part(tab: BrowserTab, button: Str, name: Str, uptime: Str? = none) {

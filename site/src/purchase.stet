@@ -1,6 +1,7 @@
 // The figures for the open plan's offers. A small plan gets them at once. A larger one gets them
 // from a worker, and they're kept with the plan that they're for, so that no other plan shows them.
 import worker
+import ./choices
 import ./rules/edits
 import ./rules/plan { Plan }
 import ./rules/report { Outlook }
@@ -32,8 +33,8 @@ task appraise_large_plan {
 }
 
 // The ticked offers' figures are the report on the very plan that "Apply" would make.
-live upgraded: Plan? = if @has_figures and not state.ticked.is_empty() {
-  edits.apply(state.plan, :buy(state.ticked)) catch _ { panic("the ticked offers can be bought") }
+live upgraded: Plan? = if @has_figures and not choices.ticked.is_empty() {
+  edits.apply(state.plan, :buy(choices.ticked)) catch _ { panic("the ticked offers can be bought") }
 } else {
   none
 }

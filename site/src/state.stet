@@ -1,15 +1,12 @@
-// The plan that's open, and all that follows from it. Only the functions here can change it.
+// The plan that's open, what follows from it, and the steps that change it. Only the functions here
+// can change it, and they tell choices.stet of each change.
 import extra/undo { History }
 import widgets/toasts
-import ./rules/blocks { Block }
+import ./choices
 import ./rules/edits { Edit }
-import ./rules/offers { Offer }
 import ./rules/plan { Plan }
 import ./rules/report
 import ./saving
-
-live saved =
-  saving.saved_plan(on.outside_change: forget_own_steps(), on.earlier_change: forget_choices())
 
 // Each plan that's opened gets the next number, so that Undo knows when it goes back to another.
 data Version { plan: Plan, opening: Int }
@@ -17,14 +14,10 @@ data Version { plan: Plan, opening: Int }
 var history = History<Version>.new(max_steps: 200)
 var opening = 0
 
-// A block's id can pass to a new one, so this is only ever of a block that's in the plan.
-var selected_id: Int? = none
-
-// After another tab's change, this tells whether that id is still the same block's.
-var selected_name = ""
-
-// The ids of the offers that are being tried. They're always a set that can be bought.
-pub var ticked = List<Int>()
+live saved = saving.saved_plan(
+  on.outside_change: follow_other_tab(),
+  on.earlier_change: choices.follow(:other_tab),
+)
 
 pub live plan = @saved.plan
 pub live is_saved_plan_unreadable = @saved.is_unreadable
@@ -34,35 +27,6 @@ pub live outlook = report.in_either_order(@plan)
 pub live group_uptimes = report.group_uptimes(@plan)
 pub live shared_parts = @plan.shared_parts()
 
-// The whole service stands in when nothing is selected, or when what was selected has gone.
-pub live selected: Block = @plan.block(@selected_id else @plan.service.id) else @plan.root()
-pub live selected_part: Int? = if @selected is :place(place) { place.part } else { none }
-
-pub fn select(block: Int) {
-  @selected_id = block
-  settle_selection()
-}
-
-// If the selected block has gone, the service takes its place for good.
-fn settle_selection() {
-  (@selected_id, @selected_name) = (@selected.id(), @plan.name_of(@selected))
-}
-
-pub fn select_part(part: Int) { select((@plan.places_of(part).first() else return).id) }
-
-// Ticking an offer unticks any other for its part.
-pub fn tick(id: Int, is_ticked: Bool) {
-  offer = @plan.offers.first_where(it => it.id == id) else return
-  rivals = @plan.offers.filter(it => it.id == id or (is_ticked and it.part == offer.part))
-  @ticked.retain(other => rivals.all(it => it.id != other))
-  if is_ticked and offer.improves(@plan.parts) { @ticked.push(id) }
-}
-
-pub fn tick_only(set: [Offer]) {
-  @ticked = []
-  for offer in set { tick(offer.id, true) }
-}
-
 // Makes an edit as one step to undo. If it's refused, this says why and returns false.
 pub fn change(edit_to_make: Edit) -> ignorable Bool {
   after = edits.apply(@plan, edit_to_make) catch refusal {
@@ -70,7 +34,7 @@ pub fn change(edit_to_make: Edit) -> ignorable Bool {
     return false
   }
 
-  keep(after)
+  after == @plan or take_step(Version { plan: after, opening: @opening })
 }
 
 // Why an edit would be refused, if it would be.
@@ -79,55 +43,45 @@ pub fn problem_with(within: Plan, edit_to_make: Edit) -> Text? {
   none
 }
 
-// Takes up another plan, as one step to undo.
+// Takes up another plan, as one step to undo. One that's just like this plan needs no step.
 pub fn open(other: Plan) {
-  if not keep(other) { return }
-  @opening += 1
-  (@selected_id, @ticked) = (none, [])
-}
-
-fn keep(next: Plan) -> Bool {
-  before = copy @plan
-  if next == before { return true }
-  if not save(next) { return false }
-  @history.record(Version { plan: before, opening: @opening })
-  true
+  next = Version { plan: other, opening: @opening + 1 }
+  if other == @plan { arrive_at(next) } else { take_step(next) }
 }
 
 pub fn undo() {
-  var earlier = Version { plan: @plan, opening: @opening }
-  if @history.undo(edit earlier) { restore(earlier) }
+  var version = current_version()
+  if @history.undo(edit version) { go_to(version) }
 }
 
 pub fn redo() {
-  var later = Version { plan: @plan, opening: @opening }
-  if @history.redo(edit later) { restore(later) }
+  var version = current_version()
+  if @history.redo(edit version) { go_to(version) }
 }
 
-fn restore(version: Version) {
-  if save(version.plan) and version.opening != @opening {
-    (@opening, @selected_id, @ticked) = (version.opening, none, [])
-  }
-}
+fn current_version() -> Version { Version { plan: @plan, opening: @opening } }
 
-// Undo would erase what another tab has done.
-fn forget_own_steps() {
-  @history.clear()
-  forget_choices()
-}
-
-// For all that this tab knows, the other one has opened a different plan.
-fn forget_choices() {
-  @ticked = []
-  if @plan.name_of(@selected) != @selected_name { @selected_id = none }
-  settle_selection()
-}
-
-fn save(next: Plan) -> ignorable Bool {
-  if not @saved.save(next) { return false }
-  settle_selection()
-
-  // A tick goes at once, since its offer's id can pass to a new one.
-  @ticked.retain(id => next.offers.any(offer => offer.id == id and offer.improves(next.parts)))
+fn take_step(next: Version) -> ignorable Bool {
+  before = current_version()
+  if not go_to(next) { return false }
+  @history.record(before)
   true
+}
+
+// Returns false if another tab has changed the plan first.
+fn go_to(version: Version) -> ignorable Bool {
+  if not @saved.save(version.plan) { return false }
+  arrive_at(version)
+  true
+}
+
+fn arrive_at(version: Version) {
+  choices.follow(if version.opening == @opening { :step } else { :opening })
+  @opening = version.opening
+}
+
+// Undo would erase what the other tab has done, so the history goes.
+fn follow_other_tab() {
+  @history.clear()
+  choices.follow(:other_tab)
 }

@@ -5,6 +5,7 @@ import json
 import router
 import widgets/dialog
 import widgets/toasts
+import ./choices
 import ./rules/edits { Edit }
 import ./rules/examples { Example }
 import ./rules/percent
@@ -72,7 +73,7 @@ pub action add_file(file: File, group: Int) {
   if state.problem_with(state.plan, change) is some(reason) { return refuse_addition(reason) }
   shared = sharing.between(theirs, state.plan)
   if not state.change(change) { return }
-  state.select(added)
+  choices.select(added)
   if not shared.named.is_empty() { announce(shared) }
 }
 

@@ -1,4 +1,5 @@
 // The suppliers' offers, and which of them to buy.
+import ../choices
 import ../purchase
 import ../rules/minutes
 import ../rules/offers { Offer }
@@ -45,7 +46,7 @@ view Cheapest() {
   <div class="cheapest">
     <header>
       <h3 class="eyebrow">"The cheapest set"</h3>
-      <button class="small" disabled={@set.is_empty()} on.click={state.tick_only(@set)}>
+      <button class="small" disabled={@set.is_empty()} on.click={choices.tick_only(@set)}>
         "Tick the cheapest"
       </button>
     </header>
@@ -62,7 +63,7 @@ view Cheapest() {
 }
 
 view Trial(today: Report) {
-  live set = state.plan.offers.filter(offer => state.ticked.has(offer.id))
+  live set = state.plan.offers.filter(offer => choices.ticked.has(offer.id))
   live tried: Report? = if purchase.trial is some(:ready(found)) { found } else { none }
 
   <div class="trial">
@@ -71,7 +72,7 @@ view Trial(today: Report) {
       <button
         class="small primary"
         disabled={@set.is_empty()}
-        on.click={state.change(:buy(state.ticked))}
+        on.click={state.change(:buy(choices.ticked))}
       >
         "Apply"
       </button>

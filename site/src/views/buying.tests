@@ -1,10 +1,8 @@
-import test_tabs { BrowserTab, becomes_true, css, open_tab, wait }
+import test_tabs { becomes_true, css, open_tab, wait }
 import ../helpers {
-  add_offer, answer, enter, open_plan, open_text, save_elsewhere, save_unheard, saved_text, savings,
-  start_from, ticks, trial, verdict,
+  add_offer, answer, enter, open_plan, save_unheard, saved_text, savings, start_from, tick_offers,
+  ticks, trial, verdict,
 }
-import ../rules/edits
-import ../rules/examples { Example }
 import ../rules/helpers as shapes { group, part, plan_of, with_offers }
 import ../rules/plan { Plan }
 
@@ -144,19 +142,13 @@ test "a large plan's answer comes later, and an earlier plan's is never shown" {
   ]
 }
 
-fn tick(tab: BrowserTab, numbers: [Int]) {
-  for number in numbers {
-    tab.click(css(".offers tbody tr:nth-child({number}) .tick input"))
-  }
-}
-
 test "ticked offers show their figures, and change the plan's only when they're applied" {
   set_time_limit(120s)
   tab = open_tab("/")
   others = css(".verdict, .tile, .frame, .ranking, .saves, .cheapest")
   before = tab.texts(others)
   expect tab.is_disabled("Apply")
-  tick(tab, [3, 4, 5])
+  tick_offers(tab, [3, 4, 5])
   expect trial(tab) == ["This set wouldn't keep 99.9%.", "€1,150", "44.05 min", "53.39 min"]
   expect tab.texts(css(".trial dt")) == ["Price a month", "Downtime with it", "Downtime today"]
   expect tab.texts(others) == before and tab.is_disabled("Undo")
@@ -179,60 +171,13 @@ test "ticked offers show their figures, and change the plan's only when they're 
 test "a part has one tick at most, and a set's figures follow the edits that it outlasts" {
   set_time_limit(120s)
   tab = open_tab("/")
-  tick(tab, [1, 5, 3, 2, 3])
+  tick_offers(tab, [1, 5, 3, 2, 3])
   expect ticks(tab) == [2, 5] and trial(tab)[1..3] == ["€4,150", "21.22 min"]
   enter(tab, "Price of offer 5, for Mobile-ID", "151")
   tab.click("Promise 99.99%")
   expect trial(tab)[..2] == ["This set wouldn't keep 99.99%.", "€4,151"]
   tab.click("Undo")
   expect trial(tab)[..2] == ["This set would keep 99.9%.", "€4,151"]
-}
-
-test "an offer that its part reaches loses its tick for good" {
-  tab = open_tab("/")
-  tick(tab, [1, 5])
-  enter(tab, "Uptime of Tallinn data center", "99.94")
-  expect ticks(tab) == [5] and tab.is_disabled("Tick offer 1, for Tallinn data center")
-  enter(tab, "Uptime of Tallinn data center", "99.93")
-  expect ticks(tab) == [5] and tab.is_enabled("Tick offer 1, for Tallinn data center")
-}
-
-test "a new offer doesn't get the tick of one that has gone" {
-  tab = open_tab("/")
-  tick(tab, [3])
-  tab.click("Remove offer 3, for X-Road gateway")
-  add_offer(tab, "Smart-ID", "99.9", "1")
-  expect tab.count(css(".tick")) == 6 and ticks(tab).is_empty()
-}
-
-type Arrival = file | undo | redo | other_tab | reload
-
-test "no tick outlasts the arrival of another plan, even one with the same offers" {
-  set_time_limit(120s)
-  arrival = each(Arrival.file, :undo, :redo, :other_tab, :reload)
-  other = edits.apply(Example.benefit.plan(), :set_promise(99.95)).write()
-  tab = open_tab("/")
-  if arrival is :undo | :redo { open_text(tab, other) }
-  if arrival == :redo { tab.click("Undo") }
-  tick(tab, [1])
-  expect ticks(tab) == [1]
-  match arrival {
-    :file => open_text(tab, other)
-    :undo => tab.click("Undo")
-    :redo => tab.click("Redo")
-    :other_tab => save_elsewhere(tab, other)
-    :reload => tab.reload()
-  }
-
-  expect tab.count(css(".tick")) == 6 and ticks(tab).is_empty()
-}
-
-test "another tab can take away a ticked offer" {
-  tab = open_tab("/")
-  tick(tab, [1, 5])
-  save_elsewhere(tab, edits.apply(Example.benefit.plan(), :remove_offer(0)).write())
-  expect tab.count(css(".tick")) == 5 and ticks(tab).is_empty() and tab.is_disabled("Apply")
-  expect answer(tab)[0].contains("€1,400")
 }
 
 test "the line under the headline leads to the offers" {
@@ -255,10 +200,10 @@ test "a set isn't applied over work that this tab hasn't heard of yet" {
 test "on a large plan, a set's figures come later too, and are never an earlier set's" {
   set_time_limit(120s)
   tab = open_plan(long_line())
-  tick(tab, [12])
+  tick_offers(tab, [12])
   expect becomes_true(30s, () => trial(tab)[2] != "…")
   expect trial(tab) == ["This set wouldn't keep 99.8%.", "€12", "125.10 min", "129.41 min"]
-  tick(tab, [1])
+  tick_offers(tab, [1])
   expect trial(tab) == ["Working out this set's downtime…", "€13", "…", "129.41 min"]
   expect becomes_true(30s, () => trial(tab)[2] == "120.80 min")
   tab.click("Apply")

@@ -2,6 +2,7 @@
 import browser
 import icons { Icon }
 import extra/zoomable { Zoom, Zoomable }
+import ../choices
 import ../drill
 import ../rules/framing { Bounds, Span }
 import ../rules/layout { Area, Frame, Point, Tile, Wire }
@@ -16,7 +17,7 @@ live drawing = layout.draw(state.plan.service, viewport.diagram_width)
 live is_service_down = drill.failing.has(state.plan.service.id)
 
 fn inspect(block: Int) {
-  state.select(block)
+  choices.select(block)
   viewport.reveal_inspector()
 }
 
@@ -148,7 +149,7 @@ view GroupFrame(frame: Frame) {
     class.failing={drill.failing.has(@group.id)}
     area={frame.area}
     aria-label="{state.plan.name_of(:group(@group))}: {@group.rule_text()}"
-    aria-current={state.selected.id() == @group.id}
+    aria-current={choices.selected.id() == @group.id}
     on.click={inspect(@group.id)}
   >
     if frame.has_heading {
@@ -171,11 +172,11 @@ view PartTile(tile: Tile) {
     id="place-{tile.place.id}"
     class="plain tile"
     title={part.name}
-    class.twin={state.selected_part == part.id}
+    class.twin={choices.selected_part == part.id}
     class.failing={drill.failing.has(tile.place.id)}
     area={tile.area}
     data-hue={hue_among(state.shared_parts, part.id)}
-    aria-current={state.selected.id() == tile.place.id}
+    aria-current={choices.selected.id() == tile.place.id}
     aria-pressed={if drill.is_on { some(drill.down.has(part.id)) } else { none }}
     on.click={if drill.is_on { drill.toggle(part.id) } else { inspect(tile.place.id) }}
     on.pointerdown={if drill.is_on { event.stop_propagation() }}

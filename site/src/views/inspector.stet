@@ -1,6 +1,7 @@
 // The panel for changing whichever block is selected.
 import icons { Icon }
 import uploads
+import ../choices
 import ../rules/blocks { Group, Place, Rule }
 import ../rules/edits { Edit, Entry, Relation }
 import ../rules/minutes
@@ -13,7 +14,7 @@ import ./what_if { WhatIf }
 
 pub view Inspector() {
   <section id="inspector" class="inspector panel" aria-label="Selected block" tabindex="-1">
-    match state.selected {
+    match choices.selected {
       :place(place) => <PartEditor key={(place.id, place.part)} place={place}/>
       :group(group) => <GroupEditor key={group.id} group={group}/>
     }
@@ -25,14 +26,14 @@ view Heading(kind: Str, block: Int) {
   <header>
     <h2 class="eyebrow">{kind}</h2>
     if state.plan.group_around(block) is some(around) {
-      <button class="link around" on.click={state.select(around.id)}>
+      <button class="link around" on.click={choices.select(around.id)}>
         "in {state.plan.name_of(:group(around))}"
       </button>
       <button
         class="ghost icon small"
         aria-label="Remove from here"
         data-tip="Remove from here"
-        on.click={if state.change(:remove(block)) { state.select(around.id) }}
+        on.click={if state.change(:remove(block)) { choices.select(around.id) }}
       >
         <Icon name={icons.trash_2}/>
       </button>
@@ -88,7 +89,7 @@ view GroupEditor(group: Group) {
   fn add_group() {
     id = edits.free_block_id(state.plan)
     if state.change(:add_group(group.id)) {
-      state.select(id)
+      choices.select(id)
       Window.focus("group-name")
     }
   }

@@ -2,6 +2,7 @@
 import fields { Fields }
 import icons { Icon }
 import extra/data_table
+import ../choices
 import ../purchase
 import ../rules/minutes
 import ../rules/percent { Percent }
@@ -68,9 +69,9 @@ view Cell(row: Row, field: Str) {
       <input
         type="checkbox"
         aria-label="Tick {row.label()}"
-        checked={state.ticked.has(row.id)}
+        checked={choices.ticked.has(row.id)}
         disabled={not row.is_better or not purchase.has_figures}
-        on.change={state.tick(row.id, checked)}
+        on.change={choices.tick(row.id, checked)}
       />
       <span class="offered-part">
         <b>{row.name}</b>

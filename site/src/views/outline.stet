@@ -2,6 +2,7 @@
 import extra/tree_view
 import extra/tree_view/movable { Movable, Move }
 import extra/viewers/trees
+import ../choices
 import ../rules/blocks { Block }
 import ../rules/percent
 import ../rules/plan { Plan }
@@ -29,7 +30,7 @@ fn move_block(move: Move) {
 }
 
 fn add_to_service() {
-  state.select(state.plan.service.id)
+  choices.select(state.plan.service.id)
   Window.focus("part-to-add")
 }
 
@@ -38,17 +39,17 @@ pub view Outline() {
 
   fn pick(block: Int) {
     @picked = block
-    state.select(block)
+    choices.select(block)
   }
 
   // A tree scrolls to its selected row. In one column, that would pull the page away from the
   // diagram.
-  live follows_selection = not viewport.is_one_column or @picked == state.selected.id()
+  live follows_selection = not viewport.is_one_column or @picked == choices.selected.id()
   live items =
     trees.from_items(state.plan.service.members.map(member => item_of(state.plan, member)))
   live tree = tree_view.tree(
     @items,
-    selected: if @follows_selection { "{state.selected.id()}" } else { "" },
+    selected: if @follows_selection { "{choices.selected.id()}" } else { "" },
     selects_branches: true,
     on.select: pick(block_id(value)),
   )

@@ -1,6 +1,7 @@
 // The parts, in the order of the downtime that improving each could save.
 import fields { Fields }
 import extra/data_table
+import ../choices
 import ../rules/minutes { Minutes }
 import ../rules/percent { Percent }
 import ../rules/plan
@@ -37,7 +38,7 @@ fn row_of(finding: Finding) -> Row {
 }
 
 fn inspect(part: Int) {
-  state.select_part(part)
+  choices.select_part(part)
   viewport.reveal_inspector()
 }
 
@@ -93,7 +94,7 @@ view Cell(row: Row, field: Str) {
       <span class="about">
         <button
           class="link"
-          aria-current={state.selected_part == row.id}
+          aria-current={choices.selected_part == row.id}
           on.click={inspect(row.id)}
         >
           {row.name}
