@@ -53,10 +53,11 @@ pub view Field(
     }
   }
 
+  // The entry can move the page under the press that left the field. presses.stet deals with that.
   action leave() {
     skip if running
 
-    if presses.is_tap_landing { await until not presses.is_tap_landing }
+    await presses.wait_for_tap()
     submit()
   }
 

@@ -2,6 +2,7 @@
 import fields { Fields }
 import extra/data_table
 import ../choices
+import ../presses
 import ../rules/minutes { Minutes }
 import ../rules/percent { Percent }
 import ../rules/plan
@@ -44,8 +45,11 @@ fn inspect(part: Int) {
 
 pub view Ranking(report: Report) {
   var query = data_table.Query { page_size: plan.max_parts }
-  var held: List<Row>? = none
   live rows = report.ranking.map(row_of)
+
+  // An entry can change the ranking. During a press, the rows keep their places, and only their
+  // figures are new.
+  live places = presses.steady_rows(@rows)
   live columns = [
     data_table.column("name", "Part", cell_class: "wrap"),
     data_table.column("uptime", "Uptime", cell_class: "card-top"),
@@ -54,23 +58,14 @@ pub view Ranking(report: Report) {
     data_table.column("needed", "Uptime needed", numeric: true),
   ]
   live table = data_table.table(
-    @held else @rows,
+    @places.shown,
     row => "{row.id}",
     @columns,
     query: @query,
     on.query: @query = value,
   )
 
-  // A press that leaves an uptime's field can change the ranking. The rows keep their places until
-  // it's over, or the click would miss.
-  task let_go {
-    run while @held is not none
-
-    await Window.wait_for(["click", "auxclick", "pointercancel", "keydown", "blur"])
-    @held = none
-  }
-
-  <section class="ranking panel" on.pointerdown={@held = @rows}>
+  <section class="ranking panel" on.pointerdown={@places.hold()}>
     <h2>"Which improvement saves the most?"</h2>
     <p class="muted">
       <b>"Reach"</b> " is how much of a part's own downtime takes the service down. "

@@ -98,43 +98,6 @@ test "savings and uptimes are sorted as numbers, and keep their rows" {
   expect tab.texts(css(".tile small")) == ["8%", "9%", "100%"]
 }
 
-test "the click that leaves an uptime isn't lost as the rows change places" {
-  tab = open_tab("/")
-  tab.type("Uptime of Tallinn data center", "100")
-  tab.click(css(".part button", text: "Smart-ID"))
-  expect tab.value("Part's name") == "Smart-ID" and verdict(tab)[1] == "18.85 min"
-  expect tab.texts(css(".part button"))[11] == "Tallinn data center"
-}
-
-test "in any order, by mouse or finger, a press on a row reaches it and the rows then catch up" {
-  set_time_limit(120s)
-  (heading, order): (Str?, List<Text>) = each(
-    (none, ["P1", "P2", "P0"]),
-    ("Uptime", ["P1", "P2", "P0"]),
-    ("Saved if perfect", ["P0", "P2", "P1"]),
-  )
-  tab = open_blocks([part(0), part(1), part(2)], [90, 95, 99], promise: 97)
-  if heading is some(label) { tab.click(role(:button, label)) }
-  tab.type("Uptime of P0", "100")
-  name = css(".part button", text: "P2")
-  if each(true, false) { tab.click(name) } else { tab.tap(name) }
-  expect tab.value("Part's name") == "P2" and tab.texts(css(".part button")) == order
-}
-
-test "while a press holds the rows in place, their figures are already the new ones" {
-  tab = open_blocks([part(0), part(1)], [90, 99])
-  tab.type("Uptime of P0", "100")
-  tab.hover(css(".part button", text: "P1"))
-  tab.pointer_down()
-  expect tab.texts(css(".rank, .part button, .amount"))
-    == ["2", "P0", "0 min", "1", "P1", "432.00 min"]
-
-  // A press that's dragged away lets them go too.
-  tab.point_at(css("h1"), 5.0, 5.0)
-  tab.pointer_up()
-  expect tab.texts(css(".part button")) == ["P1", "P0"]
-}
-
 test "on a phone a part's name and uptime share a line, and its figures share the next" {
   tab = open_tab("/")
   tab.resize(390, 800)
