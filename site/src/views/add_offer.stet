@@ -1,52 +1,36 @@
 // A form to enter an offer for one of the plan's parts.
-import router
-import text_search
-import widgets/combobox { Combobox }
-import widgets/floating
-import ../rules/edits { Edit }
 import ../rules/percent
 import ../rules/price
 import ../state
+import ./forms { PartPicker }
 
 pub view AddOffer() {
   var name = ""
   var uptime = ""
   var cost = ""
-  var problem: Text? = none
-  live suggestions =
-    state.plan.parts.map(part => part.name).filter(it => text_search.contains(it, @name.trim()))
-
-  task guard_offer {
-    run while not (@name + @uptime + @cost).is_blank()
-
-    await router.ask_before_leaving("Leave without adding the offer?")
-  }
-
-  fn refuse(reason: Str) { @problem = reason }
+  live is_started = not (@name + @uptime + @cost).is_blank()
+  live adding = forms.edit_form(@is_started, "Leave without adding the offer?")
 
   fn submit() {
-    part = (state.plan.part_named(@name) else return refuse("Pick one of the plan's parts.")).id
-    offered = percent.read(@uptime) catch misread { return refuse(misread.advice) }
-    euros = price.read(@cost) catch misread { return refuse(misread.advice) }
-    change = Edit.add_offer(part, offered, euros)
-    @problem = state.problem_with(state.plan, change)
-    if @problem is none and state.change(change) { (@name, @uptime, @cost) = ("", "", "") }
+    part =
+      state.plan.part_named(@name)?.id else return @adding.refuse("Pick one of the plan's parts.")
+    offered = percent.read(@uptime) catch misread { return @adding.refuse(misread.advice) }
+    euros = price.read(@cost) catch misread { return @adding.refuse(misread.advice) }
+    if @adding.submit(:add_offer(part, offered, euros)) { (@name, @uptime, @cost) = ("", "", "") }
   }
 
   <form class="add-offer" on.submit={submit()}>
     <div class="for-part">
-      <Combobox
+      <PartPicker
         aria-label="New offer's part"
         placeholder="Part"
         no_options="No part has that name."
-        placement={floating.Placement { side: :top }}
-        text={@name}
-        options={@suggestions}
-        on.input={(@name, @problem) = (value, none)}
-        on.pick={(@name, @problem) = (value, none)}
-      >
-        view row(suggestion) { {suggestion} }
-      </Combobox>
+        name={@name}
+        on.input={
+          @name = value
+          @adding.clear_problem()
+        }
+      />
     </div>
     <div class="input">
       <input
@@ -55,7 +39,10 @@ pub view AddOffer() {
         inputmode="decimal"
         autocomplete="off"
         value={@uptime}
-        on.input={(@uptime, @problem) = (value, none)}
+        on.input={
+          @uptime = value
+          @adding.clear_problem()
+        }
       />
       <span class="muted">"%"</span>
     </div>
@@ -66,12 +53,15 @@ pub view AddOffer() {
         inputmode="numeric"
         autocomplete="off"
         value={@cost}
-        on.input={(@cost, @problem) = (value, none)}
+        on.input={
+          @cost = value
+          @adding.clear_problem()
+        }
       />
       <span class="muted">"€"</span>
     </div>
     <button>"Add the offer"</button>
-    if @problem is some(message) {
+    if @adding.problem is some(message) {
       <small class="danger" role="alert">{message}</small>
     } else if state.plan.part_named(@name) is some(part) {
       <small class="muted">"{part.name} is at {percent.show(part.uptime)} now."</small>

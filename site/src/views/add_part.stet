@@ -1,17 +1,14 @@
 // A form to name a part to add. Naming one that the plan has already is how a part gets shared.
-import router
-import text_search
-import widgets/combobox { Combobox }
-import widgets/floating
 import ../rules/edits { Edit, Entry }
 import ../rules/percent
 import ../state
+import ./forms { PartPicker }
 
 // `edit_for` says what to do with the part.
 pub view AddPart(button: Str, edit_for: fn(Entry) -> Edit) {
   var name = ""
   var uptime = "99.9"
-  var problem: Text? = none
+  live adding = forms.edit_form(not @name.is_blank(), "Leave without adding the part?")
   live existing = copy state.plan.part_named(@name)
   live uptime_shown: Text = if @existing is some(part) {
     percent.digits(part.uptime)
@@ -19,41 +16,24 @@ pub view AddPart(button: Str, edit_for: fn(Entry) -> Edit) {
     @uptime
   }
 
-  live suggestions =
-    state.plan.parts.map(part => part.name).filter(it => text_search.contains(it, @name.trim()))
-
-  task guard_name {
-    run while not @name.is_blank()
-
-    await router.ask_before_leaving("Leave without adding the part?")
-  }
-
   fn submit() {
-    typed = percent.read(@uptime_shown) catch misread {
-      @problem = misread.advice
-      return
-    }
-
-    change = edit_for(Entry { name: @name, uptime: typed })
-    @problem = state.problem_with(state.plan, change)
-    if @problem is none and state.change(change) { @name = "" }
+    typed = percent.read(@uptime_shown) catch misread { return @adding.refuse(misread.advice) }
+    if @adding.submit(edit_for(Entry { name: @name, uptime: typed })) { @name = "" }
   }
 
   <form class="add-part" on.submit={submit()}>
     <div>
-      <Combobox
+      <PartPicker
         id="part-to-add"
         aria-label="Part to add"
         placeholder="New or existing part"
         no_options=""
-        placement={floating.Placement { side: :top }}
-        text={@name}
-        options={@suggestions}
-        on.input={(@name, @problem) = (value, none)}
-        on.pick={(@name, @problem) = (value, none)}
-      >
-        view row(suggestion) { {suggestion} }
-      </Combobox>
+        name={@name}
+        on.input={
+          @name = value
+          @adding.clear_problem()
+        }
+      />
     </div>
     <div class="input">
       <input
@@ -62,11 +42,14 @@ pub view AddPart(button: Str, edit_for: fn(Entry) -> Edit) {
         autocomplete="off"
         disabled={@existing is not none}
         value={@uptime_shown}
-        on.input={(@uptime, @problem) = (value, none)}
+        on.input={
+          @uptime = value
+          @adding.clear_problem()
+        }
       />
       <span class="muted">"%"</span>
     </div>
-    if @problem is some(message) {
+    if @adding.problem is some(message) {
       <small class="danger" role="alert">{message}</small>
     } else if @existing is some(part) {
       <small class="muted">"This shares {part.name}, which fails in all its places at once."</small>

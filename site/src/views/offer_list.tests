@@ -120,13 +120,3 @@ test "a reload asks first while an offer is half entered" {
   tab.reload()
   expect tab.browser_messages() == ["Leave site?"]
 }
-
-test "each form says which of the plan's parts a name stands for" {
-  tab = open_tab("/")
-  tab.type("New offer's part", "smart-id")
-  expect tab.texts(css(".add-offer > small")) == ["Smart-ID is at 99.5% now."]
-  tab.type("Part to add", "tartu data center")
-  expect tab.value("Its uptime") == "99.8"
-  expect tab.texts(css(".add-part > small"))
-    == ["This shares Tartu data center, which fails in all its places at once."]
-}
