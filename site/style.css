@@ -70,6 +70,22 @@ aside {
 :root { --number-width: calc(8ch + 3.25rem); }
 .input > [inputmode] { padding-inline-end: 0; }
 
+/* The table of parts and the table of offers. */
+.data-table tr { --row-background: var(--card); }
+.data-table th { background: var(--card); }
+.data-table td { padding-block: 0.3rem; }
+.data-table :is(.uptime, .entry) {
+  display: inline-block;
+  width: var(--number-width);
+  white-space: normal;
+}
+
+/* Here a table draws a card for each row. */
+@media screen and (max-width: 48rem) {
+  .data-table tbody tr { gap: 0.1rem 0.4rem; padding-block: 0.45rem; }
+  .data-table td { padding-block: 0; }
+}
+
 [data-hue="1"] { --hue-tint: var(--tint-4); --hue-ink: var(--ink-4); }
 [data-hue="2"] { --hue-tint: var(--tint-3); --hue-ink: var(--ink-3); }
 [data-hue="3"] { --hue-tint: var(--tint-5); --hue-ink: var(--ink-5); }

@@ -54,7 +54,7 @@ view Cheapest() {
     if not @set.is_empty() {
       <ul>
         for offer in @set {
-          part = state.plan.parts.first_where(it => it.id == offer.part) else continue
+          part = state.plan.part(offer.part)
           <li>"{part.name} at {percent.show(offer.uptime)}, for {price.show(offer.price)}"</li>
         }
       </ul>

@@ -166,7 +166,7 @@ view GroupFrame(frame: Frame) {
 
 // Two quick presses switch a part off and on again, so they mustn't zoom the picture.
 view PartTile(tile: Tile) {
-  part = state.plan.parts.first_where(it => it.id == tile.place.part) else return
+  part = state.plan.part(tile.place.part)
 
   <Placed
     id="place-{tile.place.id}"

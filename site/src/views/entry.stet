@@ -89,18 +89,25 @@ pub view Field(
   </div>
 }
 
-pub view PercentField(current: Percent, label: Str, on.enter: Percent) {
+// `problem_with` can refuse a percentage even though it's well written.
+pub view PercentField(
+  current: Percent,
+  label: Str,
+  on.enter: Percent,
+  problem_with: (fn(Percent) -> Text?)? = none,
+) {
   <Field
     text={percent.digits(current)}
     label={label}
     unit="%"
     inputmode="decimal"
-    problem_with={problem_with_percent}
+    problem_with={problem_with_percent(problem_with, _)}
     on.enter={on.enter(percent.read(value) catch _ { return })}
   />
 }
 
-fn problem_with_percent(typed: Text) -> Text? {
-  _ = percent.read(typed) catch misread { return misread.advice }
-  none
+fn problem_with_percent(problem_with: (fn(Percent) -> Text?)?, typed: Text) -> Text? {
+  read = percent.read(typed) catch misread { return misread.advice }
+  check = try problem_with
+  check(read)
 }

@@ -44,7 +44,7 @@ view Heading(kind: Str, block: Int) {
 view PartEditor(place: Place) {
   var relation = Relation.backup
 
-  part = state.plan.parts.first_where(it => it.id == place.part) else return
+  part = state.plan.part(place.part)
   places = state.plan.places_of(part.id).size
 
   <Heading kind="Part" block={place.id}/>

@@ -9,7 +9,7 @@ import ../rules/percent { Percent }
 import ../rules/plan { Plan }
 import ../rules/price { Price }
 import ../state
-import ./entry { Field }
+import ./entry { Field, PercentField }
 import ./marks { SharedMark }
 
 data Row {
@@ -80,13 +80,11 @@ view Cell(row: Row, field: Str) {
       </span>
     </label>
     "uptime" => <span class="entry">
-      <Field
-        text={percent.digits(row.uptime)}
+      <PercentField
+        current={row.uptime}
         label="Uptime in {row.label()}"
-        unit="%"
-        inputmode="decimal"
         problem_with={problem_with_uptime(state.plan, row.id, _)}
-        on.enter={state.change(:set_offer_uptime(row.id, percent.read(value) catch _ { return }))}
+        on.enter={state.change(:set_offer_uptime(row.id, value))}
       />
     </span>
     "price" => <span class="entry">
@@ -121,8 +119,7 @@ view Cell(row: Row, field: Str) {
   }
 }
 
-fn problem_with_uptime(within: Plan, offer: Int, typed: Text) -> Text? {
-  uptime = percent.read(typed) catch misread { return misread.advice }
+fn problem_with_uptime(within: Plan, offer: Int, uptime: Percent) -> Text? {
   state.problem_with(within, :set_offer_uptime(offer, uptime))
 }
 

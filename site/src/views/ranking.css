@@ -7,9 +7,6 @@
 
 h2 { margin: 0; font-size: 1.05rem; }
 p { max-width: none; margin: 0 0 0.4rem; font-size: 0.85rem; }
-.ranking :global(tr) { --row-background: var(--card); }
-.ranking :global(th) { background: var(--card); }
-.ranking :global(td) { padding-block: 0.3rem; }
 .part small { flex-basis: 100%; font-size: 0.75rem; line-height: 1.1; }
 
 .rank { flex: none; min-width: 1.25rem; color: var(--muted-foreground); }
@@ -31,7 +28,6 @@ p { max-width: none; margin: 0 0 0.4rem; font-size: 0.85rem; }
   text-decoration: underline;
 }
 
-.uptime { display: inline-block; width: var(--number-width); white-space: normal; }
 .saving { display: inline-flex; align-items: center; gap: 0.5rem; }
 .track { display: flex; width: 3.5rem; height: 0.5rem; background: var(--secondary); }
 .track span { background: var(--saving); transition: width 0.3s; }
@@ -46,10 +42,9 @@ p { max-width: none; margin: 0 0 0.4rem; font-size: 0.85rem; }
   .needed .muted { display: block; white-space: normal; }
 }
 
-/* Here the table draws a card for each part. Its name and uptime share a line, over its figures. */
+/* On a part's card, its name and uptime share a line, over its figures. */
 @media screen and (max-width: 48rem) {
-  .ranking :global(tbody tr) { gap: 0.1rem 0.4rem; padding-block: 0.45rem; }
-  .ranking :global(td) { padding: 0; }
+  .ranking :global(td) { padding-inline: 0; }
   .ranking :global(td[data-label="Reach"]) { flex: 0 0 3.7rem; }
   .ranking :global(td[data-label="Saved if perfect"]) { flex: none; min-width: 33%; }
   .ranking :global(td[data-label="Uptime needed"]) { flex: 1 1 5.5rem; min-width: min-content; }
