@@ -7,9 +7,9 @@ import widgets/toasts
 import widgets/tooltips
 import ./state
 import ./transfer
-import ./views/buying { Buying }
 import ./views/diagram { Diagram }
 import ./views/inspector { Inspector }
+import ./views/offer_panel { OfferPanel }
 import ./views/outline { Outline }
 import ./views/ranking { Ranking }
 import ./views/toolbar { Toolbar }
@@ -64,7 +64,7 @@ view Page() {
         <Verdict/>
         <Diagram/>
         if state.outlook is :ready(report) { <Ranking report={report}/> }
-        <Buying/>
+        <OfferPanel/>
       </div>
       <aside>
         <Outline/>

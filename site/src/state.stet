@@ -23,7 +23,7 @@ pub live plan = @saved.plan
 pub live is_saved_plan_unreadable = @saved.is_unreadable
 pub live can_undo = @history.can_undo()
 pub live can_redo = @history.can_redo()
-pub live outlook = report.in_either_order(@plan)
+pub live outlook = report.outlook_of(@plan)
 pub live group_uptimes = report.group_uptimes(@plan)
 pub live shared_parts = @plan.shared_parts()
 

@@ -1,5 +1,5 @@
 // What the headline says that one part could do about the downtime.
-import ./forecast { savings_of }
+import ./forecast { saved_weights }
 import ./meaning { is_share, keeps, outage_weight, saved_weight, whole_weight, with_uptime }
 import ./minutes { Minutes }
 import ./monotony
@@ -106,7 +106,7 @@ proof fn first_saves_most(plan: Plan, ranking: [Finding], position: Int) {
     prove is_finding_on(plan, ranking[row])
     prove is_finding_on(plan, ranking[0])
     if ids(plan).find(ranking[0].part.id) is some(first) {
-      savings = savings_of(plan.root(), ids(plan), own)
+      savings = saved_weights(plan.root(), ids(plan), own)
       prove savings[position] == saved_by(plan, position)
         and savings[first] == saved_by(plan, first)
       prove ranking[row].influence.rank == 1 + savings.count(other => other > savings[position])

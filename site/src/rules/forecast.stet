@@ -82,7 +82,7 @@ pub fn of(service: Block, parts: [Int], uptimes: [Steps], promise: Steps) -> For
     saving.value() == saved_weight(service, parts, uptimes, position)
   }
 
-  prove savings.map(it => it.value()) == savings_of(service, parts, uptimes)
+  prove savings.map(it => it.value()) == saved_weights(service, parts, uptimes)
   ranks = ranks_of(savings)
   var influences = List<Influence>()
   for position, it in weights.dependences {
@@ -147,7 +147,7 @@ pub spec fn is_influence(
 
   whole = whole_weight(parts.size)
   saved = saved_weight(service, parts, uptimes, position)
-  it.rank == 1 + savings_of(service, parts, uptimes).count(other => other > saved)
+  it.rank == 1 + saved_weights(service, parts, uptimes).count(other => other > saved)
     and is_share(it.saving, saved, whole)
     and is_share(
       it.downtime_if_perfect,
@@ -165,7 +165,7 @@ pub spec fn is_influence(
     }
 }
 
-pub spec fn savings_of(service: Block, parts: [Int], uptimes: [Steps]) -> [Int] {
+pub spec fn saved_weights(service: Block, parts: [Int], uptimes: [Steps]) -> [Int] {
   range_list(0, uptimes.size).map(position => saved_weight(service, parts, uptimes, position))
 }
 

@@ -30,7 +30,7 @@ pub type Outlook = ready(Report) | unfinished(Group) | too_tangled
 
 // What the page shows. Whether a plan is too tangled depends on the order of its parts, so one
 // that is gets a second try.
-pub fn in_either_order(plan: Plan) -> Outlook {
+pub fn outlook_of(plan: Plan) -> Outlook {
   claim never panics except ["deep recursion", "deep values"]
   claim terminates
 

@@ -7,7 +7,7 @@ import ./helpers {
 }
 
 fn report_of(plan: Plan) -> Report {
-  :ready(report) = in_either_order(plan) else panic("the plan should have a report")
+  :ready(report) = outlook_of(plan) else panic("the plan should have a report")
   report
 }
 
@@ -29,7 +29,7 @@ test "a group of 59 parts still gets its own uptime in the diagram" {
 
 test "a plan that's too tangled gets no figure at all" {
   expect of(plan_of([tangle(16)], List<Percent>.filled(32, 99))) == :too_tangled
-  expect in_either_order(plan_of(grid(), List<Percent>.filled(56, 99))) == :too_tangled
+  expect outlook_of(plan_of(grid(), List<Percent>.filled(56, 99))) == :too_tangled
 }
 
 // A plan of `helpers.registries`, in which no two parts have the same uptime.

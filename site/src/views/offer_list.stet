@@ -3,7 +3,7 @@ import fields { Fields }
 import icons { Icon }
 import extra/data_table
 import ../choices
-import ../purchase
+import ../offer_figures
 import ../rules/minutes
 import ../rules/percent { Percent }
 import ../rules/plan { Plan }
@@ -70,7 +70,7 @@ view Cell(row: Row, field: Str) {
         type="checkbox"
         aria-label="Tick {row.label()}"
         checked={choices.ticked.has(row.id)}
-        disabled={not row.is_better or not purchase.has_figures}
+        disabled={not row.is_better or not offer_figures.has_figures}
         on.change={choices.tick(row.id, checked)}
       />
       <span class="offered-part">
@@ -100,11 +100,11 @@ view Cell(row: Row, field: Str) {
     "saving" => <span class="saves">
       if not row.is_better {
         <span class="muted">"No better than now"</span>
-      } else if purchase.appraisal?.savings.get(row.id) is some(saving) {
+      } else if offer_figures.appraisal?.savings.get(row.id) is some(saving) {
         {minutes.show(saving)}
       } else {
         <span class="muted">
-          if purchase.has_figures { "…" } else { "–" }
+          if offer_figures.has_figures { "…" } else { "–" }
         </span>
       }
     </span>

@@ -1,14 +1,14 @@
 // The answer to the page's question: can this promise be made?
 import icons { Icon }
-import ../purchase
+import ../offer_figures
 import ../rules/advice { Advice }
 import ../rules/blocks { Group }
 import ../rules/minutes { Minutes }
 import ../rules/percent { Percent }
 import ../rules/report { Finding, Report }
 import ../state
-import ./buying { BestBuy }
 import ./entry { PercentField }
+import ./offer_panel { BestBuy }
 
 const usual_promises: List<Percent> = [99, 99.5, 99.9, 99.95, 99.99]
 
@@ -75,7 +75,7 @@ view Answer(report: Report) {
     </dl>
     <Budget downtime={report.downtime} allowed={report.allowed()}/>
   </div>
-  if purchase.has_figures {
+  if offer_figures.has_figures {
     <p class="best-buy">
       <Icon name={icons.shopping_cart}/>
       <span><BestBuy/></span>

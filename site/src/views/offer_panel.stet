@@ -1,17 +1,17 @@
 // The suppliers' offers, and which of them to buy.
 import ../choices
-import ../purchase
+import ../offer_figures
 import ../rules/minutes
+import ../rules/offer_appraisal { Answer }
 import ../rules/offers { Offer }
 import ../rules/percent { Percent }
 import ../rules/price
 import ../rules/report { Report }
-import ../rules/shopping { Answer }
 import ../state
 import ./add_offer { AddOffer }
 import ./offer_list { OfferList }
 
-pub view Buying() {
+pub view OfferPanel() {
   <section id="buying" class="buying panel" tabindex="-1">
     <h2>"What should we buy?"</h2>
     <p class="muted">
@@ -19,7 +19,7 @@ pub view Buying() {
     </p>
     if not state.plan.offers.is_empty() { <OfferList/> }
     <AddOffer/>
-    if purchase.has_figures {
+    if offer_figures.has_figures {
       <div class="sets">
         <Cheapest/>
         if state.outlook is :ready(today) { <Trial today={today}/> }
@@ -37,7 +37,7 @@ pub view Buying() {
 }
 
 view Cheapest() {
-  live set: List<Offer> = if purchase.appraisal?.answer is some(:cheapest(found, _)) {
+  live set: List<Offer> = if offer_figures.appraisal?.answer is some(:cheapest(found, _)) {
     found
   } else {
     []
@@ -64,7 +64,7 @@ view Cheapest() {
 
 view Trial(today: Report) {
   live set = state.plan.offers.filter(offer => choices.ticked.has(offer.id))
-  live tried: Report? = if purchase.trial is some(:ready(found)) { found } else { none }
+  live tried: Report? = if offer_figures.trial is some(:ready(found)) { found } else { none }
 
   <div class="trial">
     <header>
@@ -108,7 +108,7 @@ view Trial(today: Report) {
 
 // The answer in a sentence, which is also shown under the headline.
 pub view BestBuy() {
-  match purchase.appraisal {
+  match offer_figures.appraisal {
     some(found) => "{wording(found.answer, state.plan.promise)}"
     none => "Working out the cheapest set of offers…"
   }

@@ -5,13 +5,13 @@ import ./helpers {
 }
 import ./edits
 
-fn appraisal_of(plan: Plan) -> Appraisal {
-  in_either_order(plan) else panic("the plan should have an appraisal")
+fn appraised(plan: Plan) -> Appraisal {
+  appraisal_of(plan) else panic("the plan should have an appraisal")
 }
 
 // The answer in short, with a letter for each offer.
 fn answer_for(plan: Plan) -> Text {
-  match appraisal_of(plan).answer {
+  match appraised(plan).answer {
     :kept_already => "kept"
     :cheapest(set, downtime) => {
       letters = set.map(offer => "ABCDEFGHIJKL"[offer.id..offer.id + 1]).join("")
@@ -63,7 +63,7 @@ test "offers that save nothing alone can be the cheapest set together" {
   plan = with_offers(plan_of([sites], [99, 99.9, 0, 0], promise: 99.95), [
     (0, 99.99, 900), (2, 99, 200), (3, 99.9, 300), (1, 99.99, 900),
   ])
-  expect appraisal_of(plan).savings.values().map(minutes.show)
+  expect appraised(plan).savings.values().map(minutes.show)
     == ["427.25 min", "0 min", "0 min", "38.49 min"]
   expect answer_for(plan) == "BC 500 5.22 min"
 }
@@ -80,7 +80,7 @@ test "a promise that's kept needs no offer, not even a free one" {
 
 test "if every offer is no better than now, the best is today's downtime" {
   plan = with_offers(plan_of([part(0)], [99]), [(0, 99, 1), (0, 50, 0)])
-  expect answer_for(plan) == "none 432.00 min 99%" and appraisal_of(plan).savings.is_empty()
+  expect answer_for(plan) == "none 432.00 min 99%" and appraised(plan).savings.is_empty()
 }
 
 test "a tangled plan gets a second try, and no appraisal if that fails too" {
@@ -88,7 +88,7 @@ test "a tangled plan gets a second try, and no appraisal if that fails too" {
   scattered = helpers.registries(24, 12, at => (at % 11, 11))
   expect report.of(scattered) == :too_tangled
   expect answer_for(with_offers(scattered, [(11, 100, 1)])).starts_with("none")
-  expect in_either_order(plan_of(grid(), List<Percent>.filled(56, 99))) is none
+  expect appraisal_of(plan_of(grid(), List<Percent>.filled(56, 99))) is none
 }
 
 // With so few uptimes and prices, sets often tie, and an offer is often no better than its part.
@@ -142,7 +142,7 @@ test "the answer and the savings are those of a list of every set and every comb
   now = sets.first_where(it => it.2 == 0)?.1 else panic("the empty set can be bought")
   least = sets.map(it => it.1).min() else now
 
-  savings = appraisal_of(plan).savings
+  savings = appraised(plan).savings
   expect savings
     == Map.of(sets.filter(it => it.2 == 1), it => (it.3[0], listed_minutes(now - it.1)))
 
@@ -159,7 +159,7 @@ test "the answer and the savings are those of a list of every set and every comb
     }
 
     promise = percent.from_steps(Steps(all_steps - allowed))
-    expect appraisal_of(promising(plan, promise)).answer == expected
+    expect appraised(promising(plan, promise)).answer == expected
     if expected is :cheapest(set, downtime) {
       bought = edits.apply(promising(plan, promise), :buy(set.map(offer => offer.id)))
       expect report.of(bought) is :ready(found) and found.is_kept and found.downtime == downtime

@@ -3,20 +3,20 @@
 import worker
 import ./choices
 import ./rules/edits
+import ./rules/offer_appraisal { Appraisal }
 import ./rules/plan { Plan }
 import ./rules/report { Outlook }
-import ./rules/shopping { Appraisal }
 import ./state
 
 pub live has_figures = not state.plan.offers.is_empty() and state.outlook is :ready(_)
 
-live is_small = @has_figures and shopping.is_quick(state.plan)
+live is_small = @has_figures and offer_appraisal.is_quick(state.plan)
 
 var late_appraisal: (Plan, Appraisal?)? = none
 
 // It's none while it's being worked out.
 pub live appraisal: Appraisal? = if @is_small {
-  shopping.in_either_order(state.plan)
+  offer_appraisal.appraisal_of(state.plan)
 } else {
   found_for(state.plan, @late_appraisal)
 }
@@ -27,8 +27,8 @@ task appraise_large_plan {
   restart on state.plan
 
   asked = copy state.plan
-  found =
-    await worker.run(() => shopping.in_either_order(asked)) else shopping.in_either_order(asked)
+  found = await worker.run(() => offer_appraisal.appraisal_of(asked))
+    else offer_appraisal.appraisal_of(asked)
   @late_appraisal = (asked, found)
 }
 
@@ -44,7 +44,7 @@ var late_trial: (Plan, Outlook?)? = none
 // It's none while nothing is ticked, and while it's being worked out.
 pub live trial: Outlook? = match @upgraded {
   none => none
-  some(tried) if @is_small => report.in_either_order(tried)
+  some(tried) if @is_small => report.outlook_of(tried)
   some(tried) => found_for(tried, @late_trial)
 }
 
@@ -53,7 +53,7 @@ task try_on_large_plan {
   restart on @upgraded
 
   asked = copy (@upgraded else return)
-  found = await worker.run(() => report.in_either_order(asked)) else report.in_either_order(asked)
+  found = await worker.run(() => report.outlook_of(asked)) else report.outlook_of(asked)
   @late_trial = (asked, found)
 }
 

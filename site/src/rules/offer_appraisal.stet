@@ -105,8 +105,9 @@ pub proof fn cheapest_set_delivers(before: Plan, set: List<Offer>, downtime: Min
   }
 }
 
-// As with the report, a plan that's too tangled gets a second try.
-pub fn in_either_order(plan: Plan) -> Appraisal? {
+// What the page shows. As with the report, a plan that's too tangled gets a second try, and it's
+// none if that fails too.
+pub fn appraisal_of(plan: Plan) -> Appraisal? {
   claim if plan.parts.size <= forecast.always_untangled { result is not none }
   claim if result is some(found) {
     is_appraisal_of(plan, found) or is_appraisal_of(ordering.untangled(plan), found)
@@ -117,13 +118,15 @@ pub fn in_either_order(plan: Plan) -> Appraisal? {
   }
 }
 
-// Whether the plan is so small that 12 offers take a few tenths of a second at most.
-pub fn is_quick(plan: Plan) -> Bool {
-  if plan.parts.size > 20 { return false }
-  _ = decisions.of(plan.root(), plan.parts.map(part => part.id), fork_limit: 500) catch _ {
-    return false
-  }
+// Within both of these, 12 offers take a few tenths of a second at most.
+const max_quick_parts = 20
+const max_quick_forks = 500
 
+// Whether the plan is small enough for an edit to wait for its appraisal.
+pub fn is_quick(plan: Plan) -> Bool {
+  if plan.parts.size > max_quick_parts { return false }
+  parts = plan.parts.map(part => part.id)
+  _ = decisions.of(plan.root(), parts, fork_limit: max_quick_forks) catch _ { return false }
   true
 }
 
@@ -138,7 +141,7 @@ fn appraise(plan: Plan) -> Appraisal {
   var scales = Scales(plan.root(), plan.parts.map(part => part.id), cut_for(plan))
   whole = weighing.whole_of(plan.parts.size)
   today = Candidate { set: [], price: 0, outage: outage_of([], plan, edit scales) }
-  savings = savings_of(plan, today.outage, whole, edit scales)
+  savings = savings_by_offer(plan, today.outage, whole, edit scales)
   prove uptimes_with([], plan.parts) == uptimes(plan)
   if is_kept(today.outage, whole, plan.promise) {
     return Appraisal { savings, answer: :kept_already }
@@ -181,7 +184,7 @@ fn is_kept(outage: Integer, whole: Integer, promise: Percent) -> Bool {
   outage.mul_int(all_steps).compare(whole.mul_int(all_steps - percent.steps(promise))) <= 0
 }
 
-fn savings_of(
+fn savings_by_offer(
   plan: Plan,
   today: Integer,
   whole: Integer,
