@@ -1,73 +1,92 @@
 # The Uptime We Can Promise
 
-An availability calculator for a service that relies on other people's systems. You enter each part's uptime, group the parts, and set a monthly promise. The page draws the dependency blocks, works out the expected minutes of downtime, ranks the parts by what improving each would save, and solves for the uptime that any one of them would need.
+This page tells you what uptime you can promise for a service that relies on other people's systems. You enter each part's uptime, group the parts, and set a monthly promise. The page draws that plan, works out its expected downtime, and shows which improvement would save the most and which suppliers' offers to buy.
 
-It's written in Stet, whose pages are experimental. It has only been tried in Chromium, and has no server.
+It's written in Stet, whose pages are experimental. It has no server, and has only been tried in Chromium. To run it, you need Stet and Node 22.15 or later.
 
-    stet run --watch    # serves it at http://127.0.0.1:8080, with Node 22.15 or later
+    stet run --watch    # serves it at http://127.0.0.1:8080
     stet test           # runs the tests, many of them in Chromium
     stet prove          # proves the claims
     stet release        # writes the site to site/dist
 
-## Using it
+## An example
 
-- **Select a block** in the diagram or the outline to change it. A group needs all, one or at least some number of its members. A part can be given a backup, or another part that it needs. Drag in the outline to regroup.
-- **To share a part,** add it under a name that's in the plan already. Case doesn't matter, and nor do extra spaces, invisible characters or the kind of dash. If a file, a link or an older plan has two names that differ only in those, the page warns that they're counted separately, and each can still be picked by its own spelling.
-- **Add another team's plan** with "Add from a file", in the panel of a group or of the service. Its parts that you have already are shared, and keep your uptimes.
-- **Read the table** to see what each part costs, and what it would need to keep the promise by itself.
-- **Enter suppliers' offers** under "What should we buy?", and the page finds the cheapest set that keeps the promise. Tick any set to see what it would give, and apply it to make those uptimes the plan's own.
-- **Zoom the diagram,** and it follows Tab: it moves, at the same zoom, to show the part or the group's label that gets the focus, or the middle of one that's too large. The rest of the group is shown too if it fits. It doesn't move for one that's wholly in view, or for a click or a tap.
-- **Try an outage** to switch parts off and see how far a request gets.
-- The browser keeps one plan, with undo and redo until a reload. It asks before a reload if there's something typed or unsaved. If another tab has changed the plan first, a step is refused with a message. A plan can also be downloaded, or copied as a link. The examples' agencies are real, but their uptimes, hosting and offers are made up.
+Say that a register has a main server and a backup, in one data center. Can it promise 99.9%?
 
-## Its rules
+1. Press "Start from", and choose "An empty plan". Its promise is 99.9%, which allows 43.20 min of downtime a month.
+2. Press "Add a group". The new group needs one of its members to work. In the field "New or existing part", enter "Main server" at 99%, and press "Add a part". Add "Backup server" at 99% too. The page says "We can promise 99.9%", at 4.32 min.
+3. Select Main server in the diagram, and press "Also needs". Enter "Data center" at 99.9%, and press "Add the dependency". Do the same for Backup server. The name is the same, so the servers share one data center, and the page now says "We can't promise 99.9%", at 47.52 min. It adds that counting every place separately would give 5.22 min, which is too hopeful.
+4. Read the table under the diagram. Data center comes first, since a perfect one would save 43.20 min, and at 99.91% it would keep the promise.
+5. Under "What should we buy?", add an offer for Main server of 99.9% at €100, and one for Data center of 99.95% at €300. The cheapest set that keeps the promise is the second offer alone.
+6. Press "Tick the cheapest", and then "Apply". The page says "We can promise 99.9%", at 25.92 min.
 
-1. A part that appears in several places is one part, and fails in all of them at once.
-2. Probabilities are exact, assuming that distinct parts fail independently. They're kept as fractions of whole numbers, and only the results are rounded.
-3. If even a perfect part can't meet the promise, the page says so. It never says that no part can when one can: the headline speaks for all the parts, and a part's panel names the one that it speaks for.
-4. The set of offers that's called cheapest keeps the promise, and no cheaper set does. The page says that no set will do only when none will.
-5. Applying a set gives exactly the downtime and the verdict that were shown for it.
-6. An offer never passes to another part, and changes no figure of the plan until it's applied.
-7. Adding a file removes nothing from the plan, and changes none of its names, rules, uptimes or offers, nor its promise.
-8. A file is added whole, or refused with a reason and nothing changed.
-9. A click or an entry acts on the control or block that was chosen, and on no other. A click that leaves a field makes its entry first, and then counts for the control that was pressed, even if the page has moved. If the entry removes or disables that control, the click does nothing.
-10. From 320 to 1,920 pixels wide, no panel's contents cover another's, and the table's names and all uptimes can be read whole, in print too. A name may wrap.
-11. No uptime in an added file is set aside without being shown.
+"Start from" also has a larger plan, "Parental benefit application", which the page first opens with. The examples' agencies are real, but their uptimes, hosting and offers are made up.
 
-For offers:
+## The rules
 
-- An offer has a part, an uptime above that part's own, and a price of 0 to 1,000,000 whole euros a month. A plan can have 12, and they're saved with it. One at most is bought for a part, and it improves all of that part's places.
-- Among sets of equal price, the least exact downtime wins, then the fewest offers, then the set with the earliest offer that the other lacks.
-- An offer that its part has caught up with stays, but can't be chosen or ticked. An offer goes when its part's last place does.
-- Ticks aren't saved, and are cleared when another plan is opened.
-- An unfinished or too tangled plan keeps its offers, and has no figures for them. On a large plan the figures may come later, and an earlier plan's are never shown.
+Those in bold must always hold. Many of the others settle what [the brief](SPEC.md) left open.
 
-For a file that's added:
+### Plans
 
-- Its service becomes the group's last member, with its name, its rule and its blocks, and is selected. The group keeps its own rule. That's one step to undo, and the new blocks have no tie to the file.
-- Its offers are listed after the plan's, unticked, and the plan's ticks stay. Its promise is ignored, and it may be unfinished.
-- It's refused if "Open" would refuse it, or if it would take the plan past a limit.
+A plan is made of blocks. A block is one place where a part appears, or a group that needs all, one or at least some number of its members. Select a block in the diagram or the outline to change it, and drag it in the outline to regroup. A part can be given a backup or another part that it needs, or be swapped for another.
 
-The brief left these open, so they were decided here:
+- **A part that appears in several places is one part, and fails in all of them at once.** "Try an outage" lets you switch parts off and see how far a request gets.
+- A plan can have 60 parts, 200 blocks and 12 offers, with groups nested 8 deep. Near those limits, an edit takes about a second.
+- A plan is unfinished if it has an empty group, or one that needs more members than it has. It then gets no verdict.
 
-- Two names are the same part if they differ only in case, extra spaces, invisible characters, the kind of dash, or the spaces beside a dash. The hyphens, the dashes and the minus sign (U+002D, U+2010 to U+2015, and U+2212) are one character, which still differs from a space and from no dash. A part keeps the spelling that it was given.
-- The page doesn't guess at near matches. A misspelling, another kind of apostrophe (' or ’), or a letter from another alphabet that looks alike, makes a second part with no warning, and the figures can then be too hopeful.
-- A part in an added file whose name is in the plan already is that part, by rule 1, and counts once toward the limit. By rule 7 it keeps the plan's spelling and uptime, even if the file has another. The file's offers for it are all listed, even one that's no better than now or that repeats one of the plan's, and they stay if the file's group is removed.
-- A notice names every such part whose uptime differs, once, with the plan's figure and each differing one from the file. It then stays until it's closed or the page is reloaded, and scrolls if it's long. Parts whose uptimes agree come after those, and are only counted once five parts are named.
-- Two names in an added file that look alike stay two parts, with the warning that "Open" gives, unless the plan has that name already.
-- A file isn't added if its group changes while the file is being read, since it might then be another plan's group.
-- A month has 30 days. A promise is kept if the *expected* availability is at least the promise, so any one month can still be worse.
+### Names
+
+- To share a part, add it under a name that's in the plan already. The part keeps its own spelling and uptime.
+- Two names are the same if they differ only in case, extra spaces, invisible characters, the kind of dash, or the spaces beside a dash. The hyphens, dashes and minus sign (U+002D, U+2010 to U+2015, and U+2212) count as one character, which still differs from a space and from no dash.
+- The page doesn't guess at near matches. A misspelling, another kind of apostrophe (' or ’), or a similar letter from another alphabet makes a second part with no warning, and the figures can then be too hopeful.
+- A file, a link or an older plan can have two parts whose names differ only in their dashes, inner spaces or invisible characters. They stay two parts, the page warns of that, and each can be picked by its own spelling.
+
+### Figures
+
+- **Probabilities are exact, assuming that distinct parts fail independently.** They're kept as fractions, and only the results are rounded.
+- A month has 30 days. A promise is kept if the *expected* availability reaches it, so any one month can still be worse.
+- The table ranks the parts by the downtime that each would save if it never failed. It also gives a part's Birnbaum importance, as "Reach", and the uptime that the part would need to keep the promise by itself.
+- **If even a perfect part can't meet the promise, the page says so, and it never says that no part can when one can.** The headline speaks for all the parts, and a part's panel names the one that it speaks for.
 - Percentages have up to four decimals. Availability is rounded down, and a needed uptime is rounded up. Minutes are shown to the nearest hundredth, or as "<0.01" if that would be 0. "0 min" means none at all, or less than a ten-thousandth of a minute to spare.
-- A part's influence is the downtime that would be saved if it never failed. The table also has its Birnbaum importance, as "Reach".
-- A plan with an empty group, or a group that needs more members than it has, gets no verdict.
-- A plan can have 60 parts and 200 blocks, nested 8 deep. Near those limits, an edit takes about a second.
-- If the calculation needs over 20,000 forks, it's tried once more, with the parts in an order that keeps shared ones together. If that needs as many, the page says that the plan is too tangled, and doesn't estimate. That happens to 56 parts that vote in each row and each column of a grid. A group that needs over 1,000 forks by itself has no uptime on its label, and the figure for counting every place separately is left out if it needs over 20,000.
-- An offer's uptime and price can be changed, but not its part. Its price can be changed even while it's no better than now.
+- The calculation forks on whether each part is up or down. If it needs over 20,000 forks, it gets a second try, in an order that keeps shared parts together. If that needs as many, the page calls the plan too tangled, and doesn't estimate. That happens to 56 parts that vote in each row and each column of a grid.
+- A group that needs over 1,000 forks by itself has no uptime on its label. The figure for counting every place separately is left out if it needs over 20,000.
+
+### Offers
+
+- An offer is for one part, at an uptime above that part's own, and a price of 0 to 1,000,000 whole euros a month. You can change its uptime and its price, but not its part.
 - A price can have a euro sign, and commas or spaces between its thousands. Any other comma or point is refused, so "12,5" is never read as 125.
-- A plan of up to 20 parts and 500 forks gets its offers' figures with the edit. For 12 offers on 8 registries in 3 data centers, that takes under half a second. A larger plan gets them from a worker, and says that it's working them out. If the worker can't be loaded, the page does that work itself, and editing waits for it.
-- A promise that's kept already needs no offer, even a free one.
-- Adding a part to a group leaves that group selected. Once the selected block has gone, the service is selected, even if Redo brings the block back. So it is after undoing or redoing the opening of a plan, or if another tab renames the block.
-- A tick outlasts other edits, but one that's lost doesn't come back, even by Undo. Undoing or redoing the opening of a plan clears the ticks, and so does a change from another tab.
+- **An offer never passes to another part, and changes no figure of the plan until it's applied.** It goes when its part's last place does.
+- An offer that its part has caught up with stays, and its price can still be changed, but it can't be chosen or ticked.
+- A set has one offer at most for a part, and that improves all of the part's places.
+- **The set that's called cheapest keeps the promise, and no cheaper set does. The page says that no set will do only when none will.** Among sets of equal price, the least exact downtime wins, then the fewest offers, then the set with the earliest offer that the other lacks. A promise that's kept already needs no offer, even a free one.
+- You can tick any set to see what it would give, and "Apply" makes its uptimes the plan's own. **Applying a set gives exactly the downtime and the verdict that were shown for it.**
+- An unfinished or too tangled plan keeps its offers, and has no figures for them.
+- A plan of up to 20 parts and 500 forks gets those figures with the edit, which takes under half a second for 12 offers on 8 registries in 3 data centers. A larger plan gets them later, from a worker. Meanwhile the page says that it's working them out, and never shows an earlier plan's. If the worker can't be loaded, the page does the work itself, and editing waits for it.
+
+### Adding another team's file
+
+"Add from a file" is in the panel of each group, and of the service.
+
+- The file's service becomes the group's last member, with its name, rule and blocks, and is selected. That's one step to undo, and the new blocks have no tie to the file. The file's promise is ignored, and its plan may be unfinished.
+- **Adding a file removes nothing from the plan, and changes none of its names, rules, uptimes or offers, nor its promise.**
+- **A file is added whole, or refused with a reason and nothing changed.** It's refused if "Open" would refuse it, if it would take the plan past a limit, or if the group changes while the file is being read.
+- A part of the file's whose name is in the plan already is shared, even if the file spells that name in two ways, and it counts once toward the limit.
+- **No uptime in the file is set aside without being shown.** A notice names each shared part whose uptime differs, once, with the plan's figure and each differing one from the file. It then stays until it's closed or the page is reloaded, and scrolls if it's long. Shared parts whose uptimes agree come after those, and are only counted once five parts are named. If all of them agree, the notice goes after 15 seconds.
+- The file's offers are listed after the plan's, unticked. That includes one for a shared part that's no better than now, or that repeats one of the plan's. Offers for a shared part stay if the file's group is removed.
+
+### Saving, the selection and the ticks
+
+- The browser keeps one plan, with its offers, and Undo and Redo work until a reload. A plan can also be downloaded, or copied as a link.
+- The page asks before a reload if something is typed or unsaved. If another tab has changed the plan first, a step is refused with a message.
+- A block stays selected while it's in the plan, so adding a part to a group leaves the group selected. Once the block has gone, or another tab has renamed it, the service is selected, even if Redo brings the block back.
+- Ticks aren't saved. A tick outlasts other edits, adding a file included, but one that's lost doesn't come back, even by Undo. Any change from another tab clears the ticks.
+- Opening a plan, or undoing or redoing that, selects the service and clears the ticks.
+
+### Clicks, keys and layout
+
+- **A click or an entry acts on the control or block that was chosen, and on no other.** A click that leaves a field makes its entry first, and then counts for the control that was pressed, even if the page has moved. If the entry removes or disables that control, the click does nothing. The table's rows keep their places until a press on it is over.
+- A zoomed diagram follows Tab. It moves, at the same zoom, to show the part or the group's label that gets the focus, or the middle of one that's too large. The rest of the group is shown too if it fits. It doesn't move for one that's wholly in view, or for a click or a tap.
+- **From 320 to 1,920 pixels wide, no panel's contents cover another's, and the table's names and all uptimes can be read whole, in print too.** A name may wrap.
 
 ## Known limits
 
@@ -81,80 +100,66 @@ The brief left these open, so they were decided here:
 
 ## What's proved
 
-[meaning.stet](site/src/rules/meaning.stet) defines the chance of an outage as a sum over every combination of parts being up or down, with one state for each part. The page's faster calculation is proved to agree with that sum.
+[meaning.stet](site/src/rules/meaning.stet) defines the chance of an outage as a sum over every combination of parts being up or down, and the page's faster calculation is proved to agree with it. It's also proved that "all", "one" and "at least" mean what they say, and that raising a part's uptime never adds downtime. The proofs take Stet's own libraries as given, and cover just what's listed here.
 
-The proofs cover just what's listed here. Reading what you type or open, saving it, and putting each figure on the screen are only tested. So is which spellings count as the same name, wherever a rule below speaks of names.
+**In every [plan](site/src/rules/plan.stet),** each place and offer is for a listed part, and each listed part has a place. No two parts, blocks or offers have the same id, and no two parts have the same name, ignoring case. That's checked whenever a plan is made, and the proof is that no plan gets around the check. Looking up a part's own name finds that part.
 
-**Every [plan](site/src/rules/plan.stet),** whether it comes from an edit, an example, a file or the browser's storage:
+**Of the [report](site/src/rules/report.stet)** that the page draws, this holds for every plan, on either try:
 
-- Each place in the diagram, and each offer, is for a listed part, and each listed part has a place. No two parts, blocks or offers have the same id.
-- No two parts have the same name, ignoring case. A file, a link or an older plan can still have two that differ only in their dashes, inner spaces or invisible characters, and those are counted as two parts.
-- Looking up a part's own name finds that part, even if another's looks like it.
+- Working it out always ends, and never panics, given enough memory and stack. It calls a plan unfinished exactly when it is, and a plan of up to 14 parts is never too tangled.
+- The downtime, each part's saving, and the downtime if a part were perfect or dead are exact, but for rounding up to a ten-thousandth of a minute. The [minutes](site/src/rules/minutes.stet) for a downtime, a saving or the margin are then written to the nearest hundredth, or as "<0.01" or "0 min" where the rules say so.
+- The promise is called kept exactly when it is, and the downtime never contradicts that. "The most we can promise" would be kept, and nothing higher would.
+- Each part has one row, with its own figures, in rank order. A rank is one more than the number of parts that would save more. A part is called a single point of failure exactly when it alone takes the service down.
+- A part keeps the promise at its needed uptime and above, and not below. Its row says that no uptime will do exactly when 100% won't.
+- The [advice](site/src/rules/advice.stet) names a part that saves as much as any, and an uptime that it suggests is the least that will do. It only says that even a perfect part can't meet the promise if none can. Whenever the promise is broken and none can, it says that, or that no part would save anything.
 
-The first two are checked whenever a plan is made, and the proof is that no plan gets around the check.
+**Of the [offers' figures](site/src/rules/offer_appraisal.stet),** this holds for any plan that gets them, and a plan of up to 14 parts is never too tangled for them:
 
-**The [report](site/src/rules/report.stet)** that the page draws, for every plan:
+- The promise is called kept without any offer exactly when it is. An offer has a saving exactly when it's better than now, and that's the fall in downtime from buying it alone, rounded as above.
+- The cheapest set can be bought, keeps the promise, and has the downtime that's given for it. No other that keeps the promise beats it on price, then on downtime, then on the number of offers.
+- When no set is said to do, none will, and the figures "at best" are those of a set that no other beats.
+- Applying the cheapest set gives a kept promise, at the downtime that was given for it, unless the plan needs a second try.
 
-- Working it out always ends, and never panics, given enough memory and stack. It calls a plan unfinished exactly when it is. Any other plan of up to 14 parts gets figures, and a larger one gets figures or is called too tangled.
-- The expected downtime is a month times the chance of an outage, rounded up to a ten-thousandth of a minute. Each part's saving, and the downtime if that part were perfect or dead, are as exact.
-- The plan's promise is called kept exactly when the unrounded availability reaches it, and those minutes never contradict that. "The most we can promise" would be kept, and nothing higher would.
-- Each part has one row, with its own figures, and the rows are in rank order. A rank is one more than the number of parts that would save more. A part is a single point of failure exactly when the service is down with only that part down.
-- A part keeps the promise at its needed uptime and at every higher one, and at no lower one. Its row says that no uptime will do exactly when 100% won't.
-- The part that the [advice](site/src/rules/advice.stet) names would save at least as much as any other, and an uptime that it suggests is the least that keeps the promise. It only says that even a perfect part can't meet the promise if none of the parts can. Whenever the promise is broken and none can, it says that, or that no part would save anything.
+**An [edit](site/src/rules/edits_spec.stet)** that's accepted keeps to these rules:
 
-**The [figures for offers](site/src/rules/shopping.stet),** for any plan that gets them. A plan of up to 14 parts is never too tangled for them, but that working them out ends without a panic is only tested. A set can be bought if each of its offers is better than now, and no two are for one part.
-
-- The promise is called kept without any offer exactly when it is.
-- The set that's called cheapest can be bought, keeps the promise, and has the downtime that's given for it. No set that keeps the promise costs less. None at the same price has less exact downtime, or as little with fewer offers. That the earliest offer breaks a last tie is only tested.
-- When no set is said to do, none that can be bought keeps the promise. The downtime and the promise "at best" are those of a set that no other beats.
-- An offer has a saving exactly when it's better than now, and that's the exact fall in downtime from buying it alone, rounded as the others are.
-- Once the cheapest set is applied, the new verdict is that the promise is kept, with the downtime that was given for the set. That's only tested for any other ticked set, and for a plan so tangled that it needs a second try.
-
-A second try uses the same plan, with its parts in another order. Apart from that last rule, all that's said above of the report and the offers holds for it too.
-
-**The [minutes](site/src/rules/minutes.stet)** that are written for a downtime, a saving or the margin are the nearest hundredth to the exact figure, or else "<0.01" or "0 min", as described above.
-
-**An [edit](site/src/rules/edits.stet)** that's accepted:
-
-- It changes no part's name or uptime, no group's rule and no promise, except the one that it sets. Sharing a part doesn't change its uptime. That adding, moving or removing a block loses no other block is only tested, unless what's added is another plan.
-- Entering a name that's in use never makes a second part, and never renames another part.
-- It changes no offer's part, and no offer's uptime or price except the one that it sets. An uptime that's entered for an offer is above its part's. An offer only goes when it's removed or applied, or when its part goes.
-- Adding, changing or removing an offer changes no block, uptime or promise. Applying a set gives its parts their offered uptimes, removes just its offers, and changes no block. Only a set that can be bought is applied.
-- Adding another plan keeps your promise, and every block, part and offer of yours, as they were. The chosen group just gains a last member.
-- That member has all of the other plan's groups and places, in their order, with their names and rules. A part whose name you have already becomes your part, at your uptime. Any other keeps its name and uptime. The other plan's offers follow yours, in their order, for the same parts and at the same uptimes and prices.
-- A backup never causes an outage. Whichever parts are down, a service that worked without it works with it.
-
-**The [list of shared parts](site/src/rules/joining.stet)** that an added file's notice is written from has every uptime of the file's that's set aside, beside your part, and has no part twice. That it has nothing more, its order and its count of the rest are only tested.
-
-It's also proved that "all", "one" and "at least" mean what they say, and that raising a part's uptime never adds downtime.
-
-The proofs take Stet's own libraries as given, such as its big integers and its handling of upper and lower case.
+- It changes no part's name or uptime, no group's rule, no offer and no promise, except what it sets. An offer only goes when it's removed or applied, or when its part goes.
+- Entering a name that's in use never makes a second part, and never renames another.
+- A backup never causes an outage, whichever parts are down.
+- An uptime that's entered for an offer is above its part's. Adding, changing or removing an offer changes no block. Only a set that can be bought is applied, and that gives its parts their offered uptimes, removes just its offers, and changes no block.
+- [Adding a file's plan](site/src/rules/joining_spec.stet) keeps all of yours as it was. The group gains a last member with all of the file's blocks, in their order and with their names and rules. Each of the file's parts becomes yours of that name, or else keeps its name and uptime, and the file's offers follow yours unchanged.
+- The [notice's list](site/src/rules/sharing.stet) has every uptime that's set aside, beside your part, and no part twice.
 
 ## What's only tested
 
-- **That a plan of over 14 parts gets figures.** Plans of 20 registries, each with a main and a backup in 8 shared data centers, are tried with generated hosting, and compared with an exact sum. So are four layouts of 24 registries in 12 data centers. Others of that size, with generated hosting, are only seen to get figures. Votes nested seven deep are tried too.
-- **That the order of the parts changes no figure.** It can change which of two equal parts comes first.
-- **That a good plan or edit is accepted, and where an edit puts its blocks.** Generated runs of every kind of edit are compared with a plain model, refusals included. That a backup never raises the figure for downtime is tested on those plans too.
-- **Reach, each group's uptime, and the figure for counting every place separately.** They're compared with plain calculations on generated plans.
-- **All that the views do with the report:** the words, which figure goes where, the bars, the chart, and sorting the table by a column. The page tests read these back, and compare them with answers that were worked out separately. The sentence in a part's panel is also tried on generated plans.
-- **The whole rule for the cheapest set,** ties included, is compared with a list of every set on generated plans. That a plan of over 14 parts gets figures for its offers is tried on a few.
-- **Ticks, and figures that come late.** A ticked set's figures are the report on the very plan that "Apply" would make. Page tests check that they match the headline afterwards, when ticks are lost, and that an earlier plan's figures aren't shown. Those tests have a stand-in for the worker. The real one, its failure to load and the times above were only tried by hand.
-- **That a zoomed diagram follows Tab.** Chromium measures every stop, forward and back, at each zoom, in three plans and two sizes of window, though not in every combination.
-- **That a click or an entry goes where it was meant to.** The selected block is taken away in eight ways, and no other takes its place. Seven kinds of control are pressed, by mouse and by touch, while an entry moves the page. A drag or a double click that leaves a field was only tried by hand.
-- **That nothing is covered or cut off.** Chromium measures the panels, the fields, the tables and the outline at 13 widths, for a plan with the longest names and figures. It does so with a mouse and a touch screen, and measures the text with the print styles too, but only in its own fonts.
-- **The page's part in adding a file:** the reason for a refusal and that it changes nothing, the selection, the ticks, and the notice of shared parts. Cancelling the choice, and a change while a file is being read, were only tried by hand. So was a file that takes the plan to its limits on parts, blocks and offers at once, which took a quarter of a second.
-- Reading and writing percentages and prices, the diagram's layout, the outage drill, undo, saving, files and links. That a save outlasts a killed browser, and that links work when the page is served from a folder, were only tried by hand.
+- **All that's typed, opened, saved or drawn is only tested.** That includes which spellings are the same name, wherever a proof above speaks of names. The page tests read back the words, figures, bars and chart, and compare them with answers that were worked out separately. One of them follows the example above.
+- **Plans of over 14 parts** are tried with up to 24 registries in 12 data centers, and with votes nested seven deep. They're compared with an exact sum, except that 24 registries with generated hosting are only seen to get figures. A few such plans are tried with offers.
+- **Some figures** are compared with plain calculations on generated plans. Those are Reach, each group's uptime, the figure for counting every place separately, and the sentence in a part's panel. So is the whole rule for the cheapest set, of which the last tie isn't proved. Nor is it proved that the offers' calculation ends without a panic.
+- **The order of the parts** is seen to change no figure, though it can change which of two equal parts comes first.
+- **Generated runs of edits** are compared with a plain model. That shows that a good edit is accepted, that a bad one is refused for the right reason, and that an edit puts its blocks where they belong and loses no others. It's also tested that a backup never raises the figure for downtime. A plan's limits are checked after every edit and on every load.
+- **The page tests** also cover undo, files, links, the outage drill, the selection, the ticks, applying any ticked set, and the rest of adding a file and its notice. For figures that come late, they use a stand-in for the worker.
+- **Chromium** presses seven kinds of control, by mouse and by touch, while an entry moves the page. It follows Tab through a zoomed diagram in three plans and two sizes of window. It measures the layout at 13 widths, and the text in print too, but only in its own fonts.
 
-A plan's limits are checked at run time, after every edit and on every load.
+Some things were only tried by hand. They are the real worker and its failure to load, the times above, a save that outlasts a killed browser, and links when the page is served from a folder. So were a drag or a double click that leaves a field, cancelling the choice of a file, a change while one is being read, and a file that reaches all the limits at once.
 
 ## The code
 
-site/src/rules has no vars or views. What's saved or being edited is a `Draft`, and only its `checked` turns that into a `Plan`. A plan's `blocks` become a `condition`, then `decisions`, which `weighing` turns into exact weights for the `forecast`, the `report` and its `advice`. `joining` gives an added plan its new ids and finds the parts that it shares. `ordering` chooses the parts' order for a second try. `layout` places the diagram's blocks, and `framing` moves a zoomed view to one. `offers` lists the sets that can be bought, `scales` weighs them on one diagram, and `shopping` picks the cheapest. state.stet holds the open plan and its ticks, purchase.stet has the offers' figures, and site/src/views draws them. presses.stet keeps a click for its control while an entry moves the page.
+site/src/rules has no vars or views. Beside some of its modules, a file ending in `_spec` says what the claims mean, and one ending in `_proof` has the lemmas.
+
+| To change | Look in site/src/rules at |
+|-|-|
+| What a plan holds | `blocks`, `offers` and `plan`, where only `checked` turns a `Draft` into a `Plan` |
+| An edit | `edits`, which uses `tree` for the blocks and `numbering` for new ids |
+| Adding a file | `joining`, and `sharing` for the notice's list |
+| The figures | `condition`, `decisions`, `weighing`, `forecast`, `report` and `advice`, in that order, and `ordering` for the second try |
+| The offers' figures | `offer_appraisal`, which weighs each set on `scales` |
+| The diagram | `layout`, and `framing` for a zoomed view |
+
+In site/src, state.stet has the open plan and its history, and saving.stet stores it. choices.stet has the selection and the ticks, transfer.stet has files and links, and offer_figures.stet asks the worker. site/src/views draws all of that. Before you add a new kind of control, read the top of presses.stet.
 
 The page uses Stet's look, data table, tree view, zoomable frame, combobox, menus, dialog, toasts, tooltips, shortcuts, file button, icons and undo. It leaves these parts:
 
 - extra/sortable orders flat lists, and blocks are nested, so the tree view moves them.
 - extra/panes is for panes that fill the window, and this page scrolls as a whole.
-- widgets/tabs switches between panels. The rows of buttons here set a value or a mode.
+- widgets/tabs switches between panels, and the rows of buttons here set a value or a mode.
 - The data table's own selection can't disable a row, or untick a part's other offer, so the offers have plain checkboxes.
 - The combobox's MultiSelect picks several options, and parts are added one at a time, each with its uptime.

@@ -1,7 +1,7 @@
 // The figures for the first example were worked out apart from this code, as exact fractions over
 // all 4,096 combinations of its twelve parts.
 import test_tabs { css, open_tab, role, wait }
-import ./helpers { enter, open_blocks, open_plan, verdict }
+import ./helpers { add_offer, add_part, answer, enter, open_blocks, open_plan, start_from, verdict }
 import ./rules/edits { Entry }
 import ./rules/examples { Example }
 import ./rules/helpers as shapes
@@ -21,6 +21,38 @@ test "the first example misses its promise, and the page says what would help" {
   expect tab.attribute(css(".within"), "style") == "width: 80.9%;"
   expect tab.attribute(css(".over"), "style") == "width: 19.1%;"
   expect tab.attribute(css(".budget .limit"), "style") == "left: 80.9%;"
+}
+
+// The two servers are both down 0.01² of the time, so the service is up 0.9999 times the data
+// center's uptime.
+test "the example in README.md runs as it's told" {
+  set_time_limit(120s)
+  tab = open_tab("/")
+  start_from(tab, "An empty plan")
+  expect tab.value("Monthly promise") == "99.9" and tab.is_visible("Allows 43.20 min in 30 days")
+
+  servers = ["Main server", "Backup server"]
+  tab.click("Add a group")
+  for name in servers { add_part(tab, "Add a part", name, uptime: "99") }
+  expect verdict(tab)[..2] == ["We can promise 99.9%", "4.32 min"]
+
+  for name in servers {
+    tab.click(css(".tile strong", text: name))
+    tab.click("Also needs")
+    expect tab.value("Its uptime") == "99.9"
+    add_part(tab, "Add the dependency", "Data center")
+  }
+
+  expect verdict(tab)[..2] == ["We can't promise 99.9%", "47.52 min"]
+  expect tab.has_text(css(".insights"), "separately would give 5.22 min, which is too hopeful.")
+  expect tab.texts(css(".part button, .amount, .needed"))[..3]
+    == ["Data center", "43.20 min", "Try 99.91%"]
+
+  add_offer(tab, "Main server", "99.9", "100")
+  add_offer(tab, "Data center", "99.95", "300")
+  expect answer(tab)[1..] == ["Data center at 99.95%, for €300"]
+  for step in ["Tick the cheapest", "Apply"] { tab.click(step) }
+  expect verdict(tab)[..2] == ["We can promise 99.9%", "25.92 min"]
 }
 
 test "the most that the page says can be promised is kept, and a step more isn't" {

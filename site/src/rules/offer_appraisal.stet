@@ -96,7 +96,7 @@ spec fn is_appraisal_of(plan: Plan, found: Appraisal) -> Bool {
     and every offer in plan.offers { is_saving_of(offer, found.savings.get(offer.id), plan) }
 }
 
-// Rule 5: once the cheapest set is applied, the headline has the downtime that was shown for it.
+// Once the cheapest set is applied, the headline has the downtime that was shown for it.
 pub proof fn cheapest_set_delivers(before: Plan, set: List<Offer>, downtime: Minutes) {
   require before.is_in_reading_order()
   require is_right(:cheapest(set, downtime), before)

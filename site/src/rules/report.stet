@@ -57,7 +57,7 @@ pub fn of(plan: Plan) -> Outlook {
   claim if result is :ready(report) { is_ranking_of(plan, report.ranking) }
   claim if result is :ready(report) { is_sound(plan, report.advice) }
 
-  // Rule 3: if the promise is broken, and no perfect part would keep it, the advice says so.
+  // If the promise is broken, and no perfect part would keep it, the advice says so.
   claim if result is :ready(report) and not report.is_kept and is_out_of_reach(plan) {
     report.advice is :no_part_is_enough(_) | :no_part_helps
   }
