@@ -7,7 +7,9 @@ import ./offers { Offer, can_be_bought, picked }
 import ./percent { Percent, Steps }
 import ./plan { Draft, Plan, Refusal, have_own_ids, is_unused, likeness }
 import ./price { Price }
-import ./tree { group_at, has_rule, insert, is_free, is_no_worse, locate, put_group, take_out }
+import ./tree {
+  group_at, has_rule, insert, is_free, is_no_worse, keeps_rules, locate, put_group, take_out,
+}
 
 part edits_spec
 
@@ -138,6 +140,7 @@ fn rename_part(edit draft: Draft, id: Int, name: Str) {
 // pair gets a group of its own.
 fn attach(edit draft: Draft, id: Int, relation: Relation, entry: Entry) {
   proved require have_own_ids(blocks_in(draft.root()))
+  claim if succeeds { keeps_rules(draft.root(), old draft.root()) }
   claim if succeeds and relation == :backup { is_no_worse(draft.root(), old draft.root()) }
 
   var (group, position) = locate(draft, id)

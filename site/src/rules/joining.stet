@@ -4,7 +4,7 @@ import ./blocks { Block, Group, Part, Place, Rule, blocks_in, places_in }
 import ./numbering { free_ids }
 import ./offers { Offer }
 import ./plan { Plan, is_unused, likeness }
-import ./tree { has_gained, has_group, has_rule, insert, is_free }
+import ./tree { has_gained, has_group, has_rule, insert, keeps_rules }
 
 part joining_spec, joining_proof
 
@@ -30,15 +30,7 @@ pub fn with_plan(before: Plan, id: Int, theirs: Plan) -> Plan {
     every was in before.offers { result.offers.has(was) }
   }
 
-  claim if succeeds {
-    every group: Int {
-      every rule: Rule {
-        if has_rule(result.root(), group, rule) {
-          has_rule(before.root(), group, rule) or is_free(group, before.root())
-        }
-      }
-    }
-  }
+  claim if succeeds { keeps_rules(result.root(), before.root()) }
 
   added = addition(theirs, before)
   after = with_addition(before, id, added)

@@ -17,6 +17,15 @@ pub spec fn has_rules_from(block: Block, source: Block) -> Bool {
   }
 }
 
+// Whether every group in `after` has the rule that it had, or else an id that was free.
+pub spec fn keeps_rules(after: Block, before: Block) -> Bool {
+  every id: Int {
+    every rule: Rule {
+      if has_rule(after, id, rule) { has_rule(before, id, rule) or is_free(id, before) }
+    }
+  }
+}
+
 pub spec fn has_group(root: Block, id: Int) -> Bool {
   any block in blocks_in(root) { block is :group(group) and group.id == id }
 }
